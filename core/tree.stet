@@ -1,0 +1,73 @@
+// A PQ-tree over the leaves 0..size, which is also one arrangement of them: the leaves as they're
+// met from left to right. The valid orders are those that the groups can be rearranged into.
+//
+// A node is a leaf or a group, and each is a cell of `rows` that weighs as much as it has leaves.
+// Nested demands make a tree as deep as it's wide, so nothing here recurses.
+
+import ./rows { Id, Row, Rows }
+
+// A free group's parts can go in any order (a P-node). A reversible group's can only go as they are
+// or backward (a Q-node).
+pub type Kind = free | reversible
+
+// A reversible group has at least three parts, and a free one at least two, unless it's the root of
+// a tree that has fewer leaves. So each set of valid orders has one tree, apart from its
+// arrangement.
+type Group { kind: Kind, parts: Row }
+
+// The groups' ids follow the leaves', and the first is always the root.
+pub type Tree { pub readonly size: Size, rows: Rows, groups: List<Group> }
+
+// Makes a tree that allows every order, with its leaves in rising order.
+pub fn Tree.new(size: Size) -> Tree {
+  claim result.size == size
+
+  var tree = Tree { size, rows: Rows.new(), groups: [] }
+  leaves = List.filled_by(size, _ => tree.rows.add(1))
+  _ = tree.add_group(:free, tree.rows.build(leaves))
+  tree
+}
+
+fn Tree.root(self) -> Id { @size }
+
+fn Tree.is_leaf(self, node: Id) -> Bool { node < @size }
+
+fn Tree.group(self, id: Id) -> edit Group { @groups[id - @size] }
+
+fn Tree.add_group(edit self, kind: Kind, parts: Row) -> Id {
+  id = @rows.add(@rows.total(parts))
+  @groups.push(Group { kind, parts })
+  @rows.set_owner(parts, id)
+  id
+}
+
+pub fn Tree.leaf_at(self, position: Size) -> Id {
+  var node = @root(), offset = position
+  while not @is_leaf(node) { (node, offset) = @rows.find(@group(node).parts, offset) }
+  node
+}
+
+pub fn Tree.position_of(self, leaf: Id) -> Size {
+  var node = leaf, position: Size = 0
+  while node != @root() {
+    place = @rows.place(node)
+    position += place.offset
+    node = place.owner
+  }
+
+  position
+}
+
+// Lists every node from left to right, with each group ahead of its parts.
+fn Tree.nodes(self) -> List<Id> {
+  var nodes = List<Id>(), waiting: List<Id> = [@root()]
+  while waiting.pop() is some(node) {
+    nodes.push(node)
+    if @is_leaf(node) { continue }
+    for part in reverse @rows.list(@group(node).parts) { waiting.push(part) }
+  }
+
+  nodes
+}
+
+pub fn Tree.leaves(self) -> List<Id> { @nodes().filter(node => @is_leaf(node)) }

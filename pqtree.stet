@@ -16,12 +16,14 @@ pub type Order<Item: Key + Copy + Owned> {
 }
 
 // Why a call was refused. A call that's refused has changed nothing.
-pub type Refusal = repeated_item
+pub type Refusal = repeated_item | unknown_item | conflict
 
 Refusal is Shown {
   fn text(self) -> Text {
     match self {
       :repeated_item => "an item is listed twice"
+      :unknown_item => "an item isn't in this order"
+      :conflict => "no order could meet that along with the accepted demands"
     }
   }
 }
@@ -52,3 +54,24 @@ pub fn Order.position_of(self, item: Item) -> Size? { @tree.position_of(try @lea
 
 // Returns the current arrangement.
 pub fn Order.items(self) -> List<Item> { @tree.leaves().map(leaf => @by_leaf[leaf]) }
+
+// Demands that these items stay side by side, in any order among themselves. An item that's listed
+// twice counts once. If they're side by side already, nothing moves.
+//
+// Fails with `conflict` if no order could meet this demand along with the earlier ones.
+pub fn Order.keep_together(edit self, items: [Item]) fails Refusal {
+  claim if fails { identical(self, old self) }
+
+  plan = @tree.plan(Set.of(@leaves_of(items))) else fail :conflict
+  @tree.tighten(plan)
+}
+
+// Says whether `keep_together` would accept these items.
+pub fn Order.can_keep_together(self, items: [Item]) -> Bool {
+  leaves = @leaves_of(items) catch _ { return false }
+  @tree.plan(Set.of(leaves)) is not none
+}
+
+fn Order.leaves_of(self, items: [Item]) -> List<Size> fails Refusal {
+  items.map(item => @leaves.get(item) else fail Refusal.unknown_item)
+}

@@ -22,3 +22,41 @@ test "an order may have no items, or one" {
 }
 
 expect letters("aba") fails :repeated_item
+
+// Makes the demands, which are separated by spaces.
+fn demanded(text: Str, demands: Str) -> Order<Char> {
+  var order = letters(text)
+  for set in demands.words() { order.keep_together(set.char_list()) }
+  order
+}
+
+test "a demand gathers its items where the first of them is" {
+  expect spelled(demanded("abcdef", "eb")) == "abecdf"
+  expect spelled(demanded("abcdef", "eb fb")) == "aebfcd"
+}
+
+test "an item can't have three neighbors, and a ring can't be laid in a row" {
+  var order = demanded("abcd", "ab bc")
+  before = copy order
+  set = each("bd", "ac").char_list()
+  expect not order.can_keep_together(set)
+  expect order.keep_together(set) fails :conflict
+  expect order == before
+}
+
+test "a demand with an unknown item is refused whole" {
+  var order = letters("abc")
+  expect not order.can_keep_together(['a', 'c', 'z'])
+  expect order.keep_together(['a', 'c', 'z']) fails :unknown_item
+  expect order == letters("abc")
+}
+
+test "a demand for no items, one or all of them asks nothing" {
+  var order = letters("abc")
+  order.keep_together(each("", "b", "bbb", "cab").char_list())
+  expect order == letters("abc")
+}
+
+test "an item that a demand repeats counts once" {
+  expect demanded("abc", "aca") == demanded("abc", "ac")
+}

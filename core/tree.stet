@@ -4,6 +4,8 @@
 // A node is a leaf or a group, and each is a cell of `rows` that weighs as much as it has leaves.
 // Nested demands make a tree as deep as it's wide, so nothing here recurses.
 
+part demand
+
 import ./rows { Id, Row, Rows }
 
 // A free group's parts can go in any order (a P-node). A reversible group's can only go as they are
@@ -15,8 +17,9 @@ pub type Kind = free | reversible
 // arrangement.
 type Group { kind: Kind, parts: Row }
 
-// The groups' ids follow the leaves', and the first is always the root.
-pub type Tree { pub readonly size: Size, rows: Rows, groups: List<Group> }
+// The groups' ids follow the leaves', and the first is always the root. `vacant` has the ids of
+// groups that were dissolved, so that memory doesn't grow with the number of demands.
+pub type Tree { pub readonly size: Size, rows: Rows, groups: List<Group>, vacant: List<Id> = [] }
 
 // Makes a tree that allows every order, with its leaves in rising order.
 pub fn Tree.new(size: Size) -> Tree {
@@ -35,11 +38,24 @@ fn Tree.is_leaf(self, node: Id) -> Bool { node < @size }
 fn Tree.group(self, id: Id) -> edit Group { @groups[id - @size] }
 
 fn Tree.add_group(edit self, kind: Kind, parts: Row) -> Id {
-  id = @rows.add(@rows.total(parts))
-  @groups.push(Group { kind, parts })
-  @rows.set_owner(parts, id)
+  id = @vacant.pop() else {
+    @groups.push(Group { kind, parts })
+    @rows.add(0)
+  }
+
+  @rows.reuse(id, @rows.total(parts))
+  @group(id).kind = kind
+  @set_parts(id, parts)
   id
 }
+
+// The new parts have to hold the same leaves as the old ones.
+fn Tree.set_parts(edit self, id: Id, parts: Row) {
+  @group(id).parts = parts
+  @rows.set_owner(parts, id)
+}
+
+fn Tree.part_count(self, id: Id) -> Size { @rows.count(@group(id).parts) }
 
 pub fn Tree.leaf_at(self, position: Size) -> Id {
   var node = @root(), offset = position

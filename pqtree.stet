@@ -5,6 +5,7 @@
 
 pub module
 
+import big { Nat }
 import ./core/tree { Tree }
 
 // A fixed set of different items, the demands that it has accepted, and one arrangement that meets
@@ -71,6 +72,9 @@ pub fn Order.can_keep_together(self, items: [Item]) -> Bool {
   leaves = @leaves_of(items) catch _ { return false }
   @tree.plan(Set.of(leaves)) is not none
 }
+
+// Counts the valid orders. An order and its mirror image count as two.
+pub fn Order.count(self) -> Nat { @tree.order_count() }
 
 fn Order.leaves_of(self, items: [Item]) -> List<Size> fails Refusal {
   items.map(item => @leaves.get(item) else fail Refusal.unknown_item)

@@ -60,3 +60,15 @@ test "a demand for no items, one or all of them asks nothing" {
 test "an item that a demand repeats counts once" {
   expect demanded("abc", "aca") == demanded("abc", "ac")
 }
+
+fn count_after(text: Str, demands: Str) -> Text { demanded(text, demands).count().decimal() }
+
+test count_after {
+  "", ""                           => "1"
+  "a", ""                          => "1"
+  "abcde", ""                      => "120"
+  "abcde", "abc"                   => "36"
+  "abcde", "ab bc"                 => "12"
+  "abcde", "ab bc cd de"           => "2"
+  "abcdefghijklmnopqrstuvwxyz", "" => "403291461126605635584000000"
+}

@@ -111,6 +111,7 @@ pub fn Rows.list(self, row: Row) -> List<Id> {
   ids
 }
 
+// allow(may-not-terminate): each call is one level further down a balanced tree.
 fn Rows.collect(self, row: Row, is_above_reversed: Bool, edit ids: List<Id>) {
   id = row.top else return
   is_reversed = is_above_reversed != @cells[id].is_reversed
@@ -122,6 +123,8 @@ fn Rows.collect(self, row: Row, is_above_reversed: Bool, edit ids: List<Id>) {
 
 // Makes a row of these cells, which leave whatever rows they were in.
 pub fn Rows.build(edit self, ids: [Id]) -> Row {
+  claim terminates
+
   if ids.is_empty() { return empty }
   middle = ids.size / 2
   left = @build(ids[..middle])
@@ -135,6 +138,7 @@ pub fn Rows.reverse(edit self, row: Row) {
 }
 
 // Returns the cells before the one at this index, that cell, and the cells after it.
+// allow(may-not-terminate): each call is one level further down a balanced tree.
 pub fn Rows.split(edit self, row: Row, index: Size) -> (Row, Id, Row) {
   (left, id, right) = @open(row)
   own_index = @count(left)
@@ -175,6 +179,7 @@ pub fn Rows.concat(edit self, left: Row, right: Row) -> Row {
 }
 
 // Makes one row of two, with a cell between them.
+// allow(may-not-terminate): each call is one level further down a balanced tree.
 pub fn Rows.join(edit self, left: Row, id: Id, right: Row) -> Row {
   if @height(left) > @height(right) + 1 {
     (outer, top, inner) = @open(left)

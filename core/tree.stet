@@ -6,6 +6,8 @@
 
 part demand
 
+import big { Nat }
+import ./counting
 import ./rows { Id, Row, Rows }
 
 // A free group's parts can go in any order (a P-node). A reversible group's can only go as they are
@@ -86,4 +88,19 @@ fn Tree.nodes(self) -> List<Id> {
   nodes
 }
 
+fn Tree.group_ids(self) -> List<Id> { @nodes().filter(node => not @is_leaf(node)) }
+
 pub fn Tree.leaves(self) -> List<Id> { @nodes().filter(node => @is_leaf(node)) }
+
+// Each group is arranged independently of the others, and no two choices give the same order.
+pub fn Tree.order_count(self) -> Nat {
+  var factors = List<Size>()
+  for group in @group_ids() {
+    match @group(group).kind {
+      :free => for factor in 2..=@part_count(group) { factors.push(factor) }
+      :reversible => factors.push(2)
+    }
+  }
+
+  counting.product(factors)
+}

@@ -1,6 +1,7 @@
 // Compares the package, as its users see it, with the list of all valid orders.
 
 import pqtree { Order }
+import random
 import ./model { Model, is_together, numbers, subset }
 
 // Makes a demand of both, and expects the same answer.
@@ -20,6 +21,7 @@ pub fn demand(edit order: Order<Int>, edit model: Model, set: [Int]) {
 pub fn expect_agreement(order: Order<Int>, model: Model) {
   items = order.items()
   expect model.orders.has(items)
+  expect order.count().to_u64() == u64(model.orders.size)
   for position, item in items {
     expect order.get(position) == item and order.position_of(item) == position
   }
@@ -32,4 +34,22 @@ test "generated demands agree with the model" (masks: List<(u8, u8)>) {
     demand(edit order, edit model, subset(6, a & ~(b & (b >> 2))))
     expect_agreement(order, model)
   }
+}
+
+test "the count doesn't depend on the order of the demands" (seed: u64) {
+  var rng = random.new(seed), hidden = numbers(40)
+  rng.shuffle(edit hidden)
+
+  // Stretches of one hidden order can all be met together.
+  var sets = List.filled_by(rng.below(30), _ => {
+    start = rng.below(40)
+    copy hidden[start..].first_items(rng.between(2, 12))
+  })
+
+  var first = Order.new(numbers(40)), second = Order.new(numbers(40))
+  for set in sets { first.keep_together(set) }
+  rng.shuffle(edit sets)
+  for set in sets { second.keep_together(set) }
+  expect first.count() == second.count()
+  expect sets.all(set => is_together(first.items(), set) and is_together(second.items(), set))
 }

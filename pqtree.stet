@@ -6,7 +6,12 @@
 pub module
 
 import big { Nat }
+import ./core/layout
 import ./core/tree { Tree }
+
+pub type Group = layout.Group
+pub type Kind = layout.Kind
+pub type Span = layout.Span
 
 // A fixed set of different items, the demands that it has accepted, and one arrangement that meets
 // them all. An item's leaf in the tree is its index in the list that the order was made from.
@@ -75,6 +80,16 @@ pub fn Order.can_keep_together(self, items: [Item]) -> Bool {
 
 // Counts the valid orders. An order and its mirror image count as two.
 pub fn Order.count(self) -> Nat { @tree.order_count() }
+
+// Lists the groups of the current arrangement from left to right, with each ahead of those inside
+// it. The first covers all the items, unless there are fewer than two, which make no group.
+pub fn Order.groups(self) -> List<Group> { @tree.layout() }
+
+// Shows the arrangement to a person, with ( ) around each free group and [ ] around each reversible
+// one, as in "([a (b c) d] e)".
+pub fn Order.outline<Item: Key + Copy + Owned + Shown>(self) -> Text {
+  layout.outline(@items().map(item => "{item}"), @groups())
+}
 
 fn Order.leaves_of(self, items: [Item]) -> List<Size> fails Refusal {
   items.map(item => @leaves.get(item) else fail Refusal.unknown_item)

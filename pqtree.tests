@@ -72,3 +72,28 @@ test count_after {
   "abcde", "ab bc cd de"           => "2"
   "abcdefghijklmnopqrstuvwxyz", "" => "403291461126605635584000000"
 }
+
+fn outline_after(text: Str, demands: Str) -> Text { demanded(text, demands).outline() }
+
+test outline_after {
+  "", ""                      => ""
+  "a", ""                     => "a"
+  "ab", "ab"                  => "(a b)"
+  "abcde", "bcd"              => "(a (b c d) e)"
+  "abcde", "abc bcd"          => "([a (b c) d] e)"
+  "abcde", "abc bcd de"       => "[a (b c) d e]"
+  "abcdef", "abc def af"      => "[(b c) a f (d e)]"
+  "abcdef", "ab bc de ef"     => "([a b c] [d e f])"
+  "abcdef", "ab bc de ef af"  => "[c b a f e d]"
+  "abcdefg", "ab abc abcd ae" => "([d c b a e] f g)"
+}
+
+test "the groups are listed from the outside in" {
+  expect demanded("abcde", "abc bcd").groups() == [
+    Group { kind: :free, span: span(0, 5), parts: [span(0, 4), span(4, 5)] },
+    Group { kind: :reversible, span: span(0, 4), parts: [span(0, 1), span(1, 3), span(3, 4)] },
+    Group { kind: :free, span: span(1, 3), parts: [span(1, 2), span(2, 3)] },
+  ]
+}
+
+fn span(start: Int, end: Int) -> Span { Span { start, end } }

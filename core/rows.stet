@@ -122,6 +122,7 @@ fn Rows.collect(self, row: Row, is_above_reversed: Bool, edit ids: List<Id>) {
 }
 
 // Makes a row of these cells, which leave whatever rows they were in.
+// allow(deep-input): each call has half as many ids.
 pub fn Rows.build(edit self, ids: [Id]) -> Row {
   claim terminates
 

@@ -8,11 +8,8 @@ part demand
 
 import big { Nat }
 import ./counting
+import ./layout { Kind, Span }
 import ./rows { Id, Row, Rows }
-
-// A free group's parts can go in any order (a P-node). A reversible group's can only go as they are
-// or backward (a Q-node).
-pub type Kind = free | reversible
 
 // A reversible group has at least three parts, and a free one at least two, unless it's the root of
 // a tree that has fewer leaves. So each set of valid orders has one tree, apart from its
@@ -103,4 +100,26 @@ pub fn Tree.order_count(self) -> Nat {
   }
 
   counting.product(factors)
+}
+
+// Lists the groups from left to right, with each ahead of those inside it.
+pub fn Tree.layout(self) -> List<layout.Group> {
+  var groups = List<layout.Group>(), start = 0
+  if @size < 2 { return groups }
+  for node in @nodes() {
+    if @is_leaf(node) {
+      start += 1
+      continue
+    }
+
+    var parts = List<Span>(), end = start
+    for part in @rows.list(@group(node).parts) {
+      parts.push(Span { start: end, end: end + @rows.weight(part) })
+      end += @rows.weight(part)
+    }
+
+    groups.push(layout.Group { kind: @group(node).kind, span: Span { start, end }, parts })
+  }
+
+  groups
 }

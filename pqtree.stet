@@ -7,10 +7,12 @@ pub module
 
 import big { Nat }
 import ./core/layout
+import ./core/refusal
 import ./core/tree { Tree }
 
 pub type Group = layout.Group
 pub type Kind = layout.Kind
+pub type Refusal = refusal.Refusal
 pub type Span = layout.Span
 
 // A fixed set of different items, the demands that it has accepted, and one arrangement that meets
@@ -19,19 +21,6 @@ pub type Order<Item: Key + Copy + Owned> {
   by_leaf: List<Item>,
   leaves: Map<Item, Size>,
   tree: Tree,
-}
-
-// Why a call was refused. A call that's refused has changed nothing.
-pub type Refusal = repeated_item | unknown_item | conflict
-
-Refusal is Shown {
-  fn text(self) -> Text {
-    match self {
-      :repeated_item => "an item is listed twice"
-      :unknown_item => "an item isn't in this order"
-      :conflict => "no order could meet that along with the accepted demands"
-    }
-  }
 }
 
 // Makes an order with no demands, arranged as the items are listed.
@@ -89,6 +78,21 @@ pub fn Order.groups(self) -> List<Group> { @tree.layout() }
 // one, as in "([a (b c) d] e)".
 pub fn Order.outline<Item: Key + Copy + Owned + Shown>(self) -> Text {
   layout.outline(@items().map(item => "{item}"), @groups())
+}
+
+// Reverses the parts of the group that covers this span. Each part keeps its own order.
+pub fn Order.reverse(edit self, group: Span) fails Refusal {
+  claim if fails { identical(self, old self) }
+
+  @tree.reverse(group)
+}
+
+// Moves a part of the group that covers this span from one index among its parts to another. The
+// other parts keep their order. Fails with `conflict` if the group can only be reversed.
+pub fn Order.move_part(edit self, group: Span, from: Int, to: Int) fails Refusal {
+  claim if fails { identical(self, old self) }
+
+  @tree.move_part(group, from, to)
 }
 
 fn Order.leaves_of(self, items: [Item]) -> List<Size> fails Refusal {

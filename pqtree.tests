@@ -97,3 +97,44 @@ test "the groups are listed from the outside in" {
 }
 
 fn span(start: Int, end: Int) -> Span { Span { start, end } }
+
+test "reversing a group leaves each part's own order alone" {
+  var order = demanded("abcde", "abc bcd")
+  order.reverse(span(0, 4))
+  expect order.outline() == "([d (b c) a] e)"
+  order.reverse(span(0, 5))
+  order.reverse(span(2, 4))
+  expect order.outline() == "(e [d (c b) a])"
+}
+
+test "a part of a free group slides past the others" {
+  var order = demanded("abcde", "ab")
+  order.move_part(span(0, 5), 0, 2)
+  expect order.outline() == "(c d (a b) e)"
+  order.move_part(span(0, 5), 3, 0)
+  expect order.outline() == "(e c d (a b))"
+}
+
+test "a part of a reversible group can only stay where it is" {
+  var order = demanded("abc", "ab bc")
+  order.move_part(span(0, 3), 1, 1)
+  expect order.move_part(span(0, 3), 0, each(1, 2)) fails :conflict
+  expect order == demanded("abc", "ab bc")
+}
+
+test "only a part that's there can be moved" {
+  var order = letters("abc")
+  expect order.move_part(span(0, 3), each(-1, 3), 0) fails :no_such_part
+  expect order.move_part(span(0, 3), 0, each(-1, 3)) fails :no_such_part
+}
+
+test "a span has to be a group's, exactly" {
+  var order = if each(true, false) { letters("a") } else { demanded("abcde", "abc bcd") }
+  tried = span(each(Int.min_value(), -1, 0, 1, 2, 3, 4, 5), each(0, 1, 2, 3, 4, 5, Int.max_value()))
+  if order.groups().any(group => group.span == tried) {
+    expect order.reverse(tried) succeeds
+  } else {
+    expect order.reverse(tried) fails :no_such_group
+    expect order.move_part(tried, 0, 1) fails :no_such_group
+  }
+}

@@ -4,11 +4,12 @@
 // A node is a leaf or a group, and each is a cell of `rows` that weighs as much as it has leaves.
 // Nested demands make a tree as deep as it's wide, so nothing here recurses.
 
-part demand
+part demand, rearrange
 
 import big { Nat }
 import ./counting
 import ./layout { Kind, Span }
+import ./refusal { Refusal }
 import ./rows { Id, Row, Rows }
 
 // A reversible group has at least three parts, and a free one at least two, unless it's the root of

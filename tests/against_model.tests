@@ -27,11 +27,23 @@ pub fn expect_agreement(order: Order<Int>, model: Model) {
   }
 }
 
+// Takes one step that's picked at random from those that should be allowed.
+pub fn rearrange(edit order: Order<Int>, edit rng: random.Rng) {
+  group = rng.choice(order.groups()) else return
+  if group.kind == :free and rng.chance(0.5) {
+    order.move_part(group.span, rng.below(group.parts.size), rng.below(group.parts.size))
+  } else {
+    order.reverse(group.span)
+  }
+}
+
 // Two masks are combined so that most sets are small enough to be accepted.
-test "generated demands agree with the model" (masks: List<(u8, u8)>) {
-  var order = Order.new(numbers(6)), model = Model.new(6)
+test "generated demands agree with the model" (masks: List<(u8, u8)>, seed: u64) {
+  var order = Order.new(numbers(6)), model = Model.new(6), rng = random.new(seed)
   for (a, b) in masks {
     demand(edit order, edit model, subset(6, a & ~(b & (b >> 2))))
+    expect_agreement(order, model)
+    rearrange(edit order, edit rng)
     expect_agreement(order, model)
   }
 }

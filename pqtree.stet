@@ -6,6 +6,7 @@
 pub module
 
 import big { Nat }
+import random { Rng }
 import ./core/layout
 import ./core/refusal
 import ./core/tree { Tree }
@@ -94,6 +95,23 @@ pub fn Order.move_part(edit self, group: Span, from: Int, to: Int) fails Refusal
 
   @tree.move_part(group, from, to)
 }
+
+// Adopts this arrangement, which has to list each item once. Fails with `conflict` if it would
+// split an accepted set.
+pub fn Order.arrange(edit self, items: [Item]) fails Refusal {
+  claim if fails { identical(self, old self) }
+
+  @tree.arrange(@leaves_of(items))
+}
+
+// Says whether this is a valid order, which `arrange` would accept.
+pub fn Order.allows(self, items: [Item]) -> Bool {
+  _ = @tree.starts_in(@leaves_of(items)) catch _ { return false }
+  true
+}
+
+// Adopts a valid order at random. Each is equally likely.
+pub fn Order.shuffle(edit self, edit rng: Rng) { @tree.shuffle(edit rng) }
 
 fn Order.leaves_of(self, items: [Item]) -> List<Size> fails Refusal {
   items.map(item => @leaves.get(item) else fail Refusal.unknown_item)

@@ -1,3 +1,5 @@
+import random
+
 // Makes an order with an item for each letter.
 fn letters(text: Str) -> Order<Char> { Order.new(text.char_list()) }
 
@@ -137,4 +139,53 @@ test "a span has to be a group's, exactly" {
     expect order.reverse(tried) fails :no_such_group
     expect order.move_part(tried, 0, 1) fails :no_such_group
   }
+}
+
+test "any valid order can be adopted" {
+  var order = demanded("abcde", "abc bcd")
+  expect order.allows("edcba".char_list())
+  order.arrange("edcba".char_list())
+  expect order.outline() == "(e [d (c b) a])"
+}
+
+test "an order that isn't valid is refused, with the reason" {
+  var order = demanded("abcde", "abc bcd")
+  before = copy order
+  (text, reason) = each(
+    ("abced", Refusal.conflict),
+    ("bcade", Refusal.conflict),
+    ("abcd", Refusal.missing_item),
+    ("", Refusal.missing_item),
+    ("abcdd", Refusal.repeated_item),
+    ("abcdee", Refusal.repeated_item),
+    ("abcdz", Refusal.unknown_item),
+  )
+
+  expect not order.allows(text.char_list())
+  refusal: Refusal? = {
+    order.arrange(text.char_list())
+    none
+  } catch e {
+    e
+  }
+
+  expect refusal == reason and order == before
+}
+
+test "an order of no items, or one, can be rearranged" {
+  text = each("", "a")
+  var order = letters(text), rng = random.new(1)
+  order.arrange(text.char_list())
+  order.shuffle(edit rng)
+  expect spelled(order) == text
+}
+
+test "a shuffle gives each valid order about as often" {
+  var order = demanded("abcde", "abc bcd"), rng = random.new(1), seen = Map<Text, Int>()
+  for _ in 0..4000 {
+    order.shuffle(edit rng)
+    seen.increment(spelled(order))
+  }
+
+  expect seen.size == 8 and seen.all((_, times) => 420 <= times <= 580)
 }

@@ -1,5 +1,11 @@
 // Why a call was refused. A call that's refused has changed nothing.
-pub type Refusal = conflict | unknown_item | repeated_item | no_such_group | no_such_part
+pub type Refusal =
+  | conflict
+  | unknown_item
+  | repeated_item
+  | missing_item
+  | no_such_group
+  | no_such_part
 
 Refusal is Shown {
   fn text(self) -> Text {
@@ -7,6 +13,7 @@ Refusal is Shown {
       :conflict => "no order could do that and meet the accepted demands"
       :unknown_item => "an item isn't in this order"
       :repeated_item => "an item is listed twice"
+      :missing_item => "an item is left out"
       :no_such_group => "no group covers exactly those positions"
       :no_such_part => "the group has no part with that index"
     }

@@ -7,6 +7,7 @@
 part demand, rearrange
 
 import big { Nat }
+import random { Rng }
 import ./counting
 import ./layout { Kind, Span }
 import ./refusal { Refusal }

@@ -2,7 +2,7 @@
 
 import pqtree { Order }
 import random
-import ./model { Model, is_together, numbers, subset }
+import ./model { Model, all_orders, is_together, numbers, subset }
 
 // Makes a demand of both, and expects the same answer.
 pub fn demand(edit order: Order<Int>, edit model: Model, set: [Int]) {
@@ -30,7 +30,9 @@ pub fn expect_agreement(order: Order<Int>, model: Model) {
 // Takes one step that's picked at random from those that should be allowed.
 pub fn rearrange(edit order: Order<Int>, edit rng: random.Rng) {
   group = rng.choice(order.groups()) else return
-  if group.kind == :free and rng.chance(0.5) {
+  if rng.chance(0.2) {
+    order.shuffle(edit rng)
+  } else if group.kind == :free and rng.chance(0.5) {
     order.move_part(group.span, rng.below(group.parts.size), rng.below(group.parts.size))
   } else {
     order.reverse(group.span)
@@ -44,6 +46,22 @@ test "generated demands agree with the model" (masks: List<(u8, u8)>, seed: u64)
     demand(edit order, edit model, subset(6, a & ~(b & (b >> 2))))
     expect_agreement(order, model)
     rearrange(edit order, edit rng)
+    expect_agreement(order, model)
+  }
+}
+
+test "just the valid orders are allowed, and each can be adopted" (masks: List<u8>) {
+  var order = Order.new(numbers(5)), model = Model.new(5)
+  for mask in masks { demand(edit order, edit model, subset(5, mask)) }
+  for items in all_orders(5) {
+    expect order.allows(items) == model.orders.has(items)
+    if model.orders.has(items) {
+      order.arrange(items)
+      expect order.items() == items
+    } else {
+      expect order.arrange(items) fails :conflict
+    }
+
     expect_agreement(order, model)
   }
 }

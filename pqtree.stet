@@ -81,6 +81,13 @@ pub fn Order.outline<Item: Key + Copy + Owned + Shown>(self) -> Text {
   layout.outline(@items().map(item => "{item}"), @groups())
 }
 
+// Returns the first position that any valid order gives an item, or none if it isn't one of the
+// items.
+pub fn Order.earliest(self, item: Item) -> Size? { @tree.earliest(try @leaves.get(item)) }
+
+// Returns the last such position.
+pub fn Order.latest(self, item: Item) -> Size? { @tree.latest(try @leaves.get(item)) }
+
 // Reverses the parts of the group that covers this span. Each part keeps its own order.
 pub fn Order.reverse(edit self, group: Span) fails Refusal {
   claim if fails { identical(self, old self) }

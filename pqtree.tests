@@ -189,3 +189,13 @@ test "a shuffle gives each valid order about as often" {
 
   expect seen.size == 8 and seen.all((_, times) => 420 <= times <= 580)
 }
+
+test "demands narrow an item's earliest and latest place" {
+  order = demanded("abcdef", "abc bcd de")
+  expect order.outline() == "([a (b c) d e] f)"
+  expect order.items().map(item => order.earliest(item)) == [0, 1, 1, 1, 0, 0]
+  expect order.items().map(item => order.latest(item)) == [5, 4, 4, 4, 5, 5]
+  expect order.earliest('z') is none and order.latest('z') is none
+}
+
+expect letters("a").earliest('a') == 0 and letters("a").latest('a') == 0

@@ -4,7 +4,7 @@
 // A node is a leaf or a group, and each is a cell of `rows` that weighs as much as it has leaves.
 // Nested demands make a tree as deep as it's wide, so nothing here recurses.
 
-part demand, rearrange
+part demand, places, rearrange
 
 import big { Nat }
 import random { Rng }
@@ -64,16 +64,7 @@ pub fn Tree.leaf_at(self, position: Size) -> Id {
   node
 }
 
-pub fn Tree.position_of(self, leaf: Id) -> Size {
-  var node = leaf, position: Size = 0
-  while node != @root() {
-    place = @rows.place(node)
-    position += place.offset
-    node = place.owner
-  }
-
-  position
-}
+pub fn Tree.position_of(self, leaf: Id) -> Size { @levels(leaf).sum(level => level.before) }
 
 // Lists every node from left to right, with each group ahead of its parts.
 fn Tree.nodes(self) -> List<Id> {

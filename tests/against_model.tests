@@ -24,6 +24,8 @@ pub fn expect_agreement(order: Order<Int>, model: Model) {
   expect order.count().to_u64() == u64(model.orders.size)
   for position, item in items {
     expect order.get(position) == item and order.position_of(item) == position
+    positions = model.positions(item)
+    expect order.earliest(item) == positions.first() and order.latest(item) == positions.last()
   }
 }
 

@@ -39,3 +39,8 @@ pub fn Model.keep_together(edit self, set: [Int]) -> Bool {
 pub fn subset(size: Int, mask: Int) -> List<Int> {
   numbers(size).filter(item => (mask >> item) & 1 == 1)
 }
+
+// Lists the positions that the valid orders give an item, in rising order.
+pub fn Model.positions(self, item: Int) -> List<Int> {
+  numbers(@orders[0].size).filter(position => @orders.any(order => order[position] == item))
+}

@@ -1,0 +1,14 @@
+test totals {
+  []           => [0]
+  [2, 2, 2]    => [0, 2, 4, 6]
+  [1, 1, 5]    => [0, 1, 2, 5, 6, 7]
+  [3, 0, 2, 3] => [0, 2, 3, 5, 6, 8]
+}
+
+test pick {
+  [], 0              => []
+  [2, 2, 2], 3       => none
+  [2, 2, 2], -2      => none
+  [2, 2, 2], 8       => none
+  [2, 2, 2, 3, 3], 7 => [3, 1, 0]
+}

@@ -88,6 +88,19 @@ pub fn Order.earliest(self, item: Item) -> Size? { @tree.earliest(try @leaves.ge
 // Returns the last such position.
 pub fn Order.latest(self, item: Item) -> Size? { @tree.latest(try @leaves.get(item)) }
 
+// Lists every position that some valid order gives an item, in rising order. There may be gaps
+// between its earliest and its latest.
+pub fn Order.positions(self, item: Item) -> List<Size>? { @tree.positions(try @leaves.get(item)) }
+
+// Adopts a valid order that has the item at this position, and fails with `conflict` if there's
+// none. If sliding the item and its groups past their neighbors gets it there, nothing else moves.
+pub fn Order.move_to(edit self, item: Item, position: Int) fails Refusal {
+  claim if fails { identical(self, old self) }
+
+  leaf = @leaves.get(item) else fail :unknown_item
+  @tree.move_to(leaf, position)
+}
+
 // Reverses the parts of the group that covers this span. Each part keeps its own order.
 pub fn Order.reverse(edit self, group: Span) fails Refusal {
   claim if fails { identical(self, old self) }

@@ -199,3 +199,34 @@ test "demands narrow an item's earliest and latest place" {
 }
 
 expect letters("a").earliest('a') == 0 and letters("a").latest('a') == 0
+
+test "an item's positions may have gaps" {
+  expect demanded("abcdef", "ab cde").positions('f') == [0, 2, 3, 5]
+  expect demanded("abcde", "ab bc cd de").positions('b') == [1, 3]
+  expect letters("a").positions('a') == [0]
+  expect letters("a").positions('z') is none
+}
+
+fn after_move(text: Str, demands: Str, item: Char, position: Int) -> Text {
+  var order = demanded(text, demands)
+  order.move_to(item, position)
+  spelled(order)
+}
+
+test after_move {
+  "a", "", 'a', 0                => "a"
+  "abcde", "", 'b', 3            => "acdbe"
+  "abcde", "", 'e', 1            => "aebcd"
+  "abcde", "ab", 'a', 1          => "bacde"
+  "abcde", "ab", 'a', 3          => "cdbae"
+  "abcde", "ab bc cd de", 'b', 3 => "edcba"
+  "abcdef", "ab cde", 'f', 3     => "cdefab"
+}
+
+test "an item can't be moved to a position that no valid order gives it" {
+  var order = demanded("abcdef", "ab cde")
+  expect order.move_to('f', each(1, 4)) fails :conflict
+  expect order.move_to('f', each(Int.min_value(), -1, 6)) fails :no_such_position
+  expect order.move_to('z', 0) fails :unknown_item
+  expect order == demanded("abcdef", "ab cde")
+}

@@ -29,3 +29,72 @@ pub fn Tree.earliest(self, leaf: Id) -> Size {
 
 // The mirror image of a valid order is valid too.
 pub fn Tree.latest(self, leaf: Id) -> Size { @size - 1 - @earliest(leaf) }
+
+// A choice that puts `size` more leaves ahead of a leaf than it has at its earliest. `node` is a
+// part that goes ahead of it in a free group, or a reversible group that turns its longer side
+// forward.
+type Step { node: Id, size: Size }
+
+// Lists a leaf's steps in the order that it would take them, sliding from left to right. Those that
+// it has taken come first.
+fn Tree.steps(self, leaf: Id) -> List<Step> {
+  var taken = List<Step>(), untaken = List<Step>()
+  for Level { group, part, before, after } in @levels(leaf) {
+    match @group(group).kind {
+      :reversible => {
+        step = Step { node: group, size: (before - after).abs() }
+        if before > after { taken.push(step) } else if before < after { untaken.push(step) }
+      }
+      :free => {
+        parts = @rows.list(@group(group).parts)
+        index = @rows.place(part).index
+        for node in reverse parts[..index] { taken.push(Step { node, size: @rows.weight(node) }) }
+        for node in parts[index + 1..] { untaken.push(Step { node, size: @rows.weight(node) }) }
+      }
+    }
+  }
+
+  taken.reversed() + untaken
+}
+
+pub fn Tree.positions(self, leaf: Id) -> List<Size> {
+  earliest = @earliest(leaf)
+  sums.totals(@steps(leaf).map(step => step.size).sorted()).map(total => earliest + total)
+}
+
+pub fn Tree.move_to(edit self, leaf: Id, position: Int) fails Refusal {
+  claim if fails { identical(self, old self) }
+
+  if not 0 <= position < @size { fail :no_such_position }
+  chosen = choose_steps(@steps(leaf), position - @earliest(leaf)) else fail :conflict
+  for Level { group, part, before, after } in @levels(leaf) {
+    match @group(group).kind {
+      :reversible => if chosen.has(group) != (before > after) { @rows.reverse(@group(group).parts) }
+      :free => {
+        others = @rows.list(@group(group).parts).filter(node => node != part)
+        @reorder(
+          group,
+          others.filter(node => chosen.has(node))
+            + [part]
+            + others.filter(node => not chosen.has(node)),
+        )
+      }
+    }
+  }
+}
+
+// Returns the nodes of some steps that add up to the distance, or none if no steps do.
+fn choose_steps(steps: [Step], distance: Int) -> Set<Id>? {
+  // A plain slide disturbs the other leaves least, so it's tried first.
+  var count: Size = 0, covered = 0
+  while covered < distance and count < steps.size {
+    covered += steps[count].size
+    count += 1
+  }
+
+  if covered == distance { return Set.of(steps[..count].map(step => step.node)) }
+
+  by_size = steps.sorted_by(step => step.size)
+  picked = try sums.pick(by_size.map(step => step.size), distance)
+  Set.of(picked.map(index => by_size[index].node))
+}

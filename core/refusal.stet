@@ -4,6 +4,7 @@ pub type Refusal =
   | unknown_item
   | repeated_item
   | missing_item
+  | no_such_position
   | no_such_group
   | no_such_part
 
@@ -14,6 +15,7 @@ Refusal is Shown {
       :unknown_item => "an item isn't in this order"
       :repeated_item => "an item is listed twice"
       :missing_item => "an item is left out"
+      :no_such_position => "that position is outside the order"
       :no_such_group => "no group covers exactly those positions"
       :no_such_part => "the group has no part with that index"
     }

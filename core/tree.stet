@@ -12,6 +12,7 @@ import ./counting
 import ./layout { Kind, Span }
 import ./refusal { Refusal }
 import ./rows { Id, Row, Rows }
+import ./sums
 
 // A reversible group has at least three parts, and a free one at least two, unless it's the root of
 // a tree that has fewer leaves. So each set of valid orders has one tree, apart from its

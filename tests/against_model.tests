@@ -26,6 +26,7 @@ pub fn expect_agreement(order: Order<Int>, model: Model) {
     expect order.get(position) == item and order.position_of(item) == position
     positions = model.positions(item)
     expect order.earliest(item) == positions.first() and order.latest(item) == positions.last()
+    expect order.positions(item) == positions
   }
 }
 
@@ -66,6 +67,26 @@ test "just the valid orders are allowed, and each can be adopted" (masks: List<u
 
     expect_agreement(order, model)
   }
+}
+
+test "an item moves to just the positions that it can take" (masks: List<u8>) {
+  var order = Order.new(numbers(6)), model = Model.new(6)
+  for mask in masks { demand(edit order, edit model, subset(6, mask)) }
+  for item in 0..6 {
+    positions = model.positions(item)
+    for position in 0..6 {
+      before = order.items()
+      if positions.has(position) {
+        order.move_to(item, position)
+        expect order.get(position) == item and model.orders.has(order.items())
+        if before[position] == item { expect order.items() == before }
+      } else {
+        expect order.move_to(item, position) fails :conflict
+      }
+    }
+  }
+
+  expect_agreement(order, model)
 }
 
 test "the count doesn't depend on the order of the demands" (seed: u64) {

@@ -1,0 +1,128 @@
+// Runs the package on large orders of awkward shapes, checks the answers and prints the times. Its
+// argument is the number of items.
+
+import pqtree { Order, Span }
+import random
+
+fn numbers(size: Int) -> List<Int> { List.filled_by(size, number => number) }
+
+fn shuffled(size: Int, seed: u64) -> List<Int> {
+  var items = numbers(size), rng = random.new(seed)
+  rng.shuffle(edit items)
+  items
+}
+
+fn check(is_right: Bool, what: Str) {
+  if not is_right { panic("wrong: {what}") }
+}
+
+fn timed<E>(what: Str, work: fn() fails E) fails E {
+  start = Clock.monotonic()
+  work()
+  Console.print("{(Clock.monotonic() - start).ms().with_commas().pad_start(7)} ms  {what}")
+}
+
+// Neighbors are demanded in random order, until one long reversible group is left.
+fn chain(size: Int) {
+  var order = Order.new(shuffled(size, 1))
+  timed("demand each pair of neighbors", () => {
+    for item in shuffled(size - 1, 2) { order.keep_together([item, item + 1]) }
+  })
+
+  check(order.count().to_u64() == 2, "a chain has two orders")
+  if order.get(0) != 0 { order.reverse(Span { start: 0, end: size }) }
+  timed("get and position_of each item", () => {
+    for item in shuffled(size, 3) {
+      check(order.get(item) == item and order.position_of(item) == item, "the chain is in order")
+    }
+  })
+
+  timed("earliest and latest of each item", () => {
+    for item in 0..size {
+      check(order.earliest(item) == min(item, size - 1 - item), "the earliest place in a chain")
+      check(order.latest(item) == max(item, size - 1 - item), "the latest place in a chain")
+    }
+  })
+
+  timed("refuse a demand for each item", () => {
+    for item in 2..size {
+      check(not order.can_keep_together([item - 2, item]), "a gap is refused")
+    }
+  })
+}
+
+// Each of the last demands unpacks a pair into the middle of one long reversible group.
+fn splices(size: Int) {
+  var order = Order.new(shuffled(size / 2 * 2, 4))
+  pairs = shuffled(size / 2 - 1, 5)
+  for pair in pairs { order.keep_together(numbers(4).map(nth => 2 * pair + nth)) }
+  timed("splice pairs into a long group", () => {
+    for pair in pairs { order.keep_together([2 * pair + 1, 2 * pair + 2]) }
+  })
+
+  check(order.count().to_u64() == 2, "every pair is settled")
+}
+
+// Sets that each hold the last make a deep tree, which one more demand then flattens.
+fn nest(size: Int) {
+  depth = 2 * size.isqrt()
+  items = numbers(depth + 1)
+  var order = Order.new(shuffled(depth + 1, 6))
+  timed("demand {depth} nested sets", () => {
+    for end in 1..=depth { order.keep_together(items[..end]) }
+  })
+
+  check(order.count().bit_length() == depth + 1, "each level doubles the count")
+  check(order.positions(0) == items, "the innermost item can go anywhere")
+  order.keep_together([0, depth])
+  check(order.count().to_u64() == 2, "the nest is flat")
+}
+
+// Groups of every size from 2 up are the slowest case for finding an item's positions.
+fn uneven_groups(size: Int) {
+  var order = Order.new(numbers(size)), start = 1, width = 2
+  while start + width <= size {
+    order.keep_together(List.filled_by(width, nth => start + nth))
+    start += width
+    width += 1
+  }
+
+  timed("positions among uneven groups", () => {
+    check(order.positions(0)?.size == size, "the loose items fill every gap")
+  })
+
+  timed("move_to among uneven groups", () => order.move_to(0, size / 2 + 1))
+  check(order.get(size / 2 + 1) == 0, "the item has moved")
+}
+
+fn no_demands(size: Int) {
+  var order = Order.new(numbers(size)), rng = random.new(7)
+  timed("count with no demands", () => {
+    twos = size - u64(size).count_ones()
+    check(order.count().trailing_zeros() == twos, "the power of two in a factorial")
+  })
+
+  timed("move_part for each item", () => {
+    for _ in 0..size {
+      order.move_part(Span { start: 0, end: size }, rng.below(size), rng.below(size))
+    }
+  })
+
+  timed("shuffle", () => order.shuffle(edit rng))
+  timed("arrange", () => order.arrange(numbers(size)))
+  check(order.items() == numbers(size), "the arrangement was adopted")
+  timed("outline", () => check(order.outline().starts_with("(0 1 2 "), "the outline"))
+}
+
+fn main() {
+  size = match Env.args() {
+    [] => 100_000
+    [number, ..] => number.to_int() else panic("the argument should be a number of items")
+  }
+
+  chain(size)
+  splices(size)
+  nest(size)
+  uneven_groups(size)
+  no_demands(size)
+}

@@ -23,11 +23,23 @@ pub type Order<Item: Key + Copy + Owned> {
   leaves: Map<Item, Size>,
   tree: Tree,
 }
+  claim @by_leaf.size == @tree.size
+  claim every item, leaf in @leaves { leaf < @by_leaf.size and @by_leaf[leaf] == item }
+  claim every leaf, item in @by_leaf { @leaves.get(item) == leaf }
 
 // Makes an order with no demands, arranged as the items are listed.
 pub fn Order.new(items: [Item]) -> Order<Item> fails Refusal {
+  claim fails == not items.all_distinct(item => item)
+  claim if succeeds { result.size() == items.size }
+  claim if succeeds {
+    every item: Item { result.has(item) == items.has(item) }
+  }
+
   var leaves = Map<Item, Size>()
   for leaf, item in items {
+    invariant every known, at in leaves { at < leaf and items[at] == known }
+    invariant every at in 0..leaf { leaves.get(items[at]) == at }
+
     if leaves.has(item) { fail :repeated_item }
     leaves[item] = leaf
   }
@@ -57,6 +69,8 @@ pub fn Order.items(self) -> List<Item> { @tree.leaves().map(leaf => @by_leaf[lea
 // Fails with `conflict` if no order could meet this demand along with the earlier ones.
 pub fn Order.keep_together(edit self, items: [Item]) fails Refusal {
   claim if fails { identical(self, old self) }
+  claim succeeds == (old self).can_keep_together(items)
+  claim (fails :unknown_item) == items.any(item => not (old self).has(item))
 
   plan = @tree.plan(Set.of(@leaves_of(items))) else fail :conflict
   @tree.tighten(plan)
@@ -120,6 +134,7 @@ pub fn Order.move_part(edit self, group: Span, from: Int, to: Int) fails Refusal
 // split an accepted set.
 pub fn Order.arrange(edit self, items: [Item]) fails Refusal {
   claim if fails { identical(self, old self) }
+  claim succeeds == (old self).allows(items)
 
   @tree.arrange(@leaves_of(items))
 }

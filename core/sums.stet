@@ -28,8 +28,6 @@ pub fn totals(sizes: [Size]) -> List<Size> {
       if table[made] is not none { found.has(made) }
     }
 
-    invariant every i in 1..found.size { found[i - 1] < found[i] }
-
     if needed is not none { found.push(total) }
   }
 
@@ -52,7 +50,6 @@ pub fn pick(sizes: [Size], total: Int) -> List<Size>? {
   while table[rest] is some(needed) and needed > 0 {
     invariant 0 <= rest < table.size and table[rest] is not none
     invariant every index in picked { index < sizes.size and (table[rest] else 0) <= index }
-    invariant every i in 1..picked.size { picked[i] < picked[i - 1] }
     invariant picked.sum(index => sizes.get(index) else 0) + rest == total
 
     picked.push(needed - 1)
@@ -89,12 +86,13 @@ fn fewest_needed(sizes: [Size]) -> List<Size?> {
       can_make(sizes, index, total) == (0 <= total < table.size and table[total] is not none)
     }
 
-    invariant every total in 0..table.size { can_be_traced(sizes, table, total) }
     invariant every total in 0..table.size {
       if table[total] is some(needed) { needed <= index and made.has(total) }
     }
 
     invariant every j in 0..made.size { can_make(sizes, index, made[j]) }
+
+    // The totals up to `old_count` were made without the last size, which was then added to each.
     invariant old_count <= made.size
       and every j in 0..old_count { can_make(sizes, index - 1, made[j]) }
 
@@ -104,21 +102,16 @@ fn fewest_needed(sizes: [Size]) -> List<Size?> {
     spec before = made
     spec table_before = table
     for j in from..old_count {
-      invariant table.size == table_before.size
-        and old_count <= made.size
-        and made[..old_count] == before
       invariant every total in 0..table.size {
         if table_before[total] is not none { table[total] == table_before[total] }
       }
 
-      invariant every total in 0..table.size { can_be_traced(sizes, table, total) }
       invariant every total in 0..table.size {
         if table[total] is some(needed) {
           needed <= index + 1 and made.has(total) and can_make(sizes, index + 1, total)
         }
       }
 
-      invariant every k in 0..made.size { can_make(sizes, index + 1, made[k]) }
       invariant every k in 0..j {
         before[k] + size < table.size and table[before[k] + size] is not none
       }

@@ -107,7 +107,7 @@ pub fn Order.latest(self, item: Item) -> Size? { @tree.latest(try @leaves.get(it
 pub fn Order.positions(self, item: Item) -> List<Size>? { @tree.positions(try @leaves.get(item)) }
 
 // Adopts a valid order that has the item at this position, and fails with `conflict` if there's
-// none. If sliding the item and its groups past their neighbors gets it there, nothing else moves.
+// none. Other items may have to move too, but if it's there already, nothing does.
 pub fn Order.move_to(edit self, item: Item, position: Int) fails Refusal {
   claim if fails { identical(self, old self) }
 

@@ -6,8 +6,8 @@
 
 part of tree
 
-// A part of a group that's full or partial. `hits` counts its demanded leaves.
-type Touch { node: Id, index: Size, hits: Size, is_full: Bool }
+// A part of a group that's full or partial.
+type Touch { node: Id, index: Size, is_full: Bool }
 
 // How to meet a demand. It's only good until the tree next changes.
 //
@@ -23,19 +23,19 @@ pub fn Tree.plan(self, leaves: Set<Id>) -> Plan? {
   // Nodes wait here by size, so a group comes up after all of its parts, and the climb stops at the
   // top however far the root is above it.
   var waiting = Heap.of(leaves.map(leaf => (Size(1), leaf)), (a, b) => a < b)
-  while waiting.pop((a, b) => a < b) is some((size, node)) {
+  while waiting.pop((a, b) => a < b) is some((_, node)) {
     is_top = waiting.is_empty()
-    var hits: Size = 1
+    var is_full = true
     if edit touches.get(node) is some(own) {
       own.sort_by(touch => touch.index)
-      hits = own.sum(touch => touch.hits)
-      if hits < size and not can_gather(@group(node).kind, @part_count(node), own, is_top) {
+      is_full = own.size == @part_count(node) and are_full(own)
+      if not is_full and not can_gather(@group(node).kind, @part_count(node), own, is_top) {
         return none
       }
     }
 
     if is_top {
-      return Plan { top: if hits < size { node } else { none }, touches }
+      return Plan { top: if is_full { none } else { node }, touches }
     }
 
     place = @rows.place(node)
@@ -44,7 +44,7 @@ pub fn Tree.plan(self, leaves: Set<Id>) -> Plan? {
       waiting.push((@rows.weight(place.owner), place.owner), (a, b) => a < b)
     }
 
-    siblings.push(Touch { node, index: place.index, hits, is_full: hits == size })
+    siblings.push(Touch { node, index: place.index, is_full })
   }
 
   Plan { top: none, touches }
@@ -76,102 +76,98 @@ fn is_unbroken(touches: [Touch]) -> Bool {
 
 fn are_full(touches: [Touch]) -> Bool { touches.all(touch => touch.is_full) }
 
-// Leaves the tree with just those of its orders that meet the planned demand.
+// Leaves the tree with just those of its orders that meet the planned demand. It goes by small
+// steps, each of which leaves a whole tree.
 pub fn Tree.tighten(edit self, plan: Plan) {
   top = plan.top else return
-  match @group(top).kind {
-    :free => @tighten_free(top, plan)
-    :reversible => @tighten_reversible(top, plan)
-  }
+  touches = plan.touches_of(top)
+  (left, right) = partial_ends(touches)
+  if @group(top).kind == :free { @gather(top, touches, left, right) }
+  @unpack(right, :start, plan)
+  @unpack(left, :end, plan)
 }
 
 fn Plan.touches_of(self, group: Id) -> [Touch] {
   @touches.get(group) else panic("a partial group has a part that's touched")
 }
 
-// The touched parts become one group, in the place of the first of them.
-fn Tree.tighten_free(edit self, top: Id, plan: Plan) {
-  touches = plan.touches_of(top)
-  (untouched, full) = @pull_out(@group(top).parts, touches)
-  var run = @bundle(full)
-
-  // A partial part goes on the side of the run that it's on now, if that's open.
-  partial = touches.filter(touch => not touch.is_full)
-  for nth, touch in partial {
-    goes_first = nth == 0 and (partial.size == 2 or not touches[0].is_full)
-    pieces = @unpack(touch.node, if goes_first { :end } else { :start }, plan)
-    run = if goes_first { @rows.concat(pieces, run) } else { @rows.concat(run, pieces) }
+// Returns the top's partial parts, which go to the left and the right of its full ones. Each stays
+// on the side that it's on now, if that's open.
+fn partial_ends(touches: [Touch]) -> (Id?, Id?) {
+  first = touches.find_where(touch => not touch.is_full) else return (none, none)
+  second = touches[first + 1..].first_where(touch => not touch.is_full)?.node
+  if first == 0 or second is not none {
+    (touches[first].node, second)
+  } else {
+    (none, touches[first].node)
   }
+}
 
+// Makes one group of the touched parts of a free top, in the place of the first of them. It's
+// reversible if any of them is partial.
+fn Tree.gather(edit self, top: Id, touches: [Touch], left: Id?, right: Id?) {
+  (untouched, full) = @pull_out(top, touches)
+  var run = @bundle(full)
+  if left is some(part) { run = @rows.join(rows.empty, part, run) }
+  if right is some(part) { run = @rows.join(run, part, rows.empty) }
   if untouched.is_empty() {
-    @group(top).kind = :reversible
     @set_parts(top, run)
+    @group(top).kind = :reversible
     return
   }
 
-  if not partial.is_empty() { run = @rows.build([@add_group(:reversible, run)]) }
+  if left is not none or right is not none { run = @rows.build([@add_group(:reversible, run)]) }
   (before, after) = @rows.cut(untouched, touches[0].index)
   @set_parts(top, @rows.concat(@rows.concat(before, run), after))
 }
 
-// The touched parts are in a run already, so only a partial one at either end of it has to change.
-fn Tree.tighten_reversible(edit self, top: Id, plan: Plan) {
-  touches = plan.touches_of(top)
-
-  // The last goes first, since unpacking a part changes the indexes of those after it.
-  for (touch, side) in [(touches[touches.size - 1], Side.start), (touches[0], Side.end)] {
-    if touch.is_full { continue }
-    (before, _, after) = @rows.split(@group(top).parts, touch.index)
-    pieces = @unpack(touch.node, side, plan)
-    @set_parts(top, @rows.concat(@rows.concat(before, pieces), after))
-  }
-}
-
-// Dissolves a partial group below the top, and the chain of partial groups inside it. Returns a row
-// of nodes for a reversible group, where those on the given side are full and the rest untouched.
-fn Tree.unpack(edit self, group: Id, side: Side, plan: Plan) -> Row {
-  var front = rows.empty, back = rows.empty, next: Id? = group
-  while next is some(id) {
-    touches = plan.touches_of(id)
-    Group { kind, parts } = copy @group(id)
-    @vacant.push(id)
-    (before, after) = match kind {
-      :free => @divide_free(parts, touches, side)
-      :reversible => @divide_reversible(parts, touches, side)
+// Dissolves a partial part of a reversible group, and the chain of partial groups inside it, so
+// that their demanded leaves end up on the given side.
+fn Tree.unpack(edit self, part: Id?, side: Side, plan: Plan) {
+  var next = part
+  while next is some(group) {
+    touches = plan.touches_of(group)
+    next = touches.first_where(touch => not touch.is_full)?.node
+    reached: Side? = match @group(group).kind {
+      :reversible => side_reached(@part_count(group), touches)
+      :free => {
+        @line_up(group, touches, next)
+        :start
+      }
     }
 
-    front = @rows.concat(front, before)
-    back = @rows.concat(after, back)
-    next = touches.first_where(touch => not touch.is_full)?.node
+    if reached != side { @flip(group) }
+    @dissolve(group)
   }
-
-  @rows.concat(front, back)
 }
 
-// These two return what goes before and what goes after the partial part, which they leave out.
-fn Tree.divide_free(edit self, parts: Row, touches: [Touch], side: Side) -> (Row, Row) {
-  (untouched, full) = @pull_out(parts, touches)
-  (before, after) = if side == :start { (full, untouched) } else { (untouched, full) }
-  (@bundle(before), @bundle(after))
+// Makes a free group below the top reversible, with its full parts first and its untouched ones
+// last.
+fn Tree.line_up(edit self, group: Id, touches: [Touch], partial: Id?) {
+  (untouched, full) = @pull_out(group, touches)
+  (before, after) = (@bundle(full), @bundle(untouched))
+  @set_parts(
+    group,
+    if partial is some(part) {
+      @rows.join(before, part, after)
+    } else {
+      @rows.concat(before, after)
+    },
+  )
+  @group(group).kind = :reversible
 }
 
-fn Tree.divide_reversible(edit self, parts: Row, touches: [Touch], side: Side) -> (Row, Row) {
-  count = @rows.count(parts)
-  if side_reached(count, touches) != side { @rows.reverse(parts) }
-
-  full_count = touches.count(touch => touch.is_full)
-  if full_count == touches.size {
-    return @rows.cut(parts, if side == :start { full_count } else { count - full_count })
-  }
-
-  partial_index = if side == :start { full_count } else { count - full_count - 1 }
-  (before, _, after) = @rows.split(parts, partial_index)
-  (before, after)
+// Puts a group's parts in its place.
+fn Tree.dissolve(edit self, group: Id) {
+  place = @rows.place(group)
+  (before, _, after) = @rows.split(@group(place.owner).parts, place.index)
+  @set_parts(place.owner, @rows.concat(@rows.concat(before, @group(group).parts), after))
+  @vacant.push(group)
 }
 
 // Sorts a free group's parts into the untouched and the full, each in the order that they had.
-fn Tree.pull_out(edit self, parts: Row, touches: [Touch]) -> (Row, Row) {
-  var untouched = parts
+fn Tree.pull_out(edit self, group: Id, touches: [Touch]) -> (Row, Row) {
+  var untouched = @group(group).parts
   for touch in reverse touches { untouched = @rows.remove(untouched, touch.index).0 }
   (untouched, @rows.build(touches.filter(touch => touch.is_full).map(touch => touch.node)))
 }

@@ -69,7 +69,7 @@ pub fn Tree.move_to(edit self, leaf: Id, position: Int) fails Refusal {
   chosen = choose_steps(@steps(leaf), position - @earliest(leaf)) else fail :conflict
   for Level { group, part, before, after } in @levels(leaf) {
     match @group(group).kind {
-      :reversible => if chosen.has(group) != (before > after) { @rows.reverse(@group(group).parts) }
+      :reversible => if chosen.has(group) != (before > after) { @flip(group) }
       :free => {
         others = @rows.list(@group(group).parts).filter(node => node != part)
         @reorder(

@@ -15,7 +15,7 @@ pub fn Tree.reverse(edit self, span: Span) fails Refusal {
   claim if fails { identical(self, old self) }
 
   group = @group_at(span) else fail :no_such_group
-  @rows.reverse(@group(group).parts)
+  @flip(group)
 }
 
 pub fn Tree.move_part(edit self, span: Span, from: Int, to: Int) fails Refusal {
@@ -69,7 +69,7 @@ pub fn Tree.arrange(edit self, leaves: [Id]) fails Refusal {
 pub fn Tree.shuffle(edit self, edit rng: Rng) {
   for group in @group_ids() {
     match @group(group).kind {
-      :reversible => if rng.below(2) == 1 { @rows.reverse(@group(group).parts) }
+      :reversible => if rng.below(2) == 1 { @flip(group) }
       :free => {
         var parts = @rows.list(@group(group).parts)
         rng.shuffle(edit parts)
@@ -80,3 +80,5 @@ pub fn Tree.shuffle(edit self, edit rng: Rng) {
 }
 
 fn Tree.reorder(edit self, group: Id, parts: [Id]) { @set_parts(group, @rows.build(parts)) }
+
+fn Tree.flip(edit self, group: Id) { @rows.reverse(@group(group).parts) }

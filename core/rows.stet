@@ -5,7 +5,7 @@
 // moves between rows. A method that edits uses up the rows that it's given: only the ones that it
 // returns may be used afterward.
 
-pub type Id = Size
+import ./ids as id_lists { Id }
 
 pub type Row { top: Id? }
 

@@ -9,9 +9,10 @@ part demand, places, rearrange
 import big { Nat }
 import random { Rng }
 import ./counting
+import ./ids { Id }
 import ./layout { Kind, Span }
 import ./refusal { Refusal }
-import ./rows { Id, Row, Rows }
+import ./rows { Row, Rows }
 import ./sums
 
 // A reversible group has at least three parts, and a free one at least two, unless it's the root of

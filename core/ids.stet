@@ -1,0 +1,66 @@
+// Ids, and what proofs need to know about lists of them and their weights.
+
+pub type Id = Size
+
+pub spec fn ids_below(count: Int) -> [Id] {
+  opaque
+
+  require 0 <= count <= (1 << 56) + 1
+  claim result.size == count
+  claim every index, id in result { id == index }
+
+  if count == 0 { [] } else { ids_below(count - 1) + [Id(count - 1)] }
+}
+
+pub spec fn index_in(nodes: [Id], node: Id) -> Int {
+  opaque
+
+  claim if nodes.has(node) { 0 <= result < nodes.size and nodes[result] == node }
+
+  nodes.find_where(other => other == node) else 0
+}
+
+pub spec fn weight_in(weights: [Size], node: Id) -> Size {
+  if node < weights.size { weights[node] } else { 0 }
+}
+
+pub spec fn total_in(weights: [Size], nodes: [Id]) -> Int {
+  nodes.sum(node => weight_in(weights, node))
+}
+
+pub spec fn with_weight(weights: [Size], id: Id, weight: Size) -> [Size] {
+  opaque
+
+  require id <= weights.size
+  claim result.size == max(weights.size, id + 1)
+  claim every node: Id {
+    weight_in(result, node) == if node == id { weight } else { weight_in(weights, node) }
+  }
+
+  if id < weights.size { weights.with_item_at(id, weight) } else { weights + [weight] }
+}
+
+pub proof fn total_is_kept(before: [Size], after: [Size], nodes: [Id]) {
+  require every node in nodes { weight_in(after, node) == weight_in(before, node) }
+  claim total_in(after, nodes) == total_in(before, nodes)
+
+  sum_same(nodes, node => weight_in(after, node), node => weight_in(before, node))
+}
+
+pub proof fn total_of_joined(weights: [Size], a: [Id], b: [Id]) {
+  claim total_in(weights, a + b) == total_in(weights, a) + total_in(weights, b)
+}
+
+pub proof fn total_is_more(weights: [Size], nodes: [Id]) {
+  require every node in nodes { weight_in(weights, node) >= 1 }
+  claim total_in(weights, nodes) >= nodes.size
+  claim every node in nodes {
+    total_in(weights, nodes) >= weight_in(weights, node) + nodes.size - 1
+  }
+
+  if nodes.size > 0 { total_is_more(weights, nodes[..nodes.size - 1]) }
+}
+
+pub proof fn total_of_reversed(weights: [Size], nodes: [Id]) {
+  claim total_in(weights, nodes.reversed()) == total_in(weights, nodes)
+}

@@ -1,0 +1,128 @@
+// Putting a group's parts in another order.
+
+part of shape
+
+pub spec fn Shape.reordered(self, group: Id, parts: [Id]) -> Shape {
+  opaque
+
+  require @has_root()
+
+  claim result.size == @size and result.weights == @weights and result.nodes.size == @nodes.size
+  claim every node: Id {
+    if @at(group).is_live { result.at(node) == @reordered_at(group, parts, node) }
+  }
+
+  Shape { ..self, nodes: ids_below(@nodes.size).map(node => @reordered_at(group, parts, node)) }
+}
+
+pub spec fn Shape.reordered_at(self, group: Id, parts: [Id], node: Id) -> Node {
+  own = @at(node)
+  Node {
+    ..own,
+    parts: if node == group { parts } else { own.parts },
+    index: if @is_part_of(node, group) { index_in(parts, node) } else { own.index },
+  }
+}
+
+// The list has each of the group's parts once.
+pub spec fn Shape.has_parts(self, group: Id, parts: [Id]) -> Bool {
+  parts.size == @at(group).parts.size
+    and parts.all_distinct(part => part)
+    and (every part in parts { @is_part_of(part, group) })
+    and (every part: Id {
+      if @is_part_of(part, group) { parts.has(part) }
+    })
+}
+
+pub proof fn permuted_parts(shape: Shape, group: Id, parts: [Id]) {
+  require shape.is_tree(), shape.is_group(group), is_permutation(parts, shape.at(group).parts)
+  claim shape.has_parts(group, parts)
+
+  permutation_size(parts, shape.at(group).parts)
+  permutation_distinct(parts, shape.at(group).parts, part => part)
+  permutation_has_same_items(parts, shape.at(group).parts)
+}
+
+pub proof fn reordered_is_tree(shape: Shape, group: Id, parts: [Id]) {
+  require shape.is_tree(), shape.is_group(group), is_permutation(parts, shape.at(group).parts)
+
+  spec after = shape.reordered(group, parts)
+  claim after.is_tree()
+  claim every index, part in parts { after.at(part).index == index }
+
+  permuted_parts(shape, group, parts)
+  permutation_sum(parts, shape.at(group).parts, node => weight_in(shape.weights, node))
+  prove after.has_root()
+  prove after.is_linked()
+  prove after.is_weighed()
+  prove after.is_nested()
+}
+
+pub spec fn Placing.with_stretch(self, node: Id, stretch: Stretch) -> Placing {
+  opaque
+
+  claim every other: Id {
+    result.at(other) == if other == node { stretch } else { @at(other) }
+  }
+
+  Placing {
+    stretches: ids_below(min(max(@stretches.size, node + 1), (1 << 56) + 1))
+      .map(other => if other == node { stretch } else { @at(other) }),
+  }
+}
+
+pub spec fn have_same_orders(a: Shape, b: Shape) -> Bool {
+  every order: List<Id> { a.admits(order) == b.admits(order) }
+}
+
+pub proof fn shuffled_has_same_orders(shape: Shape, group: Id, parts: [Id]) {
+  require shape.is_tree(), shape.is_group(group), is_permutation(parts, shape.at(group).parts)
+  require shape.at(group).kind == :free or parts == shape.at(group).parts
+
+  spec after = shape.reordered(group, parts)
+  claim have_same_orders(shape, after)
+
+  reordered_is_tree(shape, group, parts)
+  prove every placing: Placing {
+    if shape.fits(placing) { after.fits(placing) }
+  }
+
+  prove every placing: Placing {
+    if after.fits(placing) { shape.fits(placing) }
+  }
+}
+
+pub spec fn Placing.turned(self, group: Id) -> Placing {
+  @with_stretch(group, Stretch { ..@at(group), is_backward: not @at(group).is_backward })
+}
+
+pub proof fn reversed_has_same_orders(shape: Shape, group: Id) {
+  require shape.is_tree(), shape.is_group(group)
+
+  spec after = shape.reordered(group, shape.at(group).parts.reversed())
+  claim after.is_tree() and have_same_orders(shape, after)
+  claim every part: Id {
+    if shape.is_part_of(part, group) {
+      after.at(part).index == shape.at(group).parts.size - 1 - shape.at(part).index
+    }
+  }
+
+  reordered_is_tree(shape, group, shape.at(group).parts.reversed())
+  prove every part: Id {
+    if shape.is_part_of(part, group) {
+      after.at(part).index == shape.at(group).parts.size - 1 - shape.at(part).index
+    }
+  }
+
+  prove every placing: Placing {
+    every order: List<Id> {
+      if shape.gives(placing, order) { after.gives(placing.turned(group), order) }
+    }
+  }
+
+  prove every placing: Placing {
+    every order: List<Id> {
+      if after.gives(placing, order) { shape.gives(placing.turned(group), order) }
+    }
+  }
+}

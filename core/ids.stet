@@ -64,3 +64,9 @@ pub proof fn total_is_more(weights: [Size], nodes: [Id]) {
 pub proof fn total_of_reversed(weights: [Size], nodes: [Id]) {
   claim total_in(weights, nodes.reversed()) == total_in(weights, nodes)
 }
+
+pub proof fn total_of_prefix(weights: [Size], nodes: [Id], index: Int, end: Int) {
+  require 0 <= index < end <= nodes.size
+  claim total_in(weights, nodes[..index]) >= 0
+  claim total_in(weights, nodes[..index]) + weight_in(weights, nodes[index]) <= total_in(weights, nodes[..end])
+}

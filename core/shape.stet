@@ -1,10 +1,16 @@
 // What a PQ-tree means, for proofs. Nothing here runs.
 
-part proofs/placings, proofs/reorder, proofs/nesting, proofs/narrowing
+part proofs/placings
+part proofs/arrangement
+part proofs/reorder
+part proofs/nesting
+part proofs/narrowing
+part proofs/runs
 
 import ./layout { Kind }
 import ./ids {
-  Id, ids_below, index_in, total_in, total_is_kept, total_is_more, weight_in, with_weight,
+  Id, ids_below, index_in, total_in, total_is_kept, total_is_more, total_of_prefix, weight_in,
+  with_weight,
 }
 
 // `leaves` has the leaves that are under a node. `index` is its place among its owner's parts.

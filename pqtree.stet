@@ -23,7 +23,7 @@ pub type Order<Item: Key + Copy + Owned> {
   leaves: Map<Item, Size>,
   tree: Tree,
 }
-  claim @by_leaf.size == @tree.size
+  claim @tree.is_valid() and @by_leaf.size == @tree.size
   claim every item, leaf in @leaves { leaf < @by_leaf.size and @by_leaf[leaf] == item }
   claim every leaf, item in @by_leaf { @leaves.get(item) == leaf }
 
@@ -72,14 +72,14 @@ pub fn Order.keep_together(edit self, items: [Item]) fails Refusal {
   claim succeeds == (old self).can_keep_together(items)
   claim (fails :unknown_item) == items.any(item => not (old self).has(item))
 
-  plan = @tree.plan(Set.of(@leaves_of(items))) else fail :conflict
+  plan = @tree.plan(@leaves_of(items)) else fail :conflict
   @tree.tighten(plan)
 }
 
 // Says whether `keep_together` would accept these items.
 pub fn Order.can_keep_together(self, items: [Item]) -> Bool {
   leaves = @leaves_of(items) catch _ { return false }
-  @tree.plan(Set.of(leaves)) is not none
+  @tree.plan(leaves) is not none
 }
 
 // Counts the valid orders. An order and its mirror image count as two.
@@ -149,5 +149,9 @@ pub fn Order.allows(self, items: [Item]) -> Bool {
 pub fn Order.shuffle(edit self, edit rng: Rng) { @tree.shuffle(edit rng) }
 
 fn Order.leaves_of(self, items: [Item]) -> List<Size> fails Refusal {
+  claim if succeeds {
+    every leaf in result { leaf < @tree.size }
+  }
+
   items.map(item => @leaves.get(item) else fail Refusal.unknown_item)
 }

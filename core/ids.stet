@@ -68,5 +68,25 @@ pub proof fn total_of_reversed(weights: [Size], nodes: [Id]) {
 pub proof fn total_of_prefix(weights: [Size], nodes: [Id], index: Int, end: Int) {
   require 0 <= index < end <= nodes.size
   claim total_in(weights, nodes[..index]) >= 0
-  claim total_in(weights, nodes[..index]) + weight_in(weights, nodes[index]) <= total_in(weights, nodes[..end])
+  claim total_in(weights, nodes[..index]) + weight_in(weights, nodes[index])
+    <= total_in(weights, nodes[..end])
+}
+
+pub spec fn listed(id: Id?) -> [Id] {
+  if id is some(one) { [one] } else { [] }
+}
+
+// Ids with the same key keep their order.
+pub spec fn sorted_ids(ids: [Id], key: fn(Id) -> Int) -> [Id] {
+  opaque
+
+  claim is_permutation(result, ids)
+  claim every j in 0..result.size {
+    every i in 0..j { key(result[i]) <= key(result[j]) }
+  }
+
+  if ids.size == 0 { return [] }
+  (rest, last) = (sorted_ids(ids[..ids.size - 1], key), ids[ids.size - 1])
+  at = rest.find_where(id => key(id) > key(last)) else rest.size
+  rest[..at] + [last] + rest[at..]
 }

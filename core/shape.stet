@@ -5,12 +5,12 @@ part proofs/arrangement
 part proofs/reorder
 part proofs/nesting
 part proofs/narrowing
-part proofs/runs
+part proofs/runs, proofs/gathering, proofs/tiling
 
 import ./layout { Kind }
 import ./ids {
-  Id, ids_below, index_in, total_in, total_is_kept, total_is_more, total_of_prefix, weight_in,
-  with_weight,
+  Id, ids_below, index_in, listed, sorted_ids, total_in, total_is_kept, total_is_more,
+  total_of_prefix, weight_in, with_weight,
 }
 
 // `leaves` has the leaves that are under a node. `index` is its place among its owner's parts.

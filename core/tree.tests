@@ -4,7 +4,7 @@ test "dissolved groups are reused, and the rest have enough parts" (seed: u64) {
   var rng = random.new(seed), tree = Tree.new(30)
   for _ in 0..60 {
     tree.shuffle(edit rng)
-    stretch = Set.of(tree.leaves()[rng.below(30)..].first_items(rng.between(2, 8)))
+    stretch = copy tree.leaves()[rng.below(30)..].first_items(rng.between(2, 8))
     tree.tighten(tree.plan(stretch) else panic("a stretch of a valid order can stay together"))
 
     live = tree.group_ids()

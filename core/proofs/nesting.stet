@@ -10,6 +10,7 @@ pub spec fn Shape.wrapped(self, group: Id, from: Int, to: Int, id: Id) -> Shape 
   claim result.size == @size and result.nodes.size == max(@nodes.size, id + 1)
   claim result.weights
     == with_weight(@weights, id, Size(total_in(@weights, @at(group).parts[from..to])))
+  claim every node: Id { node == id or result.weight(node) == @weight(node) }
   claim every node: Id { result.at(node) == @wrapped_at(group, from, to, id, node) }
 
   Shape {

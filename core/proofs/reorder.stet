@@ -126,3 +126,65 @@ pub proof fn reversed_has_same_orders(shape: Shape, group: Id) {
     }
   }
 }
+
+pub spec fn Shape.can_reorder(self, group: Id, parts: [Id]) -> Bool {
+  @is_group(group)
+    and (parts == @at(group).parts
+      or parts == @at(group).parts.reversed()
+      or @at(group).kind == :free and is_permutation(parts, @at(group).parts))
+}
+
+pub spec fn Shape.is_reordering_of(self, before: Shape, group: Id, parts: [Id]) -> Bool {
+  @is_change_of(before, group)
+    and have_same_orders(before, self)
+    and @weights == before.weights
+    and @at(group).parts == parts
+    and @at(group).kind == before.at(group).kind
+    and every node: Id {
+      @at(node).is_live == before.at(node).is_live and @at(node).owner == before.at(node).owner
+    }
+}
+
+pub proof fn reordering_keeps_orders(shape: Shape, group: Id, parts: [Id]) {
+  require shape.is_tree(), shape.can_reorder(group, parts)
+
+  spec after = shape.reordered(group, parts)
+  claim after.is_tree() and after.is_reordering_of(shape, group, parts)
+
+  reordered_is_tree(shape, group, parts)
+  if parts == shape.at(group).parts.reversed() {
+    reversed_has_same_orders(shape, group)
+  } else {
+    shuffled_has_same_orders(shape, group, parts)
+  }
+}
+
+pub proof fn listed_parts(shape: Shape, group: Id, parts: [Id]) {
+  require shape.is_tree(), shape.is_group(group), parts.all_distinct(part => part)
+  require every part: Id { parts.has(part) == shape.is_part_of(part, group) }
+  claim is_permutation(parts, shape.at(group).parts)
+
+  prove shape.at(group).parts.all_distinct(part => part)
+  prove every part in parts + shape.at(group).parts {
+    parts.count_of(part) == 1 and shape.at(group).parts.count_of(part) == 1
+  } by {
+    counted_once(parts, part)
+    counted_once(shape.at(group).parts, part)
+  }
+}
+
+pub proof fn counted_once(nodes: [Id], node: Id) {
+  require nodes.all_distinct(other => other)
+  claim nodes.count_of(node) == if nodes.has(node) { 1 } else { 0 }
+
+  if nodes.size > 0 { counted_once(nodes[..nodes.size - 1], node) }
+}
+
+// Only the order of groups' parts may differ.
+pub spec fn Shape.has_nodes_of(self, before: Shape) -> Bool {
+  @size == before.size and @weights == before.weights and every node: Id {
+    (now, was) = (@at(node), before.at(node))
+    now.is_live == was.is_live
+      and (not was.is_live or now.owner == was.owner and now.kind == was.kind)
+  }
+}

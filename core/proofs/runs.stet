@@ -339,9 +339,9 @@ pub spec fn Shape.is_change_of(self, before: Shape, group: Id) -> Bool {
   }
 }
 
-pub spec fn Shape.adds_no_partial(self, before: Shape, set: [Id], except: Id?) -> Bool {
+pub spec fn Shape.adds_no_partial(self, before: Shape, set: [Id]) -> Bool {
   every node: Id {
-    if @at(node).is_live and @is_partial(node, set) { before.at(node).is_live or except == node }
+    if @at(node).is_live and @is_partial(node, set) { before.at(node).is_live }
   }
 }
 

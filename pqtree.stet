@@ -5,10 +5,14 @@
 
 pub module
 
+part core/proofs/items
+
 import big { Nat }
 import random { Rng }
+import ./core/ids { Id, ids_below }
 import ./core/layout
 import ./core/refusal
+import ./core/shape { Shape, is_order_of, is_together }
 import ./core/tree { Tree }
 
 pub type Group = layout.Group
@@ -22,15 +26,46 @@ pub type Order<Item: Key + Copy + Owned> {
   by_leaf: List<Item>,
   leaves: Map<Item, Size>,
   tree: Tree,
+  pub readonly accepted: ProofOnly<List<List<Item>>>,
 }
   claim @tree.is_valid() and @by_leaf.size == @tree.size
   claim every item, leaf in @leaves { leaf < @by_leaf.size and @by_leaf[leaf] == item }
   claim every leaf, item in @by_leaf { @leaves.get(item) == leaf }
+  // The tree allows just the orders that meet the accepted demands.
+  claim is_tree_of(@tree.shape, @by_leaf, @accepted)
+  // Nothing changes which items there are, and only a demand changes which orders are valid.
+  claim every pub method { @by_leaf == old @by_leaf }
+  claim every pub method except [keep_together] { @accepted == old @accepted }
+
+Order<Item: Key + Copy + Owned> is Equal {
+  fn equals(self, other: Order<Item>) -> Bool { @by_leaf == other.by_leaf and @tree == other.tree }
+}
+
+// Whether the list has each of the items once, and nothing else.
+pub spec fn Order.is_listed_by(self, order: [Item]) -> Bool {
+  order.size == @by_leaf.size
+    and order.all_distinct(item => item)
+    and every item in order { @by_leaf.has(item) }
+}
+
+// Whether this is a valid order, in the spec's words and with no tree.
+pub spec fn Order.is_valid(self, order: [Item]) -> Bool {
+  @is_listed_by(order) and every set in @accepted { is_together(order, set) }
+}
+
+// Whether some valid order has these items side by side.
+pub spec fn Order.could_keep(self, set: [Item]) -> Bool {
+  any order: List<Item> { @is_valid(order) and is_together(order, set) }
+}
+
+// The current arrangement, which `items`, `get` and `position_of` all read.
+pub spec fn Order.arrangement(self) -> [Item] { named(@by_leaf, @tree.shape.arrangement()) }
 
 // Makes an order with no demands, arranged as the items are listed.
 pub fn Order.new(items: [Item]) -> Order<Item> fails Refusal {
   claim fails == not items.all_distinct(item => item)
   claim if succeeds { result.size() == items.size }
+  claim if succeeds { result.arrangement() == items and result.accepted.size == 0 }
   claim if succeeds {
     every item: Item { result.has(item) == items.has(item) }
   }
@@ -44,7 +79,7 @@ pub fn Order.new(items: [Item]) -> Order<Item> fails Refusal {
     leaves[item] = leaf
   }
 
-  Order { by_leaf: copy items, leaves, tree: Tree.new(items.size) }
+  Order { by_leaf: copy items, leaves, tree: Tree.new(items.size), accepted: proof_only([]) }
 }
 
 pub fn Order.size(self) -> Size { @tree.size }
@@ -53,32 +88,63 @@ pub fn Order.has(self, item: Item) -> Bool { @leaves.has(item) }
 
 // Returns the item at this position of the current arrangement, or none if it's out of range.
 pub fn Order.get(self, position: Int) -> read Item? {
+  claim result == @arrangement().get(position)
+
+  proof arrangement_is_valid(self)
   if not 0 <= position < @size() { return none }
   @by_leaf[@tree.leaf_at(position)]
 }
 
 // Returns an item's position in the current arrangement, or none if it isn't one of the items.
-pub fn Order.position_of(self, item: Item) -> Size? { @tree.position_of(try @leaves.get(item)) }
+pub fn Order.position_of(self, item: Item) -> Size? {
+  claim result == @arrangement().find(item)
+
+  proof arrangement_is_valid(self)
+  @tree.position_of(try @leaves.get(item))
+}
 
 // Returns the current arrangement.
-pub fn Order.items(self) -> List<Item> { @tree.leaves().map(leaf => @by_leaf[leaf]) }
+pub fn Order.items(self) -> List<Item> {
+  claim result == @arrangement()
+
+  // Every accepted set is side by side in it, and each item is there once.
+  claim @is_valid(result)
+
+  proof arrangement_is_valid(self)
+  @tree.leaves().map(leaf => @by_leaf[leaf])
+}
 
 // Demands that these items stay side by side, in any order among themselves. An item that's listed
 // twice counts once. If they're side by side already, nothing moves.
 //
 // Fails with `conflict` if no order could meet this demand along with the earlier ones.
 pub fn Order.keep_together(edit self, items: [Item]) fails Refusal {
+  spec are_known = items.all(item => (old self).has(item))
   claim if fails { identical(self, old self) }
   claim succeeds == (old self).can_keep_together(items)
-  claim (fails :unknown_item) == items.any(item => not (old self).has(item))
+  claim (fails :unknown_item) == not are_known
 
-  plan = @tree.plan(@leaves_of(items)) else fail :conflict
+  // A demand is refused just if no order could meet it along with the earlier ones.
+  claim succeeds == (are_known and (old self).could_keep(items))
+  claim (fails :conflict) == (are_known and not (old self).could_keep(items))
+  claim if succeeds { @accepted == old @accepted + [items] }
+
+  leaves = @leaves_of(items)
+  proof demand_is_possible(self, leaves)
+  plan = @tree.plan(leaves) else fail :conflict
+  spec before = @tree.shape
   @tree.tighten(plan)
+  proof demand_is_accepted(before, @tree.shape, @by_leaf, @accepted, leaves)
+  @accepted = proof_only(@accepted + [items])
 }
 
 // Says whether `keep_together` would accept these items.
 pub fn Order.can_keep_together(self, items: [Item]) -> Bool {
+  // The claims of `keep_together` show that it only says yes to those.
+  claim if items.all(item => @has(item)) and @could_keep(items) { result }
+
   leaves = @leaves_of(items) catch _ { return false }
+  proof demand_is_possible(self, leaves)
   @tree.plan(leaves) is not none
 }
 
@@ -136,12 +202,23 @@ pub fn Order.arrange(edit self, items: [Item]) fails Refusal {
   claim if fails { identical(self, old self) }
   claim succeeds == (old self).allows(items)
 
-  @tree.arrange(@leaves_of(items))
+  // Every valid order can be reached, and no other.
+  claim succeeds == (old self).is_valid(items)
+  claim if succeeds { @arrangement() == items }
+  claim (fails :conflict) == ((old self).is_listed_by(items) and not (old self).is_valid(items))
+
+  leaves = @leaves_of(items)
+  proof valid_is_admitted(self, leaves)
+  @tree.arrange(leaves)
 }
 
 // Says whether this is a valid order, which `arrange` would accept.
 pub fn Order.allows(self, items: [Item]) -> Bool {
-  _ = @tree.starts_in(@leaves_of(items)) catch _ { return false }
+  claim result == @is_valid(items)
+
+  leaves = @leaves_of(items) catch _ { return false }
+  proof valid_is_admitted(self, leaves)
+  _ = @tree.starts_in(leaves) catch _ { return false }
   true
 }
 
@@ -149,6 +226,12 @@ pub fn Order.allows(self, items: [Item]) -> Bool {
 pub fn Order.shuffle(edit self, edit rng: Rng) { @tree.shuffle(edit rng) }
 
 fn Order.leaves_of(self, items: [Item]) -> List<Size> fails Refusal {
+  claim if succeeds {
+    are_leaves(@by_leaf, result) and named(@by_leaf, result) == items
+  }
+
+  claim succeeds == items.all(item => @has(item))
+  claim if fails { fails :unknown_item }
   claim if succeeds {
     every leaf in result { leaf < @tree.size }
   }

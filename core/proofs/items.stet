@@ -1,0 +1,130 @@
+// Turns what's proved about the tree's leaves into the same about the user's items.
+
+part of pqtree
+
+pub spec fn are_leaves<T: Exact>(by_leaf: [T], leaves: [Id]) -> Bool {
+  every leaf in leaves { leaf < by_leaf.size }
+}
+
+// The items that these leaves stand for.
+pub spec fn named<T: Exact>(by_leaf: [T], leaves: [Id]) -> [T] {
+  opaque
+
+  claim if are_leaves(by_leaf, leaves) {
+    result.size == leaves.size
+      and every index, item in result { identical(item, by_leaf[leaves[index]]) }
+  }
+
+  if are_leaves(by_leaf, leaves) { leaves.map(leaf => by_leaf[leaf]) } else { [] }
+}
+
+spec fn numbered<T: Exact>(by_leaf: [T], items: [T]) -> [Id] {
+  opaque
+
+  require by_leaf.size <= 1 << 56
+  claim if every item in items { by_leaf.has(item) } {
+    are_leaves(by_leaf, result) and named(by_leaf, result) == items
+  }
+
+  items.map(item => Id(by_leaf.find_where(other => other == item) else 0))
+}
+
+spec fn is_tree_of<T: Exact>(tree: Shape, by_leaf: [T], accepted: [List<T>]) -> Bool {
+  every order: List<Id> {
+    tree.admits(order)
+      == (is_order_of(order, tree.size)
+        and every set in accepted { is_together(named(by_leaf, order), set) })
+  }
+}
+
+proof fn naming_keeps_together<T: Exact>(by_leaf: [T], order: [Id], set: [Id]) {
+  require by_leaf.all_distinct(item => item), are_leaves(by_leaf, order), are_leaves(by_leaf, set)
+  claim is_together(named(by_leaf, order), named(by_leaf, set)) == is_together(order, set)
+
+  prove every position, leaf in order {
+    named(by_leaf, set).has(named(by_leaf, order)[position]) == set.has(leaf)
+  }
+}
+
+proof fn valid_is_admitted<Item: Key + Copy + Owned>(order: Order<Item>, leaves: [Id]) {
+  require are_leaves(order.by_leaf, leaves)
+
+  spec items = named(order.by_leaf, leaves)
+  claim order.is_listed_by(items) == is_order_of(leaves, order.tree.size)
+  claim order.is_valid(items) == order.tree.shape.admits(leaves)
+
+  prove order.by_leaf.all_distinct(item => item)
+  prove order.is_listed_by(items) == is_order_of(leaves, order.tree.size)
+  shape.admitted_is_order(order.tree.shape, leaves)
+}
+
+proof fn arrangement_is_valid<Item: Key + Copy + Owned>(order: Order<Item>) {
+  spec (tree, items) = (order.tree.shape, order.arrangement())
+  claim order.is_valid(items)
+  claim every position, item in items {
+    tree.arrangement()[position] < tree.size and item == order.by_leaf[tree.arrangement()[position]]
+  }
+
+  claim every leaf, item in order.by_leaf {
+    0 <= tree.start(leaf) < items.size and items[tree.start(leaf)] == item
+  }
+
+  shape.arrangement_is_valid(tree)
+  valid_is_admitted(order, tree.arrangement())
+}
+
+proof fn demand_is_possible<Item: Key + Copy + Owned>(order: Order<Item>, set: [Id]) {
+  require are_leaves(order.by_leaf, set)
+
+  spec (tree, items) = (order.tree.shape, named(order.by_leaf, set))
+  claim order.could_keep(items) == not tree.rules_out(set)
+
+  prove order.by_leaf.all_distinct(item => item)
+  prove every leaves: List<Id> {
+    if tree.admits(leaves) and is_together(leaves, set) { order.could_keep(items) }
+  } by {
+    shape.admitted_is_order(tree, leaves)
+    valid_is_admitted(order, leaves)
+    naming_keeps_together(order.by_leaf, leaves, set)
+  }
+
+  prove every other: List<Item> {
+    if order.is_valid(other) and is_together(other, items) { not tree.rules_out(set) }
+  } by {
+    leaves = numbered(order.by_leaf, other)
+    valid_is_admitted(order, leaves)
+    naming_keeps_together(order.by_leaf, leaves, set)
+  }
+}
+
+proof fn demand_is_accepted<T: Exact>(
+  before: Shape,
+  after: Shape,
+  by_leaf: [T],
+  accepted: [List<T>],
+  set: [Id],
+) {
+  require is_tree_of(before, by_leaf, accepted),
+    by_leaf.all_distinct(item => item),
+    are_leaves(by_leaf, set)
+  require before.size == by_leaf.size,
+    after.size == before.size,
+    shape.narrows(before, after, set),
+    after.meets(set)
+  require after.is_tree()
+  claim is_tree_of(after, by_leaf, accepted + [named(by_leaf, set)]) and not before.rules_out(set)
+
+  prove every order: List<Id> {
+    after.admits(order) == (before.admits(order) and is_together(order, set))
+  }
+
+  prove every order: List<Id> {
+    if is_order_of(order, before.size) {
+      is_together(named(by_leaf, order), named(by_leaf, set)) == is_together(order, set)
+    }
+  } by {
+    naming_keeps_together(by_leaf, order, set)
+  }
+
+  shape.arrangement_is_valid(after)
+}

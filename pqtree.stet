@@ -58,6 +58,13 @@ pub spec fn Order.could_keep(self, set: [Item]) -> Bool {
   any order: List<Item> { @is_valid(order) and is_together(order, set) }
 }
 
+// Whether some valid order has the item at this position.
+pub spec fn Order.can_be_at(self, item: Item, position: Int) -> Bool {
+  any order: List<Item> {
+    @is_valid(order) and 0 <= position < order.size and order[position] == item
+  }
+}
+
 // The current arrangement, which `items`, `get` and `position_of` all read.
 pub spec fn Order.arrangement(self) -> [Item] { named(@by_leaf, @tree.shape.arrangement()) }
 
@@ -163,22 +170,60 @@ pub fn Order.outline<Item: Key + Copy + Owned + Shown>(self) -> Text {
 
 // Returns the first position that any valid order gives an item, or none if it isn't one of the
 // items.
-pub fn Order.earliest(self, item: Item) -> Size? { @tree.earliest(try @leaves.get(item)) }
+pub fn Order.earliest(self, item: Item) -> Size? {
+  claim (result is not none) == @has(item)
+  claim if result is some(first) {
+    @can_be_at(item, first) and every position: Int {
+      if @can_be_at(item, position) { first <= position }
+    }
+  }
+
+  leaf = try @leaves.get(item)
+  proof places_are_known(self, leaf)
+  @tree.earliest(leaf)
+}
 
 // Returns the last such position.
-pub fn Order.latest(self, item: Item) -> Size? { @tree.latest(try @leaves.get(item)) }
+pub fn Order.latest(self, item: Item) -> Size? {
+  claim (result is not none) == @has(item)
+  claim if result is some(last) {
+    @can_be_at(item, last) and every position: Int {
+      if @can_be_at(item, position) { position <= last }
+    }
+  }
+
+  leaf = try @leaves.get(item)
+  proof places_are_known(self, leaf)
+  @tree.latest(leaf)
+}
 
 // Lists every position that some valid order gives an item, in rising order. There may be gaps
 // between its earliest and its latest.
-pub fn Order.positions(self, item: Item) -> List<Size>? { @tree.positions(try @leaves.get(item)) }
+pub fn Order.positions(self, item: Item) -> List<Size>? {
+  claim (result is not none) == @has(item)
+  claim if result is some(positions) {
+    (every position: Size { positions.has(position) == @can_be_at(item, position) })
+      and every i in 1..positions.size { positions[i - 1] < positions[i] }
+  }
+
+  leaf = try @leaves.get(item)
+  proof places_are_known(self, leaf)
+  @tree.positions(leaf)
+}
 
 // Adopts a valid order that has the item at this position, and fails with `conflict` if there's
 // none. Other items may have to move too, but if it's there already, nothing does.
 pub fn Order.move_to(edit self, item: Item, position: Int) fails Refusal {
   claim if fails { identical(self, old self) }
+  claim succeeds == (old self).can_be_at(item, position)
+  claim if succeeds { @arrangement().get(position) == item }
+  claim (fails :conflict)
+    == (@has(item) and 0 <= position < @size() and not (old self).can_be_at(item, position))
 
   leaf = @leaves.get(item) else fail :unknown_item
+  proof places_are_known(self, leaf)
   @tree.move_to(leaf, position)
+  proof arrangement_is_valid(self)
 }
 
 // Reverses the parts of the group that covers this span. Each part keeps its own order.

@@ -90,3 +90,11 @@ pub spec fn sorted_ids(ids: [Id], key: fn(Id) -> Int) -> [Id] {
   at = rest.find_where(id => key(id) > key(last)) else rest.size
   rest[..at] + [last] + rest[at..]
 }
+
+pub spec fn members(set: Set<Id>) -> [Id] {
+  opaque
+
+  claim every id: Id { result.has(id) == set.has(id) }
+
+  set.items().map(entry => entry.key)
+}

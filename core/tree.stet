@@ -4,12 +4,12 @@
 // A node is a leaf or a group, and each is a cell of `rows` that weighs as much as it has leaves.
 // Nested demands make a tree as deep as it's wide, so nothing here recurses.
 
-part demand, places, rearrange, proofs/touches, proofs/climb, proofs/plans
+part demand, places, rearrange, proofs/touches, proofs/climb, proofs/plans, proofs/steps
 
 import big { Nat }
 import random { Rng }
 import ./counting
-import ./ids { Id, listed, ids_below, total_in, total_is_more, total_of_prefix, weight_in }
+import ./ids { Id, listed, members, ids_below, total_in, total_is_more, total_of_prefix, weight_in }
 import ./layout { Kind, Span }
 import ./refusal { Refusal }
 import ./rows { Row, Rows }

@@ -128,3 +128,42 @@ proof fn demand_is_accepted<T: Exact>(
 
   shape.arrangement_is_valid(after)
 }
+
+proof fn places_are_known<Item: Key + Copy + Owned>(order: Order<Item>, leaf: Id) {
+  require leaf < order.by_leaf.size
+
+  spec (tree, item) = (order.tree.shape, order.by_leaf[leaf])
+  spec (first, last) = (tree.reach(leaf, []), tree.size - 1 - tree.reach(leaf, []))
+  claim every position: Int {
+    order.can_be_at(item, position) == tree.can_be_at(leaf, position)
+  }
+
+  claim order.can_be_at(item, first) and order.can_be_at(item, last)
+  claim every position: Int {
+    if order.can_be_at(item, position) { 0 <= first <= position <= last < tree.size }
+  }
+
+  prove order.by_leaf.all_distinct(other => other)
+  prove every leaves: List<Id> {
+    every position, other in leaves {
+      if tree.admits(leaves) and other == leaf { order.can_be_at(item, position) }
+    }
+  } by {
+    shape.admitted_is_order(tree, leaves)
+    valid_is_admitted(order, leaves)
+    prove named(order.by_leaf, leaves)[position] == item
+  }
+
+  prove every items: List<Item> {
+    every position, other in items {
+      if order.is_valid(items) and other == item { tree.can_be_at(leaf, position) }
+    }
+  } by {
+    leaves = numbered(order.by_leaf, items)
+    valid_is_admitted(order, leaves)
+    prove leaves[position] == leaf
+  }
+
+  shape.first_and_last_places(tree, leaf)
+  shape.reach_is_bounded(tree, leaf, [])
+}

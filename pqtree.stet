@@ -65,6 +65,22 @@ pub spec fn Order.can_be_at(self, item: Item, position: Int) -> Bool {
   }
 }
 
+pub spec data Orders<Item> { all: List<List<Item>> }
+
+// The list has each valid order once, and nothing else.
+pub spec fn Order.has_orders(self, orders: [List<Item>]) -> Bool {
+  orders.all_distinct(order => order)
+    and (every order in orders { @is_valid(order) })
+    and every order: List<Item> {
+      if @is_valid(order) { orders.has(order) }
+    }
+}
+
+// Whether there are exactly this many valid orders.
+pub spec fn Order.has_count(self, count: Int) -> Bool {
+  any orders: Orders<Item> { @has_orders(orders.all) and orders.all.size == count }
+}
+
 // The current arrangement, which `items`, `get` and `position_of` all read.
 pub spec fn Order.arrangement(self) -> [Item] { named(@by_leaf, @tree.shape.arrangement()) }
 
@@ -156,7 +172,24 @@ pub fn Order.can_keep_together(self, items: [Item]) -> Bool {
 }
 
 // Counts the valid orders. An order and its mirror image count as two.
-pub fn Order.count(self) -> Nat { @tree.order_count() }
+pub fn Order.count(self) -> Nat {
+  claim @has_count(result.value())
+
+  count = @tree.order_count()
+  proof count_is_known(self, count.value())
+  count
+}
+
+// The count depends only on which items there are and which sets were accepted, and not on the
+// order that either came in.
+pub proof fn count_ignores_history<Item: Key + Copy + Owned>(a: Order<Item>, b: Order<Item>) {
+  require a.is_listed_by(b.arrangement())
+  require (every set in a.accepted { b.accepted.has(set) }),
+    every set in b.accepted { a.accepted.has(set) }
+  claim a.count().value() == b.count().value()
+
+  counts_agree(a, b, a.count().value(), b.count().value())
+}
 
 // Lists the groups of the current arrangement from left to right, with each ahead of those inside
 // it. The first covers all the items, unless there are fewer than two, which make no group.

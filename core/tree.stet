@@ -250,16 +250,33 @@ pub fn Tree.leaves(self) -> List<Id> {
 // Each group is arranged independently of the others, and no two choices give the same order.
 pub fn Tree.order_count(self) -> Nat {
   proved require @is_valid()
+  claim @shape.has_count(result.value())
 
   var factors = List<Size>()
-  for group in @group_ids() {
-    match @group(group).kind {
-      :free => for factor in 2..=@part_count(group) { factors.push(factor) }
-      :reversible => factors.push(2)
-    }
+  groups = @group_ids()
+  for done, group in groups {
+    invariant counting.plain_product(factors) == @shape.variant_count(groups[..done])
+
+    @add_factors(group, edit factors)
   }
 
+  proof shape.variants_count_orders(@shape, groups)
   counting.product(factors)
+}
+
+// Adds numbers whose product is how many ways a group can order its parts.
+fn Tree.add_factors(self, group: Id, edit factors: List<Size>) {
+  proved require @is_valid(), @shape.is_group(group)
+  spec before = counting.plain_product(old factors)
+  claim counting.plain_product(factors) == before * @shape.row_count(group)
+
+  // A reversible group has as many as two parts do.
+  count = @part_count(group)
+  for done in 1..if @group(group).kind == :free { count } else { min(count, 2) } {
+    invariant counting.plain_product(factors) == before * shape.factorial(done)
+
+    factors.push(done + 1)
+  }
 }
 
 // Lists the groups from left to right, with each ahead of those inside it.

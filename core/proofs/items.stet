@@ -167,3 +167,82 @@ proof fn places_are_known<Item: Key + Copy + Owned>(order: Order<Item>, leaf: Id
   shape.first_and_last_places(tree, leaf)
   shape.reach_is_bounded(tree, leaf, [])
 }
+
+proof fn count_is_known<Item: Key + Copy + Owned>(order: Order<Item>, count: Int) {
+  require order.tree.shape.has_count(count)
+  claim order.has_count(count)
+
+  prove every orders: shape.Orders {
+    if order.tree.shape.has_orders(orders.all) { order.has_count(orders.all.size) }
+  } by {
+    orders_are_named(order, orders.all)
+  }
+}
+
+proof fn orders_are_named<Item: Key + Copy + Owned>(order: Order<Item>, all: [List<Id>]) {
+  require order.tree.shape.has_orders(all)
+  claim order.has_count(all.size)
+
+  orders = Orders<Item> { all: all.map(leaves => named(order.by_leaf, leaves)) }
+  prove order.by_leaf.all_distinct(item => item)
+  prove every leaves in all { is_order_of(leaves, order.tree.size) } by {
+    shape.admitted_is_order(order.tree.shape, leaves)
+  }
+
+  prove every i, leaves in all { order.is_valid(orders.all[i]) } by {
+    valid_is_admitted(order, leaves)
+  }
+
+  prove every j in 0..all.size {
+    every i in 0..j { orders.all[i] != orders.all[j] }
+  } by {
+    names_differ(order.by_leaf, all[i], all[j])
+  }
+
+  prove every items: List<Item> {
+    if order.is_valid(items) { orders.all.has(items) }
+  } by {
+    valid_is_admitted(order, numbered(order.by_leaf, items))
+    prove all.has(numbered(order.by_leaf, items))
+  }
+
+  prove order.has_orders(orders.all) and orders.all.size == all.size
+}
+
+proof fn names_differ<T: Exact>(by_leaf: [T], a: [Id], b: [Id]) {
+  require by_leaf.all_distinct(item => item),
+    are_leaves(by_leaf, a),
+    are_leaves(by_leaf, b),
+    named(by_leaf, a) == named(by_leaf, b)
+  claim a == b
+
+  prove every i in 0..a.size { a[i] == b[i] } by {
+    prove named(by_leaf, a)[i] == named(by_leaf, b)[i]
+  }
+}
+
+proof fn counts_agree<Item: Key + Copy + Owned>(
+  a: Order<Item>,
+  b: Order<Item>,
+  a_count: Int,
+  b_count: Int,
+) {
+  require a.is_listed_by(b.arrangement()), a.has_count(a_count), b.has_count(b_count)
+  require (every set in a.accepted { b.accepted.has(set) }),
+    every set in b.accepted { a.accepted.has(set) }
+  claim a_count == b_count
+
+  arrangement_is_valid(b)
+  pigeonhole(b.arrangement(), item => item, a.by_leaf)
+  pigeonhole(b.arrangement(), item => item, b.by_leaf)
+  prove every item: Item { a.by_leaf.has(item) == b.by_leaf.has(item) }
+  prove every order: List<Item> { a.is_valid(order) == b.is_valid(order) }
+  prove every first: Orders<Item> {
+    every second: Orders<Item> {
+      if a.has_orders(first.all) and b.has_orders(second.all) { first.all.size == second.all.size }
+    }
+  } by {
+    pigeonhole(first.all, order => order, second.all)
+    pigeonhole(second.all, order => order, first.all)
+  }
+}

@@ -5,15 +5,15 @@
 
 pub module
 
-part core/proofs/items
+part proofs/items
 
 import big { Nat }
 import random { Rng }
-import ./core/ids { Id, ids_below }
-import ./core/layout
-import ./core/refusal
-import ./core/shape { Shape, is_order_of, is_together }
-import ./core/tree { Tree }
+import ./ids { Id, ids_below }
+import ./layout
+import ./refusal
+import ./shape { Shape, is_order_of, is_together }
+import ./tree { Tree }
 
 pub type Group = layout.Group
 pub type Kind = layout.Kind

@@ -1,220 +1,0 @@
-// The positions that a leaf can take. Each group around it puts some of its other leaves ahead of
-// it, whatever the other groups do, and its position is the sum of those.
-
-part of tree
-
-// A group around a leaf. `before` and `after` count the leaves on each side of the part that holds
-// it.
-type Level { group: Id, part: Id, before: Size, after: Size }
-
-// Lists the groups around a leaf, from the inside out.
-fn Tree.levels(self, leaf: Id) -> List<Level> {
-  proved require @is_valid(), leaf < @size
-  claim climbs(@shape, result, leaf, @size)
-
-  var levels = List<Level>(), part = leaf
-  while part != @root() {
-    invariant @shape.at(part).is_live and climbs(@shape, levels, leaf, part)
-
-    place = @place(part)
-    after = @rows.weight(place.owner) - @rows.weight(part) - place.offset
-    levels.push(Level { group: place.owner, part, before: place.offset, after })
-    part = place.owner
-  }
-
-  levels
-}
-
-pub fn Tree.earliest(self, leaf: Id) -> Size {
-  proved require @is_valid(), leaf < @size
-  claim result == @shape.reach(leaf, [])
-
-  levels = @levels(leaf)
-  proof levels_add_up(@shape, levels, leaf)
-  levels.sum(level => match @group(level.group).kind {
-    :free => 0
-    :reversible => min(level.before, level.after)
-  })
-}
-
-// The mirror image of a valid order is valid too.
-pub fn Tree.latest(self, leaf: Id) -> Size {
-  proved require @is_valid(), leaf < @size
-  claim result == @size - 1 - @shape.reach(leaf, [])
-
-  @size - 1 - @earliest(leaf)
-}
-
-// A choice that puts `size` more leaves ahead of a leaf than it has at its earliest. `node` is a
-// part that goes ahead of it in a free group, or a reversible group that turns its longer side
-// forward.
-type Step { node: Id, size: Size }
-
-// Lists a leaf's steps in the order that it would take them, sliding from left to right. Those that
-// it has taken come first.
-fn Tree.steps(self, leaf: Id) -> List<Step> {
-  proved require @is_valid(), leaf < @size
-  claim are_all_steps(@shape, leaf, result)
-
-  var taken = List<Step>(), untaken = List<Step>()
-  levels = @levels(leaf)
-  for done, level in levels {
-    invariant are_steps_inside(@shape, leaf, reached(levels, leaf, done), taken + untaken)
-
-    spec inner = taken + untaken
-    (own, taken_count) = @steps_at(level)
-    for at, step in reverse own[..taken_count] {
-      invariant is_permutation(taken + untaken, inner + own[at..taken_count])
-
-      taken.push(step)
-    }
-
-    untaken.extend(own[taken_count..])
-    prove is_permutation(taken + untaken, inner + own)
-    proof steps_go_up(@shape, leaf, level.part, inner, own, taken + untaken)
-  }
-
-  prove are_steps_inside(@shape, leaf, @size, taken + untaken)
-  proof steps_are_permuted(taken.reversed() + untaken, taken + untaken)
-  taken.reversed() + untaken
-}
-
-// Returns the steps that one level offers, and how many of them have been taken.
-fn Tree.steps_at(self, level: Level) -> (List<Step>, Size) {
-  proved require @is_valid(), is_level(@shape, level)
-  claim are_steps_of(@shape, level.part, result.0)
-
-  Level { group, part, before, after } = level
-  if @group(group).kind == :reversible {
-    if before == after { return ([], 0) }
-    return (
-      [Step { node: group, size: (before - after).abs() }],
-      if before > after { 1 } else { 0 },
-    )
-  }
-
-  var others = @parts_of(group)
-  index = @place(part).index
-  others.remove(index)
-  steps = others.map(node => Step { node, size: @rows.weight(node) })
-  proof siblings_are_steps(@shape, part, steps)
-  (steps, index)
-}
-
-pub fn Tree.positions(self, leaf: Id) -> List<Size> {
-  proved require @is_valid(), leaf < @size
-  claim every position: Size { result.has(position) == @shape.can_be_at(leaf, position) }
-  claim every i in 1..result.size { result[i - 1] < result[i] }
-
-  (earliest, steps) = (@earliest(leaf), @steps(leaf))
-  spec unsorted = steps
-  by_size = steps.sorted_by(step => step.size)
-  sizes = by_size.map(step => step.size)
-  proof {
-    steps_give_places(@shape, leaf, unsorted)
-    sizes_stand_for_steps(unsorted, by_size, sizes)
-    shape.first_and_last_places(@shape, leaf)
-  }
-
-  totals = sums.totals(sizes)
-  prove every total: Size { totals.has(total) == can_cover(unsorted, total) }
-  prove every position: Int {
-    if @shape.can_be_at(leaf, position) { totals.has(Size(position - earliest)) }
-  }
-
-  totals.map(total => earliest + total)
-}
-
-pub fn Tree.move_to(edit self, leaf: Id, position: Int) fails Refusal {
-  proved require @is_valid(), leaf < @size
-  claim @is_rearranged(old self)
-  claim if fails { identical(self, old self) }
-  claim succeeds == (old @shape).can_be_at(leaf, position)
-  claim (fails :no_such_position) == not 0 <= position < @size
-  claim succeeds or fails :no_such_position or fails :conflict
-  claim if succeeds { @shape.start(leaf) == position }
-
-  proof shape.first_and_last_places(@shape, leaf)
-  if not 0 <= position < @size { fail :no_such_position }
-  steps = @steps(leaf)
-  proof steps_give_places(@shape, leaf, steps)
-  chosen = choose_steps(steps, position - @earliest(leaf)) else fail :conflict
-  spec choice = members(chosen)
-  prove @shape.reach(leaf, choice) == position
-  levels = @levels(leaf)
-  proof shape.moving_begins(@shape, leaf, choice)
-  for done, level in levels {
-    invariant @is_valid() and @size == old @size
-    invariant @shape.is_moving(old @shape, leaf, reached(levels, leaf, done), choice)
-
-    spec before = @shape
-    prove is_level(old @shape, level) and level.part == reached(levels, leaf, done)
-    proof shape.next_row_is_known(old @shape, before, leaf, level.part, choice)
-    match @group(level.group).kind {
-      :reversible => if chosen.has(level.group) != (level.before > level.after) {
-        @flip(level.group)
-      }
-      :free => @reorder(level.group, put_ahead(@parts_of(level.group), level.part, chosen))
-    }
-
-    proof shape.moving_goes_on(old @shape, before, @shape, leaf, level.part, choice)
-  }
-
-  proof shape.moving_ends(old @shape, @shape, leaf, leaf, choice)
-}
-
-// Puts the chosen parts ahead of this one, and the rest behind it.
-fn put_ahead(parts: [Id], part: Id, chosen: Set<Id>) -> List<Id> {
-  claim result == shape.with_chosen_ahead(parts, part, members(chosen))
-
-  others = parts.filter(node => node != part)
-  others.filter(node => chosen.has(node)) + [part] + others.filter(node => not chosen.has(node))
-}
-
-// Returns the nodes of some steps that add up to the distance, or none if no steps do.
-fn choose_steps(steps: [Step], distance: Int) -> Set<Id>? {
-  proved require steps.all_distinct(step => step.node)
-  claim if result is some(chosen) {
-    distance_of(steps, members(chosen)) == distance
-  } else {
-    not can_cover(steps, distance)
-  }
-
-  // A plain slide disturbs the other leaves least, so it's tried first.
-  var count: Size = 0, covered = 0
-  while covered < distance and count < steps.size {
-    invariant count <= steps.size and covered == steps[..count].sum(step => step.size)
-
-    covered += steps[count].size
-    count += 1
-  }
-
-  if covered == distance { return nodes_of(steps[..count], proof_only(steps)) }
-
-  by_size = steps.sorted_by(step => step.size)
-  sizes = by_size.map(step => step.size)
-  proof {
-    steps_are_permuted(by_size, steps)
-    sizes_stand_for_steps(steps, by_size, sizes)
-  }
-
-  indexes = try sums.pick(sizes, distance)
-  picked = indexes.map(index => by_size[index])
-  prove every j in 0..indexes.size {
-    every i in 0..j { indexes[j] < indexes[i] }
-  }
-
-  prove picked.sum(step => step.size) == distance
-  nodes_of(picked, proof_only(steps))
-}
-
-fn nodes_of(picked: [Step], all: ProofOnly<List<Step>>) -> Set<Id> {
-  proved require all.all_distinct(step => step.node),
-    picked.all_distinct(step => step.node),
-    every step in picked { all.has(step) }
-  claim distance_of(all, members(result)) == picked.sum(step => step.size)
-
-  nodes = Set.of(picked.map(step => step.node))
-  proof some_steps(all, picked, members(nodes))
-  nodes
-}

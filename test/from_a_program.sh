@@ -1,0 +1,29 @@
+#!/bin/sh
+# Releases a program that uses the package, with items of its own type. That has to work, and
+# mustn't make the program prove the package again, which would take minutes.
+set -eu
+
+package=$PWD
+folder=$(mktemp -d)
+trap 'rm -rf "$folder"' EXIT
+stet new "$folder/user" tool empty > /dev/null
+cd "$folder/user"
+rm -f src/main.tests
+stet add "$package" local/pqtree > /dev/null
+cat > src/main.stet <<'END'
+import local/pqtree { Order }
+
+data Exhibit { year: Int }
+
+fn main() {
+  (a, b, c) = (Exhibit { year: 1 }, Exhibit { year: 2 }, Exhibit { year: 3 })
+  var wall = Order<Exhibit>.new([a, b, c])
+  wall.keep_together([a, c])
+  wall.move_to(a, 2)
+  Console.print("{wall.count()} {wall.items().map(exhibit => exhibit.year)}")
+}
+END
+
+stet release > report.txt 2>&1 || { cat report.txt; exit 1; }
+if grep '^Proved' report.txt; then exit 1; fi
+test "$(out/main)" = "4 [2, 3, 1]"

@@ -2,7 +2,7 @@
 // each answer out afresh from the accepted sets, by how they overlap (Fulkerson and Gross, 1965).
 
 import big { Nat }
-import pqtree { Order }
+import pqtree { Order, Span }
 import random
 import ./against_model { rearrange }
 import ./model { Model, is_together, numbers, subset }
@@ -142,9 +142,12 @@ fn compare(size: Int, demand_count: Int, seed: u64) -> Int {
       continue
     }
 
+    before = order.items()
     order.keep_together(set.keys())
     sets.push(set)
     expect order.count() == expected
+    if is_together(before, set.keys()) { expect order.items() == before }
+    expect_group(edit order, sets, edit rng)
 
     rearrange(edit order, edit rng)
     expect_places(edit order, sets, edit rng)
@@ -162,6 +165,33 @@ fn compare(size: Int, demand_count: Int, seed: u64) -> Int {
   demand_count - sets.size
 }
 
+// Checks one group against the model, then reverses it and moves one of its parts.
+fn expect_group(edit order: Order<Int>, sets: [Set<Int>], edit rng: random.Rng) {
+  group = rng.choice(order.groups()) else panic("two or more items make a group")
+  items = order.items()
+  Span { start, end } = group.span
+  var parts = group.parts.map(part => copy items[part.start..part.end])
+  own = Set.of(items[start..end])
+  division = divide(own, within(own, sets)) else panic("the sets were accepted")
+  expect (group.kind == :reversible) == division.is_chained
+  expect parts.size == division.pieces.size and parts.all(part => division.pieces.has(Set.of(part)))
+
+  order.reverse(group.span)
+  parts.reverse()
+  expect order.items() == items[..start] + parts.join([]) + items[end..]
+
+  (from, to) = (rng.below(parts.size), rng.below(parts.size))
+  if division.is_chained and from != to {
+    expect order.move_part(group.span, from, to) fails :conflict
+  } else {
+    order.move_part(group.span, from, to)
+    moved = parts.remove(from)
+    parts.insert(to, moved)
+  }
+
+  expect order.items() == items[..start] + parts.join([]) + items[end..]
+}
+
 // Checks where one item can go, and tries to move it.
 fn expect_places(edit order: Order<Int>, sets: [Set<Int>], edit rng: random.Rng) {
   (item, position) = (rng.below(order.size()), rng.below(order.size()))
@@ -171,6 +201,11 @@ fn expect_places(edit order: Order<Int>, sets: [Set<Int>], edit rng: random.Rng)
   if places.has(position) {
     order.move_to(item, position)
     expect order.get(position) == item and order.position_of(item) == position
+
+    // Asking again moves nothing.
+    moved = order.items()
+    order.move_to(item, position)
+    expect order.items() == moved
   } else {
     expect order.move_to(item, position) fails :conflict
   }

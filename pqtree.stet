@@ -20,22 +20,25 @@ pub type Kind = layout.Kind
 pub type Refusal = refusal.Refusal
 pub type Span = layout.Span
 
+// Any number of lists of items, for proofs.
+pub spec data Lists<Item> { all: List<List<Item>> }
+
 // A fixed set of different items, the demands that it has accepted, and one arrangement that meets
 // them all. An item's leaf in the tree is its index in the list that the order was made from.
 pub type Order<Item: Key + Copy + Owned> {
   by_leaf: List<Item>,
   leaves: Map<Item, Size>,
   tree: Tree,
-  pub readonly accepted: ProofOnly<List<List<Item>>>,
+  pub readonly accepted: ProofOnly<Lists<Item>>,
 }
   claim @tree.is_valid() and @by_leaf.size == @tree.size
   claim every item, leaf in @leaves { leaf < @by_leaf.size and @by_leaf[leaf] == item }
   claim every leaf, item in @by_leaf { @leaves.get(item) == leaf }
   // The tree allows just the orders that meet the accepted demands.
-  claim is_tree_of(@tree.shape, @by_leaf, @accepted)
+  claim is_tree_of(@tree.shape, @by_leaf, @accepted.all)
   // Nothing changes which items there are, and only a demand changes which orders are valid.
   claim every pub method { @by_leaf == old @by_leaf }
-  claim every pub method except [keep_together] { @accepted == old @accepted }
+  claim every pub method except [keep_together] { @accepted.all == old @accepted.all }
 
 Order<Item: Key + Copy + Owned> is Equal {
   fn equals(self, other: Order<Item>) -> Bool { @by_leaf == other.by_leaf and @tree == other.tree }
@@ -50,7 +53,7 @@ pub spec fn Order.is_listed_by(self, order: [Item]) -> Bool {
 
 // Whether this is a valid order, in the spec's words and with no tree.
 pub spec fn Order.is_valid(self, order: [Item]) -> Bool {
-  @is_listed_by(order) and every set in @accepted { is_together(order, set) }
+  @is_listed_by(order) and every set in @accepted.all { is_together(order, set) }
 }
 
 // Whether some valid order has these items side by side.
@@ -65,8 +68,6 @@ pub spec fn Order.can_be_at(self, item: Item, position: Int) -> Bool {
   }
 }
 
-pub spec data Orders<Item> { all: List<List<Item>> }
-
 // The list has each valid order once, and nothing else.
 pub spec fn Order.has_orders(self, orders: [List<Item>]) -> Bool {
   orders.all_distinct(order => order)
@@ -78,7 +79,7 @@ pub spec fn Order.has_orders(self, orders: [List<Item>]) -> Bool {
 
 // Whether there are exactly this many valid orders.
 pub spec fn Order.has_count(self, count: Int) -> Bool {
-  any orders: Orders<Item> { @has_orders(orders.all) and orders.all.size == count }
+  any orders: Lists<Item> { @has_orders(orders.all) and orders.all.size == count }
 }
 
 // The current arrangement, which `items`, `get` and `position_of` all read.
@@ -88,7 +89,10 @@ pub spec fn Order.arrangement(self) -> [Item] { named(@by_leaf, @tree.shape.arra
 pub fn Order.new(items: [Item]) -> Order<Item> fails Refusal {
   claim fails == not items.all_distinct(item => item)
   claim if succeeds { result.size() == items.size }
-  claim if succeeds { result.arrangement() == items and result.accepted.size == 0 }
+  claim if succeeds {
+    result.arrangement() == items and result.accepted.all.size == 0
+  }
+
   claim if succeeds {
     every item: Item { result.has(item) == items.has(item) }
   }
@@ -102,7 +106,12 @@ pub fn Order.new(items: [Item]) -> Order<Item> fails Refusal {
     leaves[item] = leaf
   }
 
-  Order { by_leaf: copy items, leaves, tree: Tree.new(items.size), accepted: proof_only([]) }
+  Order {
+    by_leaf: copy items,
+    leaves,
+    tree: Tree.new(items.size),
+    accepted: proof_only(Lists { all: [] }),
+  }
 }
 
 pub fn Order.size(self) -> Size { @tree.size }
@@ -150,15 +159,15 @@ pub fn Order.keep_together(edit self, items: [Item]) fails Refusal {
   // A demand is refused just if no order could meet it along with the earlier ones.
   claim succeeds == (are_known and (old self).could_keep(items))
   claim (fails :conflict) == (are_known and not (old self).could_keep(items))
-  claim if succeeds { @accepted == old @accepted + [items] }
+  claim if succeeds { @accepted.all == old @accepted.all + [items] }
 
   leaves = @leaves_of(items)
   proof demand_is_possible(self, leaves)
   plan = @tree.plan(leaves) else fail :conflict
   spec before = @tree.shape
   @tree.tighten(plan)
-  proof demand_is_accepted(before, @tree.shape, @by_leaf, @accepted, leaves)
-  @accepted = proof_only(@accepted + [items])
+  proof demand_is_accepted(before, @tree.shape, @by_leaf, @accepted.all, leaves)
+  @accepted = proof_only(Lists { all: @accepted.all + [items] })
 }
 
 // Says whether `keep_together` would accept these items.
@@ -184,8 +193,8 @@ pub fn Order.count(self) -> Nat {
 // order that either came in.
 pub proof fn count_ignores_history<Item: Key + Copy + Owned>(a: Order<Item>, b: Order<Item>) {
   require a.is_listed_by(b.arrangement())
-  require (every set in a.accepted { b.accepted.has(set) }),
-    every set in b.accepted { a.accepted.has(set) }
+  require (every set in a.accepted.all { b.accepted.all.has(set) }),
+    every set in b.accepted.all { a.accepted.all.has(set) }
   claim a.count().value() == b.count().value()
 
   counts_agree(a, b, a.count().value(), b.count().value())

@@ -183,7 +183,7 @@ proof fn orders_are_named<Item: Key + Copy + Owned>(order: Order<Item>, all: [Li
   require order.tree.shape.has_orders(all)
   claim order.has_count(all.size)
 
-  orders = Orders<Item> { all: all.map(leaves => named(order.by_leaf, leaves)) }
+  orders = Lists<Item> { all: all.map(leaves => named(order.by_leaf, leaves)) }
   prove order.by_leaf.all_distinct(item => item)
   prove every leaves in all { is_order_of(leaves, order.tree.size) } by {
     shape.admitted_is_order(order.tree.shape, leaves)
@@ -228,8 +228,8 @@ proof fn counts_agree<Item: Key + Copy + Owned>(
   b_count: Int,
 ) {
   require a.is_listed_by(b.arrangement()), a.has_count(a_count), b.has_count(b_count)
-  require (every set in a.accepted { b.accepted.has(set) }),
-    every set in b.accepted { a.accepted.has(set) }
+  require (every set in a.accepted.all { b.accepted.all.has(set) }),
+    every set in b.accepted.all { a.accepted.all.has(set) }
   claim a_count == b_count
 
   arrangement_is_valid(b)
@@ -237,8 +237,8 @@ proof fn counts_agree<Item: Key + Copy + Owned>(
   pigeonhole(b.arrangement(), item => item, b.by_leaf)
   prove every item: Item { a.by_leaf.has(item) == b.by_leaf.has(item) }
   prove every order: List<Item> { a.is_valid(order) == b.is_valid(order) }
-  prove every first: Orders<Item> {
-    every second: Orders<Item> {
+  prove every first: Lists<Item> {
+    every second: Lists<Item> {
       if a.has_orders(first.all) and b.has_orders(second.all) { first.all.size == second.all.size }
     }
   } by {

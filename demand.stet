@@ -29,8 +29,10 @@ internal fn Tree.plan(self, leaves: [Id]) -> Plan? {
   proof climb_begins(@shape, leaves, touches, waiting.items())
   while not waiting.is_empty() {
     invariant is_heap(waiting.items(), (a, b) => a < b)
-    invariant is_climbing(@shape, leaves, touches, waiting.items(), floor)
     invariant waiting.size > 0 or leaves.size == 0
+
+    // Every touched node whose key is up to `floor` has come up, and is in its owner's list.
+    invariant is_climbing(@shape, leaves, touches, waiting.items(), floor)
 
     spec (was_touched, was_waiting) = (touches, waiting.items())
     next = waiting.pop((a, b) => a < b) else panic("something is waiting")
@@ -82,7 +84,6 @@ internal fn Tree.plan(self, leaves: [Id]) -> Plan? {
     spec floor = key(@shape, node)
   }
 
-  proof shape.empty_set_is_met(@shape, leaves)
   Plan { top: none, touches, set: proof_only(leaves) }
 }
 
@@ -274,7 +275,6 @@ fn Tree.face(
     reached = @side_reached(group, touches, set) else panic("the plan found a side")
   }
 
-  prove @shape.is_facing(old @shape, group, reached, partial, set)
   if reached != side {
     spec before = @shape
     @flip(group)

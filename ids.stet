@@ -43,12 +43,6 @@ pub spec fn with_weight(weights: [Size], id: Id, weight: Size) -> [Size] {
 pub proof fn total_is_kept(before: [Size], after: [Size], nodes: [Id]) {
   require every node in nodes { weight_in(after, node) == weight_in(before, node) }
   claim total_in(after, nodes) == total_in(before, nodes)
-
-  sum_same(nodes, node => weight_in(after, node), node => weight_in(before, node))
-}
-
-pub proof fn total_of_joined(weights: [Size], a: [Id], b: [Id]) {
-  claim total_in(weights, a + b) == total_in(weights, a) + total_in(weights, b)
 }
 
 pub proof fn total_is_more(weights: [Size], nodes: [Id]) {

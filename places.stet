@@ -63,19 +63,11 @@ fn Tree.steps(self, leaf: Id) -> List<Step> {
 
     spec inner = taken + untaken
     (own, taken_count) = @steps_at(level)
-    for at, step in reverse own[..taken_count] {
-      invariant is_permutation(taken + untaken, inner + own[at..taken_count])
-
-      taken.push(step)
-    }
-
+    taken.append(own[..taken_count].reversed())
     untaken.extend(own[taken_count..])
-    prove is_permutation(taken + untaken, inner + own)
     proof steps_go_up(@shape, leaf, level.part, inner, own, taken + untaken)
   }
 
-  prove are_steps_inside(@shape, leaf, @size, taken + untaken)
-  proof steps_are_permuted(taken.reversed() + untaken, taken + untaken)
   taken.reversed() + untaken
 }
 
@@ -113,11 +105,9 @@ internal fn Tree.positions(self, leaf: Id) -> List<Size> {
   proof {
     steps_give_places(@shape, leaf, unsorted)
     sizes_stand_for_steps(unsorted, by_size, sizes)
-    shape.first_and_last_places(@shape, leaf)
   }
 
   totals = sums.totals(sizes)
-  prove every total: Size { totals.has(total) == can_cover(unsorted, total) }
   prove every position: Int {
     if @shape.can_be_at(leaf, position) { totals.has(Size(position - earliest)) }
   }
@@ -183,8 +173,6 @@ fn choose_steps(steps: [Step], distance: Int) -> Set<Id>? {
   // A plain slide disturbs the other leaves least, so it's tried first.
   var count: Size = 0, covered = 0
   while covered < distance and count < steps.size {
-    invariant count <= steps.size and covered == steps[..count].sum(step => step.size)
-
     covered += steps[count].size
     count += 1
   }
@@ -193,10 +181,7 @@ fn choose_steps(steps: [Step], distance: Int) -> Set<Id>? {
 
   by_size = steps.sorted_by(step => step.size)
   sizes = by_size.map(step => step.size)
-  proof {
-    steps_are_permuted(by_size, steps)
-    sizes_stand_for_steps(steps, by_size, sizes)
-  }
+  proof sizes_stand_for_steps(steps, by_size, sizes)
 
   indexes = try sums.pick(sizes, distance)
   picked = indexes.map(index => by_size[index])

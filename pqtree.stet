@@ -9,7 +9,7 @@ part proofs/items
 
 import big { Nat }
 import random { Rng }
-import ./ids { Id, ids_below }
+import ./ids { Id }
 import ./layout
 import ./refusal
 import ./shape { Shape, is_order_of, is_together }
@@ -304,7 +304,6 @@ pub fn Order.allows(self, items: [Item]) -> Bool {
   claim result == @is_valid(items)
 
   leaves = @leaves_of(items) catch _ { return false }
-  proof valid_is_admitted(self, leaves)
   _ = @tree.starts_in(leaves) catch _ { return false }
   true
 }

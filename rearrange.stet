@@ -55,11 +55,10 @@ internal fn Tree.starts_in(self, leaves: [Id]) -> List<Size> fails Refusal {
   claim (fails :conflict) == (is_order_of(leaves, @size) and not @shape.admits(leaves))
   claim if succeeds { @shape.is_laid_out(result, leaves) }
 
-  proof shape.admitted_is_order(@shape, leaves)
   var starts = @leaf_starts(leaves)
   groups = @group_ids()
-  proof shape.laying_begins(@shape, groups, starts, leaves)
   for done, group in reverse groups {
+    // The groups that are done start where any placing of this order would have them.
     invariant @shape.is_laying(groups, done, starts, leaves)
 
     sorted = @parts_by(group, starts)
@@ -85,12 +84,9 @@ fn Tree.leaf_starts(self, leaves: [Id]) -> List<Size> fails Refusal {
 
   var starts = List.filled(@size + @groups.size, Size(0)), is_listed = List.filled(@size, false)
   for position, leaf in leaves {
-    invariant starts.size == @shape.nodes.size and starts[@size] == 0 and is_listed.size == @size
     invariant every other: Id {
       if other < @size { is_listed[other] == leaves[..position].has(other) }
     }
-
-    invariant every earlier in 0..position { starts[leaves[earlier]] == earlier }
 
     if is_listed[leaf] { fail :repeated_item }
     is_listed[leaf] = true

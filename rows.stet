@@ -7,9 +7,7 @@
 
 part proofs/cells
 
-import ./ids as id_lists {
-  Id, ids_below, total_in, total_is_kept, total_of_reversed, weight_in, with_weight,
-}
+import ./ids as id_lists { Id, ids_below, total_in, total_of_reversed, weight_in, with_weight }
 
 pub type Row { pub readonly top: Id? }
 
@@ -254,7 +252,6 @@ fn Rows.collect(self, row: Row, is_above_reversed: Bool, edit ids: List<Id>) {
   proved require @is_linked(row)
   claim ids == old ids + read_as(@ids(row), is_above_reversed)
 
-  proof reads_by_sides(self, row, is_above_reversed)
   id = row.top else return
   is_reversed = is_above_reversed != @cells[id].is_reversed
   (first, second) = @cells[id].sides(is_reversed)

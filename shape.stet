@@ -10,7 +10,7 @@ part proofs/runs, proofs/gathering, proofs/tiling, proofs/reach, proofs/variants
 import ./layout { Kind }
 import ./ids {
   Id, ids_below, index_in, listed, sorted_ids, total_in, total_is_kept, total_is_more,
-  total_of_prefix, total_of_reversed, weight_in, with_weight,
+  total_of_prefix, weight_in, with_weight,
 }
 
 // `leaves` has the leaves that are under a node. `index` is its place among its owner's parts.

@@ -12,16 +12,16 @@ part demand, places, rearrange, proofs/touches, proofs/climb, proofs/plans, proo
 import big { Nat }
 import random { Rng }
 import ./counting
-import ./ids { Id, listed, members, ids_below, total_in, total_is_more, total_of_prefix, weight_in }
+import ./ids { Id, ids_below, listed, members, total_is_more, weight_in }
 import ./layout { Kind, Span }
 import ./refusal { Refusal }
 import ./rows { Row, Rows }
-import ./shape { Placing, Shape, Side, have_same_orders, is_order_of, is_together, opposite }
+import ./shape { Shape, Side, have_same_orders, is_order_of, opposite }
 import ./sums
 
-// A reversible group has at least three parts, and a free one at least two, unless it's the root of
-// a tree that has fewer leaves. So each set of valid orders has one tree, apart from its
-// arrangement.
+// Between demands, a reversible group has at least three parts, and a free one at least two, unless
+// it's the root of a tree that has fewer leaves. So each set of valid orders has one tree, apart
+// from its arrangement.
 type Group { kind: Kind, parts: Row }
 
 // The groups' ids follow the leaves', and the first is always the root. `vacant` has the ids of
@@ -97,7 +97,6 @@ internal fn Tree.new(size: Size) -> Tree {
   parts = rows.build(leaves)
   rows.set_owner(parts, root)
   proof shape.unsettled_is_tree(size)
-  prove every node, weight in rows.weights { weight == weight_in(rows.weights, node) }
   prove rows.weights == Shape.unsettled(size).weights
   Tree {
     size,
@@ -155,7 +154,6 @@ fn Tree.place(self, part: Id) -> rows.Place {
   claim result.owner == @shape.at(part).owner and result.index == @shape.at(part).index
   claim result.offset == @shape.offset(part)
 
-  prove @has_row(@shape.at(part).owner)
   @rows.place(part)
 }
 
@@ -165,7 +163,6 @@ fn Tree.part_at(self, id: Id, offset: Size) -> (Id, Size) {
   claim @shape.is_part_of(result.0, id) and result.1 < @shape.weight(result.0)
   claim @shape.start(result.0) + result.1 == @shape.start(id) + offset
 
-  proof shape.starts_add_up(@shape)
   @rows.find(@group(id).parts, offset)
 }
 
@@ -182,7 +179,6 @@ internal fn Tree.leaf_at(self, position: Size) -> Id {
 
   var node = @root(), offset = position
   while not @is_leaf(node) {
-    invariant @shape.at(node).is_live and @shape.start(node) + offset == position
     invariant node == @size or offset < @shape.weight(node)
 
     (node, offset) = @part_at(node, offset)
@@ -209,6 +205,7 @@ fn Tree.nodes(self) -> List<Id> {
 
   var nodes = List<Id>(), waiting: List<Id> = [@root()]
   while not waiting.is_empty() {
+    // The waiting nodes lie to the right of all that have been met, with the nearest last.
     invariant @shape.is_walking(nodes, waiting)
 
     proof shape.walk_goes_on(@shape, nodes, waiting)
@@ -235,7 +232,6 @@ fn Tree.group_ids(self) -> List<Id> {
   claim every node: Id { result.has(node) == @shape.is_group(node) }
 
   nodes = @nodes()
-  proof shape.walk_order_is_kept(@shape, nodes, node => node >= @size)
   nodes.filter(node => node >= @size)
 }
 
@@ -244,7 +240,6 @@ internal fn Tree.leaves(self) -> List<Id> {
   claim result == @shape.arrangement()
 
   nodes = @nodes()
-  proof shape.walk_order_is_kept(@shape, nodes, node => node < @size)
   leaves = nodes.filter(node => node < @size)
   proof shape.walk_gives_arrangement(@shape, leaves)
   leaves

@@ -81,8 +81,6 @@ pub proof fn offsets_rise(shape: Shape, group: Id) {
         shape.offset(a) + shape.weight(a) <= shape.offset(b)
       }
     }
-  } by {
-    total_of_prefix(shape.weights, shape.at(group).parts, shape.at(a).index, shape.at(b).index)
   }
 }
 
@@ -107,18 +105,6 @@ pub proof fn upright_fits(shape: Shape) {
     if shape.is_part(node) { placing.is_inside(node, shape.at(node).owner) }
   } by {
     offsets_rise(shape, shape.at(node).owner)
-  }
-
-  prove every a: Id {
-    every b: Id {
-      if shape.is_part(a)
-          and shape.is_part_of(b, shape.at(a).owner)
-          and shape.at(a).index < shape.at(b).index {
-        placing.is_before(a, b)
-      }
-    }
-  } by {
-    offsets_rise(shape, shape.at(a).owner)
   }
 }
 
@@ -152,7 +138,6 @@ pub proof fn arrangement_is_valid(shape: Shape) {
 
   pigeonhole_in_range(ids_below(shape.size), leaf => shape.start(leaf), 0, shape.size)
   prove every position, leaf in order { leaf < shape.size and shape.start(leaf) == position }
-  prove shape.gives(shape.upright(), order)
 }
 
 // Whether a walk from the root, and from left to right, meets the first node ahead of the second.
@@ -204,7 +189,6 @@ pub proof fn walk_goes_on(shape: Shape, met: [Id], waiting: [Id]) {
   }
 
   if node >= shape.size {
-    starts_add_up(shape)
     offsets_rise(shape, node)
     parts = shape.at(node).parts.reversed()
     prove every index, part in parts {
@@ -338,14 +322,6 @@ proof fn unsettled_admits(size: Size, order: [Id]) {
   }
 
   prove placing.at(size) == Stretch { end: size }
-  prove every leaf: Id {
-    if leaf < size {
-      placing.at(leaf) == Stretch { start: index_in(order, leaf), end: index_in(order, leaf) + 1 }
-    }
-  }
-
-  prove placing.shows(order)
-  prove Shape.unsettled(size).gives(placing, order)
 }
 
 pub proof fn order_has_every_leaf(order: [Id], size: Size) {

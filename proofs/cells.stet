@@ -144,9 +144,6 @@ proof fn reads_by_sides(rows: Rows, row: Row, is_above_reversed: Bool) {
   if row.top is some(id) {
     cell = rows.cells[id]
     adds_up(rows, cell.left)
-    adds_up(rows, cell.right)
-    total_of_reversed(rows.weights, rows.ids(cell.left))
-    total_of_reversed(rows.weights, rows.ids(cell.right))
   }
 }
 
@@ -177,8 +174,6 @@ proof fn has_at_reversed(weights: [Size], ids: [Id], id: Id, index: Int, offset:
   )
 
   prove ids.reversed()[..ids.size - 1 - index] == ids[index + 1..].reversed()
-
-  total_of_reversed(weights, ids[index + 1..])
 }
 
 proof fn has_at_joined(
@@ -240,7 +235,6 @@ proof fn climbs(rows: Rows, id: Id, at: Id, index: Int, offset: Int) {
   adds_up(rows, Row { top: at })
   total_of_reversed(rows.weights, rows.unreversed(at))
   has_at_reversed(rows.weights, rows.unreversed(at), id, index, offset)
-  prove has_at(rows.weights, rows.notes[at].ids, id, own_index, own_offset)
   if rows.notes[at].role == :inner and cell.above is :cell(above) {
     outer = rows.cells[above]
     adds_up(rows, outer.left)
@@ -250,16 +244,6 @@ proof fn climbs(rows: Rows, id: Id, at: Id, index: Int, offset: Int) {
         rows.ids(outer.left) + [above],
         rows.notes[at].ids,
         [],
-        id,
-        own_index,
-        own_offset,
-      )
-    } else {
-      has_at_joined(
-        rows.weights,
-        [],
-        rows.notes[at].ids,
-        [above] + rows.ids(outer.right),
         id,
         own_index,
         own_offset,

@@ -16,15 +16,6 @@ proof fn keys_rise(tree: Shape) {
   }
 }
 
-proof fn root_is_last(tree: Shape, node: Id) {
-  require tree.is_tree(), tree.is_part(node)
-  decreases tree.height(node)
-  claim key(tree, node) < key(tree, tree.size)
-
-  keys_rise(tree)
-  if tree.at(node).owner != tree.size { root_is_last(tree, tree.at(node).owner) }
-}
-
 // Of two nodes with a leaf in common, the one with the lower key is inside the other.
 proof fn owner_comes_first(tree: Shape, a: Id, b: Id, leaf: Id) {
   require tree.is_tree(),
@@ -37,9 +28,7 @@ proof fn owner_comes_first(tree: Shape, a: Id, b: Id, leaf: Id) {
   claim tree.is_part(a) and key(tree, tree.at(a).owner) <= key(tree, b)
 
   keys_rise(tree)
-  if b != tree.size { root_is_last(tree, b) }
   (above_a, above_b) = (tree.at(a).owner, tree.at(b).owner)
-  if above_a != tree.size { root_is_last(tree, above_a) }
   if key(tree, b) < key(tree, above_a) {
     owner_comes_first(tree, b, above_a, leaf)
     owner_comes_first(tree, a, above_b, leaf)
@@ -108,8 +97,6 @@ proof fn climb_begins(tree: Shape, set: [Id], touches: Touches, waiting: [(Size,
 
   prove every leaf in set { waiting.has((1, leaf)) and tree.holds(leaf, leaf) }
   prove are_waiting(tree, set, touches, waiting, -1)
-
-  if set.size > 0 { prove waiting.has((1, set[0])) }
 }
 
 // The node has the lowest key of those that are waiting, and these are the rest.
@@ -134,10 +121,6 @@ proof fn popped_is_next(
     is_permutation(rest + [popped], waiting),
     every entry in waiting { not entry < popped }
   claim is_next(tree, waiting, popped.1, rest)
-
-  permutation_distinct(rest + [popped], waiting, entry => entry)
-  permutation_has_same_items(rest + [popped], waiting)
-  prove waiting.has(popped) and not rest.has(popped)
 }
 
 // No touched node is passed over.
@@ -198,7 +181,6 @@ proof fn node_comes_up(
     }
   }
 
-  keys_rise(tree)
   prove every other: Id {
     if tree.at(other).is_live
         and tree.is_touched(other, set)
@@ -210,11 +192,8 @@ proof fn node_comes_up(
   }
 
   prove set.has(node) or touches.has(node)
-  if touches.get(node) is some(own) {
-    prove is_touch_of(tree, set, node, own[0])
-  } else {
-    prove tree.holds(node, node)
-  }
+
+  if touches.get(node) is some(own) { prove is_touch_of(tree, set, node, own[0]) }
 
   prove tree.at(node).is_live and tree.is_touched(node, set)
   if rest.size > 0 {
@@ -249,10 +228,6 @@ proof fn other_is_outside(
       shape.holds_only_leaves(tree, part, leaf)
       if tree.holds(node, leaf) { owner_comes_first(tree, part, node, leaf) }
     }
-  } else {
-    prove set.has(other) and other < tree.size
-    if node >= tree.size and tree.holds(node, other) { owner_comes_first(tree, node, other, other) }
-    prove not tree.holds(node, other)
   }
 }
 
@@ -274,8 +249,6 @@ proof fn sorted_touches(tree: Shape, set: [Id], group: Id, own: [Touch], sorted:
 
   claim lists(tree, set, group, sorted) and sorted.size == own.size
 
-  permutation_distinct(sorted, own, touch => touch.node)
-  permutation_has_same_items(sorted, own)
   prove is_touch_of(tree, set, group, own[0])
 }
 
@@ -321,17 +294,13 @@ proof fn climb_goes_on(
   prove floor < key(tree, node) < key(tree, owner) and not set.has(owner)
   prove ((checked.get(owner) else []).size > 0) == before.has(owner)
     and before.has(owner) == rest.has(entry)
-  if not before.has(owner) {
-    permutation_distinct(next, rest + [entry], other => other)
-    permutation_has_same_items(next, rest + [entry])
-  }
+  if not before.has(owner) { permutation_has_same_items(next, rest + [entry]) }
 
   prove next.all_distinct(other => other)
     and every other: (Size, Id) { next.has(other) == (rest.has(other) or other == entry) }
   prove are_waiting(tree, set, after, next, key(tree, node))
   noting_goes_on(tree, set, before, checked, after, waiting, rest, floor, touch)
   leaves_stay_covered(tree, set, waiting, rest, next, node)
-  prove next.has(entry)
 }
 
 spec fn are_covered(tree: Shape, set: [Id], waiting: [(Size, Id)]) -> Bool {
@@ -412,6 +381,4 @@ proof fn noting_goes_on(
       is_planned(tree, set, checked, group)
     }
   }
-
-  prove has_touch(after[owner], node)
 }

@@ -240,8 +240,6 @@ pub proof fn sorted_out_is_flanked(
 pub proof fn steps_add_up(first: Shape, second: Shape, third: Shape, group: Id, set: [Id]) {
   require second.is_step_from(first, group, set), third.is_step_from(second, group, set)
   claim third.is_step_from(first, group, set)
-
-  change_keeps_marks(second, third, group, set)
 }
 
 pub proof fn bundle_meets(shape: Shape, group: Id, from: Int, parts: [Id], set: [Id]) {
@@ -265,7 +263,6 @@ pub proof fn flanked_is_run(shape: Shape, group: Id, left: Id?, right: Id?, set:
   claim after.is_change_of(shape, group) and after.adds_no_partial(shape, set)
 
   parts = shape.at(group).parts
-  prove after.is_change_of(shape, group)
   change_keeps_marks(shape, after, group, set)
   prove after.is_part_of(parts[0], group) and after.is_part_of(parts[parts.size - 1], group)
   prove every part: Id {
@@ -318,15 +315,6 @@ pub proof fn lined_up_leans(
   claim shape.is_lined_up(group, set)
     and shape.leans(group, :start, set)
     and shape.has_partial_parts(group, none, partial, set)
-
-  prove every part: Id {
-    if shape.is_part_of(part, group) {
-      0 <= shape.at(part).index < (front + back).size
-        and (front + back)[shape.at(part).index] == part
-    }
-  }
-
-  prove shape.is_part_of(shape.at(group).parts[front.size - 1], group)
 }
 
 pub proof fn fixing_faces(before: Shape, shape: Shape, group: Id, partial: Id?, set: [Id]) {
@@ -362,7 +350,5 @@ pub proof fn flipping_faces(
     if shape.is_part_of(part, group) {
       after.at(part).index == parts.size - 1 - shape.at(part).index
     }
-  } by {
-    prove after.at(group).parts[parts.size - 1 - shape.at(part).index] == part
   }
 }

@@ -40,10 +40,6 @@ spec fn is_tree_of<T: Exact>(tree: Shape, by_leaf: [T], accepted: [List<T>]) -> 
 proof fn naming_keeps_together<T: Exact>(by_leaf: [T], order: [Id], set: [Id]) {
   require by_leaf.all_distinct(item => item), are_leaves(by_leaf, order), are_leaves(by_leaf, set)
   claim is_together(named(by_leaf, order), named(by_leaf, set)) == is_together(order, set)
-
-  prove every position, leaf in order {
-    named(by_leaf, set).has(named(by_leaf, order)[position]) == set.has(leaf)
-  }
 }
 
 proof fn valid_is_admitted<Item: Key + Copy + Owned>(order: Order<Item>, leaves: [Id]) {
@@ -52,10 +48,6 @@ proof fn valid_is_admitted<Item: Key + Copy + Owned>(order: Order<Item>, leaves:
   spec items = named(order.by_leaf, leaves)
   claim order.is_listed_by(items) == is_order_of(leaves, order.tree.size)
   claim order.is_valid(items) == order.tree.shape.admits(leaves)
-
-  prove order.by_leaf.all_distinct(item => item)
-  prove order.is_listed_by(items) == is_order_of(leaves, order.tree.size)
-  shape.admitted_is_order(order.tree.shape, leaves)
 }
 
 proof fn arrangement_is_valid<Item: Key + Copy + Owned>(order: Order<Item>) {
@@ -115,10 +107,6 @@ proof fn demand_is_accepted<T: Exact>(
   claim is_tree_of(after, by_leaf, accepted + [named(by_leaf, set)]) and not before.rules_out(set)
 
   prove every order: List<Id> {
-    after.admits(order) == (before.admits(order) and is_together(order, set))
-  }
-
-  prove every order: List<Id> {
     if is_order_of(order, before.size) {
       is_together(named(by_leaf, order), named(by_leaf, set)) == is_together(order, set)
     }
@@ -143,15 +131,12 @@ proof fn places_are_known<Item: Key + Copy + Owned>(order: Order<Item>, leaf: Id
     if order.can_be_at(item, position) { 0 <= first <= position <= last < tree.size }
   }
 
-  prove order.by_leaf.all_distinct(other => other)
   prove every leaves: List<Id> {
     every position, other in leaves {
       if tree.admits(leaves) and other == leaf { order.can_be_at(item, position) }
     }
   } by {
-    shape.admitted_is_order(tree, leaves)
     valid_is_admitted(order, leaves)
-    prove named(order.by_leaf, leaves)[position] == item
   }
 
   prove every items: List<Item> {
@@ -161,11 +146,9 @@ proof fn places_are_known<Item: Key + Copy + Owned>(order: Order<Item>, leaf: Id
   } by {
     leaves = numbered(order.by_leaf, items)
     valid_is_admitted(order, leaves)
-    prove leaves[position] == leaf
   }
 
   shape.first_and_last_places(tree, leaf)
-  shape.reach_is_bounded(tree, leaf, [])
 }
 
 proof fn count_is_known<Item: Key + Copy + Owned>(order: Order<Item>, count: Int) {
@@ -185,9 +168,7 @@ proof fn orders_are_named<Item: Key + Copy + Owned>(order: Order<Item>, all: [Li
 
   orders = Lists<Item> { all: all.map(leaves => named(order.by_leaf, leaves)) }
   prove order.by_leaf.all_distinct(item => item)
-  prove every leaves in all { is_order_of(leaves, order.tree.size) } by {
-    shape.admitted_is_order(order.tree.shape, leaves)
-  }
+  prove every leaves in all { is_order_of(leaves, order.tree.size) }
 
   prove every i, leaves in all { order.is_valid(orders.all[i]) } by {
     valid_is_admitted(order, leaves)
@@ -195,29 +176,12 @@ proof fn orders_are_named<Item: Key + Copy + Owned>(order: Order<Item>, all: [Li
 
   prove every j in 0..all.size {
     every i in 0..j { orders.all[i] != orders.all[j] }
-  } by {
-    names_differ(order.by_leaf, all[i], all[j])
   }
 
   prove every items: List<Item> {
     if order.is_valid(items) { orders.all.has(items) }
   } by {
     valid_is_admitted(order, numbered(order.by_leaf, items))
-    prove all.has(numbered(order.by_leaf, items))
-  }
-
-  prove order.has_orders(orders.all) and orders.all.size == all.size
-}
-
-proof fn names_differ<T: Exact>(by_leaf: [T], a: [Id], b: [Id]) {
-  require by_leaf.all_distinct(item => item),
-    are_leaves(by_leaf, a),
-    are_leaves(by_leaf, b),
-    named(by_leaf, a) == named(by_leaf, b)
-  claim a == b
-
-  prove every i in 0..a.size { a[i] == b[i] } by {
-    prove named(by_leaf, a)[i] == named(by_leaf, b)[i]
   }
 }
 
@@ -234,9 +198,7 @@ proof fn counts_agree<Item: Key + Copy + Owned>(
 
   arrangement_is_valid(b)
   pigeonhole(b.arrangement(), item => item, a.by_leaf)
-  pigeonhole(b.arrangement(), item => item, b.by_leaf)
   prove every item: Item { a.by_leaf.has(item) == b.by_leaf.has(item) }
-  prove every order: List<Item> { a.is_valid(order) == b.is_valid(order) }
   prove every first: Lists<Item> {
     every second: Lists<Item> {
       if a.has_orders(first.all) and b.has_orders(second.all) { first.all.size == second.all.size }

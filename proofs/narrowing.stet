@@ -32,7 +32,6 @@ pub proof fn one_side_is_full(shape: Shape, placing: Placing, order: [Id], set: 
     }
   } by {
     if placing.is_inside(leaf, group) { inside_is_held(shape, placing, group, leaf) }
-    prove shape.holds(leaf, leaf)
     touched_are_close(shape, placing, order, set)
   }
 }
@@ -252,9 +251,7 @@ pub proof fn fixing_narrows(shape: Shape, group: Id, set: [Id]) {
   spec after = shape.fixed(group)
   claim after.is_tree() and narrows(shape, after, set)
 
-  prove after.has_root()
   prove after.is_linked()
-  prove after.is_weighed()
   prove after.is_nested()
   prove every placing: Placing {
     if after.fits(placing) { shape.fits(placing) }
@@ -413,8 +410,6 @@ proof fn undissolved_gives(shape: Shape, id: Id, placing: Placing, order: [Id]) 
     if shape.is_part_of(node, owner) and shape.at(node).index > shape.at(id).index {
       shape.are_in_line(wider, id, node)
     }
-  } by {
-    prove after.are_in_line(placing, first, node) and after.are_in_line(placing, last, node)
   }
 
   prove wider.shows(order)

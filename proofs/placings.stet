@@ -15,11 +15,7 @@ pub proof fn holds_a_leaf(shape: Shape, node: Id) {
   decreases shape.rank(node)
   claim any leaf: Id { shape.holds(node, leaf) }
 
-  if node >= shape.size {
-    holds_a_leaf(shape, shape.at(node).parts[0])
-  } else {
-    prove shape.holds(node, node)
-  }
+  if node >= shape.size { holds_a_leaf(shape, shape.at(node).parts[0]) }
 }
 
 pub proof fn held_is_inside(shape: Shape, placing: Placing, node: Id, leaf: Id) {

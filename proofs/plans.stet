@@ -65,9 +65,6 @@ proof fn ends_of_top(tree: Shape, plan: Plan, top: Id, touches: [Touch], left: I
   claim if tree.at(top).kind == :reversible { plan.is_unpacking(tree, :start, right, left) }
 
   last = touches.size - 1
-  prove every touch in touches {
-    tree.is_partial_part(touch.node, top, plan.set) == not touch.is_full
-  }
 
   if tree.at(top).kind == :reversible {
     runs_of_touches(tree, plan.set, top, touches)
@@ -75,11 +72,6 @@ proof fn ends_of_top(tree: Shape, plan: Plan, top: Id, touches: [Touch], left: I
     prove right == if touches[last].is_full { none } else { touches[last].node }
     prove is_touch_of(tree, plan.set, top, touches[0])
       and is_touch_of(tree, plan.set, top, touches[last])
-    prove every part: Id {
-      if tree.is_part_of(part, top) and tree.is_touched(part, plan.set) {
-        touches[0].index <= tree.at(part).index <= touches[last].index
-      }
-    }
 
     prove tree.has_partial_parts(top, left, right, plan.set)
     run_is_unpacking(tree, plan, top, :start, right, left)
@@ -99,7 +91,6 @@ proof fn group_is_still_planned(before: Shape, after: Shape, plan: Plan, group: 
 
   claim is_planned(after, plan.set, plan.touches, group)
 
-  prove before.is_group(group)
   prove every part: Id {
     after.is_part_of(part, group) == before.is_part_of(part, group)
   }
@@ -123,7 +114,6 @@ proof fn plan_is_kept(before: Shape, after: Shape, plan: Plan, changed: Id, weig
     plan.covers(before, weight, changed)
   claim plan.covers(after, weight, changed)
 
-  shape.change_keeps_marks(before, after, changed, plan.set)
   prove every group: Id {
     if after.is_group(group)
         and after.is_partial(group, plan.set)
@@ -149,7 +139,6 @@ proof fn plan_is_wrapped(before: Shape, after: Shape, plan: Plan, top: Id, run: 
 
   claim plan.covers(after, after.weight(run), run)
 
-  shape.change_keeps_marks(before, after, top, plan.set)
   prove every group: Id {
     if after.is_group(group)
         and after.is_partial(group, plan.set)
@@ -185,7 +174,6 @@ proof fn group_is_lighter(tree: Shape, group: Id) {
   require tree.is_tree(), tree.can_dissolve(group)
   claim tree.weight(group) < tree.weight(tree.at(group).owner)
 
-  total_is_more(tree.weights, tree.at(group).parts)
   total_is_more(tree.weights, tree.at(tree.at(group).owner).parts)
 }
 
@@ -211,7 +199,6 @@ proof fn unpacking_goes_on(
   shape.change_keeps_run(before, tree, end, plan.set)
   prove tree.is_ragged_end(end, run, side, plan.set)
     and tree.is_ragged_end(other, run, opposite(side), plan.set)
-  prove tree.must_dissolve(end, side, plan.set)
   after = tree.dissolved(end)
   shape.dissolved_is_tree(tree, end)
   shape.dissolving_narrows(tree, end, side, plan.set)

@@ -163,7 +163,6 @@ proof fn reversible_offset(shape: Shape, placing: Placing, order: [Id], leaf: Id
   is_tight(shape, placing, order, node)
   if group != shape.size { is_tight(shape, placing, order, group) }
   reversed_offset(shape, node)
-  prove row[if placing.at(group).is_backward { parts.size - 1 - index } else { index }] == node
   prove placing.at(node).start - placing.at(group).start
     == if placing.at(group).is_backward { shape.behind(node) } else { shape.offset(node) }
   prove shape.holds(group, leaf) and shape.part_with(group, leaf) == node
@@ -176,7 +175,6 @@ proof fn reversed_offset(shape: Shape, node: Id) {
   claim total_in(shape.weights, parts.reversed()[..parts.size - 1 - index]) == shape.behind(node)
 
   prove parts.reversed()[..parts.size - 1 - index] == parts[index + 1..].reversed()
-  total_of_reversed(shape.weights, parts[index + 1..])
 }
 
 pub spec fn with_chosen_ahead(parts: [Id], part: Id, chosen: [Id]) -> [Id] {
@@ -316,7 +314,6 @@ pub proof fn moving_ends(before: Shape, shape: Shape, leaf: Id, node: Id, chosen
   claim shape.start(node) == before.reach(node, chosen)
   claim shape.is_tree() and shape.size == before.size and have_same_orders(before, shape)
 
-  starts_add_up(shape)
   if node != before.size {
     moving_ends(before, shape, leaf, before.at(node).owner, chosen)
   }
@@ -327,12 +324,9 @@ proof fn can_finish_moving(before: Shape, shape: Shape, leaf: Id, node: Id, chos
   decreases before.height(node)
   claim before.can_be_at(leaf, before.reach(leaf, chosen))
 
-  prove before.at(node).is_live
-
   if node == before.size {
     moving_ends(before, shape, leaf, leaf, chosen)
     arrangement_is_valid(shape)
-    prove before.admits(shape.arrangement())
   } else {
     (group, row) = (before.at(node).owner, before.chosen_row(node, chosen))
     next_row_is_known(before, shape, leaf, node, chosen)
@@ -346,7 +340,6 @@ proof fn can_finish_moving(before: Shape, shape: Shape, leaf: Id, node: Id, chos
 pub proof fn places_are_reaches(shape: Shape, leaf: Id) {
   require shape.is_tree(), leaf < shape.size
   claim every chosen: List<Id> { shape.can_be_at(leaf, shape.reach(leaf, chosen)) } by {
-    moving_begins(shape, leaf, chosen)
     can_finish_moving(shape, shape, leaf, leaf, chosen)
   }
 
@@ -382,9 +375,6 @@ pub proof fn first_and_last_places(shape: Shape, leaf: Id) {
   }
 
   all = ids_below(shape.nodes.size)
-  prove every node: Id {
-    if shape.at(node).is_live { all[node] == node and all.has(node) }
-  }
 
   reach_is_bounded(shape, leaf, all)
 }

@@ -37,10 +37,6 @@ pub spec fn Shape.has_parts(self, group: Id, parts: [Id]) -> Bool {
 pub proof fn permuted_parts(shape: Shape, group: Id, parts: [Id]) {
   require shape.is_tree(), shape.is_group(group), is_permutation(parts, shape.at(group).parts)
   claim shape.has_parts(group, parts)
-
-  permutation_size(parts, shape.at(group).parts)
-  permutation_distinct(parts, shape.at(group).parts, part => part)
-  permutation_has_same_items(parts, shape.at(group).parts)
 }
 
 pub proof fn reordered_is_tree(shape: Shape, group: Id, parts: [Id]) {
@@ -51,10 +47,7 @@ pub proof fn reordered_is_tree(shape: Shape, group: Id, parts: [Id]) {
   claim every index, part in parts { after.at(part).index == index }
 
   permuted_parts(shape, group, parts)
-  permutation_sum(parts, shape.at(group).parts, node => weight_in(shape.weights, node))
-  prove after.has_root()
   prove after.is_linked()
-  prove after.is_weighed()
   prove after.is_nested()
 }
 
@@ -169,7 +162,6 @@ pub proof fn listed_parts(shape: Shape, group: Id, parts: [Id]) {
     parts.count_of(part) == 1 and shape.at(group).parts.count_of(part) == 1
   } by {
     counted_once(parts, part)
-    counted_once(shape.at(group).parts, part)
   }
 }
 

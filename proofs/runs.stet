@@ -56,11 +56,6 @@ pub proof fn full_node_meets(shape: Shape, node: Id, set: [Id]) {
   }
 }
 
-pub proof fn empty_set_is_met(shape: Shape, set: [Id]) {
-  require set.size == 0
-  claim shape.meets(set)
-}
-
 pub proof fn spans_hold(shape: Shape, placing: Placing, node: Id) {
   require shape.is_tree(), shape.fits(placing), shape.at(node).is_live
   claim every leaf: Id {

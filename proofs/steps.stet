@@ -77,11 +77,6 @@ proof fn siblings_are_steps(tree: Shape, part: Id, steps: [Step]) {
   } by {
     weighed_steps(tree, steps, siblings, chosen)
   }
-
-  prove every i, node in siblings {
-    tree.is_part_of(node, tree.at(part).owner)
-      and tree.at(node).index == if i < tree.at(part).index { i } else { i + 1 }
-  }
 }
 
 proof fn weighed_steps(tree: Shape, steps: [Step], nodes: [Id], chosen: [Id]) {
@@ -117,11 +112,7 @@ proof fn steps_are_permuted(a: [Step], b: [Step]) {
   require is_permutation(a, b)
   claim a.all_distinct(step => step.node) == b.all_distinct(step => step.node)
   claim every step in a { b.has(step) }
-  claim every chosen: List<Id> { distance_of(a, chosen) == distance_of(b, chosen) } by {
-    permutation_sum(a, b, step => if chosen.has(step.node) { step.size } else { 0 })
-  }
-
-  permutation_distinct(a, b, step => step.node)
+  claim every chosen: List<Id> { distance_of(a, chosen) == distance_of(b, chosen) }
 }
 
 proof fn steps_go_up(tree: Shape, leaf: Id, part: Id, inner: [Step], own: [Step], all: [Step]) {
@@ -139,9 +130,6 @@ proof fn steps_go_up(tree: Shape, leaf: Id, part: Id, inner: [Step], own: [Step]
   }
 
   prove (inner + own).all_distinct(step => step.node)
-  prove every chosen: List<Id> {
-    distance_of(inner + own, chosen) == distance_of(inner, chosen) + distance_of(own, chosen)
-  }
 
   prove every chosen: List<Id> {
     tree.reach(part, chosen) == tree.reach(group, chosen) + tree.chosen_offset(part, chosen)
@@ -164,17 +152,6 @@ proof fn steps_give_places(tree: Shape, leaf: Id, steps: [Step]) {
   shape.places_are_reaches(tree, leaf)
 }
 
-proof fn one_more_step(steps: [Step], before: [Id], after: [Id], added: Step) {
-  require steps.all_distinct(step => step.node),
-    not before.has(added.node),
-    every node: Id { after.has(node) == (before.has(node) or node == added.node) }
-  require every step in steps { step.node != added.node or step == added }
-  claim distance_of(steps, after)
-    == distance_of(steps, before) + if steps.has(added) { added.size } else { 0 }
-
-  if steps.size > 0 { one_more_step(steps[..steps.size - 1], before, after, added) }
-}
-
 // Choosing some of the steps goes as far as they add up to.
 proof fn some_steps(steps: [Step], picked: [Step], chosen: [Id]) {
   require steps.all_distinct(step => step.node),
@@ -190,7 +167,6 @@ proof fn some_steps(steps: [Step], picked: [Step], chosen: [Id]) {
   if picked.size > 0 {
     rest = picked[..picked.size - 1]
     some_steps(steps, rest, rest.map(step => step.node))
-    one_more_step(steps, rest.map(step => step.node), chosen, picked[picked.size - 1])
   }
 }
 
@@ -244,14 +220,12 @@ proof fn sizes_stand_for_steps(steps: [Step], sorted: [Step], sizes: [Size]) {
     is_permutation(sorted, steps),
     sizes == sorted.map(step => step.size)
   claim every chosen: List<Id> { sums.can_make(sizes, sizes.size, distance_of(steps, chosen)) } by {
-    steps_are_permuted(sorted, steps)
     covered_is_made(sorted, sizes, sizes.size, chosen)
   }
 
   claim every total: Int {
     if sums.can_make(sizes, sizes.size, total) { can_cover(steps, total) }
   } by {
-    steps_are_permuted(sorted, steps)
     picked = making(sorted, sizes, sizes.size, total)
     making_makes(sorted, sizes, sizes.size, total)
     some_steps(steps, picked, picked.map(step => step.node))

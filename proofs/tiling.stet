@@ -116,7 +116,6 @@ pub proof fn row_is_tiled(shape: Shape, placing: Placing, order: [Id], group: Id
         shape.at(group).parts
       }
 
-  permuted_parts(shape, group, row)
   prove every part in row {
     placing.at(part).end == placing.at(part).start + shape.weight(part)
   } by {
@@ -124,9 +123,6 @@ pub proof fn row_is_tiled(shape: Shape, placing: Placing, order: [Id], group: Id
   }
 
   if row.size > 0 { row_has_no_gaps(shape, placing, order, group, row) }
-  prove every i in 0..row.size {
-    placing.at(row[i]).start == placing.at(group).start + total_in(shape.weights, row[..i])
-  }
 
   if shape.at(group).kind == :reversible { reversible_row(shape, placing, group, row) }
 }
@@ -224,18 +220,12 @@ pub spec fn Shape.is_laying(self, groups: [Id], done: Int, starts: [Size], order
     }
 }
 
-pub proof fn laying_begins(shape: Shape, groups: [Id], starts: [Size], order: [Id]) {
-  require shape.has_leaf_starts(starts, order), start_in(starts, shape.size) == 0
-  claim shape.is_laying(groups, groups.size, starts, order)
-}
-
 proof fn owners_come_first(shape: Shape, groups: [Id]) {
   require shape.is_tree(), shape.lists_groups(groups)
   claim every j in 0..groups.size {
     every i in 0..j + 1 { not shape.is_part_of(groups[i], groups[j]) }
   } by {
     starts_add_up(shape)
-    offsets_rise(shape, groups[j])
   }
 }
 
@@ -263,7 +253,6 @@ pub proof fn laying_goes_on(shape: Shape, groups: [Id], at: Int, starts: [Size],
   }
 
   prove shape.is_group(group)
-  permuted_parts(shape, group, row)
   prove every placing: Placing {
     if shape.gives(placing, order) {
       shape.can_lay(group, row, starts)
@@ -332,15 +321,9 @@ proof fn placing_agrees(
   claim shape.can_lay(group, row, starts)
     and placing.at(group).start == if row.size > 0 { start_in(starts, row[0]) } else { 0 }
 
-  prove shape.is_group(group)
-  permuted_parts(shape, group, row)
   owners_come_first(shape, groups)
   prove every part in row { placing.at(part).start == start_in(starts, part) } by {
-    if part >= shape.size {
-      prove groups.has(part) and index_in(groups, part) > at
-    } else {
-      prove order[placing.at(part).start] == part
-    }
+    if part >= shape.size { prove groups.has(part) and index_in(groups, part) > at }
   }
 
   row_is_tiled(shape, placing, order, group, row)
@@ -370,21 +353,12 @@ proof fn laid_is_tiled(shape: Shape, group: Id, starts: [Size]) {
     start_in(starts, row[i]) == start_in(starts, group) + total_in(shape.weights, row[..i])
   }
 
-  permutation_sum(row, shape.at(group).parts, part => weight_in(shape.weights, part))
   prove every i in 0..row.size {
     start_in(starts, group) <= start_in(starts, row[i])
       and start_in(starts, row[i]) + shape.weight(row[i])
         <= start_in(starts, group) + shape.weight(group)
   } by {
     total_of_prefix(shape.weights, row, i, row.size)
-  }
-
-  prove every j in 0..row.size {
-    every i in 0..j {
-      start_in(starts, row[i]) + shape.weight(row[i]) <= start_in(starts, row[j])
-    }
-  } by {
-    total_of_prefix(shape.weights, row, i, j)
   }
 }
 
@@ -464,7 +438,6 @@ pub proof fn laying_ends(shape: Shape, groups: [Id], starts: [Size], order: [Id]
   }
 
   if shape.size > 0 { laid_is_inside(shape, starts, order[0]) }
-  prove start_in(starts, shape.size) == 0
   prove every node: Id {
     if shape.is_part(node) { placing.is_inside(node, shape.at(node).owner) }
   } by {
@@ -485,7 +458,6 @@ pub proof fn laying_ends(shape: Shape, groups: [Id], starts: [Size], order: [Id]
 
   order_has_every_leaf(order, shape.size)
   prove placing.shows(order)
-  prove shape.gives(placing, order)
 }
 
 // Every group has been sorted by the starts, so the tree has the order that they came from.
@@ -507,7 +479,6 @@ pub proof fn laid_out_is_arranged(before: Shape, shape: Shape, starts: [Size], o
   }
 
   arrangement_is_valid(shape)
-  prove every position, leaf in order { shape.arrangement()[position] == leaf }
 }
 
 proof fn starts_are_taken(before: Shape, shape: Shape, starts: [Size], order: [Id], node: Id) {
@@ -525,7 +496,6 @@ proof fn starts_are_taken(before: Shape, shape: Shape, starts: [Size], order: [I
   decreases shape.height(node)
   claim shape.start(node) == start_in(starts, node)
 
-  starts_add_up(shape)
   if node != shape.size {
     starts_are_taken(before, shape, starts, order, shape.at(node).owner)
     laid_is_tiled(before, shape.at(node).owner, starts)

@@ -64,14 +64,12 @@ proof fn unbroken_touches(tree: Shape, set: [Id], group: Id, touches: [Touch]) {
   if is_solid {
     prove every i in 1..touches.size { touches[i].index == touches[i - 1].index + 1 } by {
       prove tree.is_part_of(parts[touches[i - 1].index + 1], group)
-      prove has_touch(touches, parts[touches[i - 1].index + 1])
     }
 
     prove every i in 0..touches.size { touches[i].index == first + i }
   }
 
   if last - first == touches.size - 1 {
-    prove every i in 0..touches.size { touches[i].index == first + i }
     prove every part: Id {
       if tree.is_part_of(part, group) and first <= tree.at(part).index <= last {
         touches[tree.at(part).index - first].node == part
@@ -218,7 +216,6 @@ proof fn pulling_goes_on(tree: Shape, set: [Id], group: Id, touches: [Touch], at
   claim touch.index < rest.size and rest[touch.index] == touch.node and tree.at(touch.node).is_live
   claim is_pulled_out(tree, group, touches, at, rest.without(touch.index))
 
-  prove touch.index < rest.size and rest[touch.index] == touch.node
   distinct_without(rest, touch.index, part => part)
   prove every part: Id {
     rest.without(touch.index).has(part) == (rest.has(part) and part != touch.node)

@@ -43,18 +43,7 @@ proof fn insertions_are_distinct(rows: [List<Id>], id: Id, places: Int) {
     every at in 0..places { all.has(with_inserted(row, at, id)) }
   }
 
-  if places > 0 {
-    insertions_are_distinct(rows, id, places - 1)
-    added = rows.map(row => with_inserted(row, places - 1, id))
-    prove every i, longer in added {
-      longer[places - 1] == id
-        and longer.without(places - 1) == rows[i]
-        and every at in 0..places - 1 { longer[at] != id }
-    }
-
-    prove added.all_distinct(row => row)
-    prove every longer in added { not insertions(rows, id, places - 1).has(longer) }
-  }
+  if places > 0 { insertions_are_distinct(rows, id, places - 1) }
 }
 
 spec fn permutations(ids: [Id]) -> [List<Id>] {
@@ -75,9 +64,6 @@ proof fn permutations_are_distinct(ids: [Id]) {
   if ids.size > 0 {
     (rest, last) = (ids[..ids.size - 1], ids[ids.size - 1])
     permutations_are_distinct(rest)
-    prove every row in permutations(rest) { row.size == rest.size and not row.has(last) } by {
-      permutation_has_same_items(row, rest)
-    }
 
     insertions_are_distinct(permutations(rest), last, ids.size)
     prove every row in all {
@@ -93,8 +79,6 @@ proof fn permutations_are_distinct(ids: [Id]) {
 proof fn one_is_taken_out(row: [Id], at: Int, ids: [Id]) {
   require 0 <= at < row.size, ids.size > 0, row[at] == ids[ids.size - 1]
   claim is_permutation(row, ids) == is_permutation(row.without(at), ids[..ids.size - 1])
-
-  prove is_permutation(row, row.without(at) + [row[at]]) and ids == ids[..ids.size - 1] + [row[at]]
 }
 
 proof fn permutation_is_listed(ids: [Id], row: [Id]) {
@@ -104,14 +88,9 @@ proof fn permutation_is_listed(ids: [Id], row: [Id]) {
 
   if ids.size > 0 {
     (rest, last) = (ids[..ids.size - 1], ids[ids.size - 1])
-    permutation_has_same_items(row, ids)
     at = index_in(row, last)
-    one_is_taken_out(row, at, ids)
     permutation_is_listed(rest, row.without(at))
     permutations_are_distinct(rest)
-    prove every other in permutations(rest) { other.size == rest.size and not other.has(last) } by {
-      permutation_has_same_items(other, rest)
-    }
 
     insertions_are_distinct(permutations(rest), last, ids.size)
     prove with_inserted(row.without(at), at, last) == row
@@ -143,17 +122,14 @@ proof fn rows_are_distinct(shape: Shape, group: Id) {
   claim rows.size == shape.row_count(group) and rows.all_distinct(row => row)
   claim every row in rows { shape.can_reorder(group, row) }
 
-  unfold shape.rows_of(group)
   parts = shape.at(group).parts
   permutations_are_distinct(parts)
-  if parts.size >= 2 { prove parts[0] != parts.reversed()[0] }
 }
 
 proof fn row_is_listed(shape: Shape, group: Id, row: [Id]) {
   require shape.is_tree(), shape.can_reorder(group, row)
   claim shape.rows_of(group).has(row)
 
-  unfold shape.rows_of(group)
   permutation_is_listed(shape.at(group).parts, row)
 }
 
@@ -189,15 +165,6 @@ proof fn extensions_are_distinct(variants: [Variant], rows: [List<Id>]) {
   if rows.size > 0 {
     (rest, last) = (rows[..rows.size - 1], rows[rows.size - 1])
     extensions_are_distinct(variants, rest)
-    added = variants.map(variant => Variant { rows: variant.rows + [last] })
-    prove every i, longer in added {
-      longer.without_last() == variants[i]
-        and longer.rows.size > 0
-        and longer.rows[longer.rows.size - 1] == last
-    }
-
-    prove added.all_distinct(variant => variant)
-    prove every longer in added { not extensions(variants, rest).has(longer) }
   }
 }
 
@@ -231,10 +198,6 @@ proof fn variants_are_distinct(shape: Shape, groups: [Id]) {
     variants_are_distinct(shape, rest)
     rows_are_distinct(shape, last)
     extensions_are_distinct(shape.variants(rest), shape.rows_of(last))
-    prove every variant in all {
-      shape.is_variant(rest, variant.without_last())
-        and shape.can_reorder(last, variant.rows[rest.size])
-    }
   }
 }
 
@@ -251,7 +214,6 @@ proof fn variant_is_listed(shape: Shape, groups: [Id], variant: Variant) {
     rows_are_distinct(shape, last)
     row_is_listed(shape, last, row)
     extensions_are_distinct(shape.variants(rest), shape.rows_of(last))
-    prove variant == Variant { rows: variant.without_last().rows + [row] }
   }
 }
 
@@ -332,10 +294,7 @@ proof fn arrangement_settles_rows(shape: Shape, a: Shape, b: Shape, group: Id) {
 
   (first, second) = (a.at(group).parts, b.at(group).parts)
   prove every part: Id { a.is_part_of(part, group) == b.is_part_of(part, group) }
-  prove every part in second { a.start(part) == b.start(part) } by {
-    starts_no_earlier(a, b, part)
-    starts_no_earlier(b, a, part)
-  }
+  prove every part in second { a.start(part) == b.start(part) } by { starts_no_earlier(a, b, part) }
 
   parts_start_in_order(a, group)
   parts_start_in_order(b, group)
@@ -350,7 +309,6 @@ proof fn parts_start_in_order(shape: Shape, group: Id) {
     every i in 0..j { shape.start(parts[i]) < shape.start(parts[j]) }
   }
 
-  starts_add_up(shape)
   offsets_rise(shape, group)
 }
 
@@ -391,7 +349,6 @@ proof fn rows_give_starts(shape: Shape, after: Shape, placing: Placing, order: [
     group = shape.at(node).owner
     rows_give_starts(shape, after, placing, order, group)
     row_is_tiled(shape, placing, order, group, shape.row_in(placing, group))
-    prove after.is_part_of(node, group) and after.at(group).parts[after.at(node).index] == node
   }
 }
 
@@ -407,18 +364,11 @@ proof fn order_is_listed(shape: Shape, groups: [Id], placing: Placing, order: [I
   variant_is_listed(shape, groups, variant)
   varied_has_rows(shape, groups, variant, groups.size)
   after = shape.varied(groups, variant, groups.size)
-  prove every group: Id {
-    if shape.is_group(group) { after.at(group).parts == shape.row_in(placing, group) }
-  } by {
-    prove groups[index_in(groups, group)] == group
-  }
 
   arrangement_is_valid(after)
   prove every position, leaf in order { after.arrangement()[position] == leaf } by {
     rows_give_starts(shape, after, placing, order, leaf)
   }
-
-  prove shape.order_of(groups, variant) == order
 }
 
 spec fn Shape.orders(self, groups: [Id]) -> [List<Id>] {
@@ -446,7 +396,6 @@ pub proof fn variants_count_orders(shape: Shape, groups: [Id]) {
   claim shape.has_count(shape.variant_count(groups))
 
   (variants, orders) = (shape.variants(groups), Orders { all: shape.orders(groups) })
-  prove groups.all_distinct(group => group)
   variants_are_distinct(shape, groups)
   prove every j in 0..variants.size {
     every i in 0..j { orders.all[i] != orders.all[j] }

@@ -55,18 +55,25 @@ With n items, a demand takes O(log n) for each of its items and each group that 
 With a million items, a demand for a pair took about 8 µs, a lookup 1 µs and `count` 0.2 s, in under 200 MB. test/large.stet measures those.
 
 ## What's proved
-- A refusal changes nothing, in every call that can be refused.
-- `Order.new` refuses just the lists that repeat an item, and otherwise has exactly the listed items.
-- `can_keep_together` and `allows` say whether `keep_together` and `arrange` would succeed. A demand is refused as `:unknown_item` exactly when it names one.
-- The search behind `positions` and `move_to` finds exactly the totals that a list of sizes can make, and the multiplication behind `count` is exact. Reading those sizes and factors from the tree, and acting on the answer, is only tested.
+A *valid order* lists each item once and has every accepted set side by side. The claims in pqtree.stet are in those terms, with no mention of a tree, and are proved of the real code down to its balanced rows, at any size.
 
-The proofs are about calls that return, and are checked for items of Int or Text.
+- The arrangement is always a valid order, and `items`, `get` and `position_of` all read that same one. A new order is arranged as it was listed, and `Order.new` refuses just the lists that repeat an item.
+- A demand for known items is accepted exactly when some valid order has them side by side, and is otherwise refused as `:conflict`. It's refused as `:unknown_item` exactly when it names one. `can_keep_together` gives the same answer.
+- A refusal changes nothing, in every call that can be refused.
+- `count` is exactly the number of valid orders. So the same items and accepted demands give the same count, in whatever order they came.
+- `earliest`, `latest` and `positions` give the first, the last and all of the positions that valid orders give an item.
+- `move_to` succeeds exactly when some valid order has the item at that position, and the item is then there.
+- `allows` says whether a list is a valid order. `arrange` accepts just those, and adopts the list that it's given, so every valid order can be reached.
+- Only `keep_together` changes which orders are valid, and nothing changes which items there are.
+
+The proofs are about calls that return. They don't show that a call ends, or that it never panics: indexes and sums that aren't proved safe are checked at run time. They're checked for items of Int and Text. A program that uses the package doesn't have to prove them again.
+
+shape.stet says which orders a tree allows, and proofs/ has the lemmas. `stet doc FILE --code` prints a file without its proofs.
 
 ## What's only tested
-The tree itself isn't proved, so these rules rest on tests:
-- Every accepted set is side by side in every arrangement, and each item is there once.
-- A demand is refused only if no order could meet it, and every valid order can be reached.
-- The count is exact, whatever order the demands came in.
-- An item's earliest, latest and possible positions are exact.
+- Which valid order a call picks: what `reverse` and `move_part` move and refuse, where a demand gathers its items, what else `move_to` moves, that nothing moves when nothing has to, and that `shuffle` is fair.
+- What `groups` and `outline` show.
+- Which refusal a call gives for bad arguments, apart from those above.
+- That calls return without a panic, and that the rows stay balanced and dissolved groups are reused, which the speed and the memory depend on.
 
-The tests make every demand on every tree of up to seven items, and compare the outcome with a plain list of all valid orders. They also mix random demands with rearrangements, compare trees of 14 items with a second model, reorder the demands on 40 items, and check awkward shapes of 100,000. Indexes and sums inside the tree that aren't proved safe are checked at run time.
+The tests make every demand on every tree of up to seven items, and compare the outcome with a plain list of all valid orders. They also mix random demands with rearrangements, and compare refusals, counts and positions with two more models, one at 14 items and one at 15 to 200. Scripts check awkward shapes of 100,000 items, and release a program that uses the package with items of its own type.

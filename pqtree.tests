@@ -230,3 +230,18 @@ test "an item can't be moved to a position that no valid order gives it" {
   expect order.move_to('z', 0) fails :unknown_item
   expect order == demanded("abcdef", "ab cde")
 }
+
+test "an order that's been put back as it was is equal to what it was" {
+  var order = letters("abcde")
+  order.move_part(span(0, 5), 0, 4)
+  order.move_part(span(0, 5), 4, 0)
+  expect order == letters("abcde")
+}
+
+test "moving an item to where it is leaves an equal order" {
+  var order = demanded("abcde", "ab")
+  order.move_to('c', 2)
+  expect order == demanded("abcde", "ab")
+}
+
+expect demanded("abcde", "ab de") == demanded("abcde", "de ab")

@@ -106,3 +106,35 @@ test "the count doesn't depend on the order of the demands" (seed: u64) {
   expect first.count() == second.count()
   expect sets.all(set => is_together(first.items(), set) and is_together(second.items(), set))
 }
+
+// Makes an order from a shuffled list, by the demands in a shuffled order and a few rearrangements.
+fn by_some_route(size: Int, masks: [u8], edit rng: random.Rng) -> (Order<Int>, Model) {
+  var items = numbers(size), sets = masks.map(mask => subset(size, mask))
+  rng.shuffle(edit items)
+  rng.shuffle(edit sets)
+  var order = Order.new(items), model = Model.new(size)
+  for set in sets {
+    demand(edit order, edit model, set)
+    rearrange(edit order, edit rng)
+  }
+
+  (order, model)
+}
+
+test "orders are equal just if their arrangements and valid orders are" (
+  masks: List<u8>,
+  seed: u64,
+) {
+  var rng = random.new(seed)
+  size = rng.between(0, 5)
+  (first, first_model) = by_some_route(size, masks.first_items(4), edit rng)
+  for demand_count in 0..=4 {
+    var (second, second_model) = by_some_route(size, masks.first_items(demand_count), edit rng)
+    has_same_orders = first_model == second_model
+    expect (first == second) == (has_same_orders and first.items() == second.items())
+    if second_model.orders.has(first.items()) {
+      second.arrange(first.items())
+      expect (first == second) == has_same_orders
+    }
+  }
+}

@@ -46,6 +46,7 @@ An item can be of any type that can be copied and used as a Map's key. Positions
 | `move_part(span, from, to)` | Moves a part of a free group from one index among its parts to another. |
 | `arrange(items)`, `allows(items)` | Adopt a whole order, or say whether it's valid. |
 | `shuffle(edit rng)` | Adopts a valid order at random, each as likely as any other. |
+| `a == b` | Says whether two orders have the same arrangement and the same valid orders, however they got them. |
 
 A question about an item or a position that isn't there returns none, or false. A change that can't be made fails with a `Refusal`. That's `:conflict` if the accepted demands rule it out, and otherwise names what's wrong with the arguments: `:unknown_item`, `:repeated_item`, `:missing_item`, `:no_such_position`, `:no_such_group` or `:no_such_part`.
 
@@ -72,7 +73,7 @@ shape.stet says which orders a tree allows, and proofs/ has the lemmas. `stet do
 
 ## What's only tested
 - Which valid order a call picks: what `reverse` and `move_part` move and refuse, where a demand gathers its items, what else `move_to` moves, that nothing moves when nothing has to, and that `shuffle` is fair.
-- What `groups` and `outline` show.
+- What `groups` and `outline` show, and which orders `==` calls equal.
 - Which refusal a call gives for bad arguments, apart from those above.
 - That calls return without a panic, and that the rows stay balanced and dissolved groups are reused, which the speed and the memory depend on.
 

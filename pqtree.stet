@@ -40,8 +40,12 @@ pub type Order<Item: Key + Copy + Owned> {
   claim every pub method { @by_leaf == old @by_leaf }
   claim every pub method except [keep_together] { @accepted.all == old @accepted.all }
 
+// Orders are equal if they have the same arrangement and the same valid orders. The fields can't be
+// compared, since they also depend on the calls that led there.
 Order<Item: Key + Copy + Owned> is Equal {
-  fn equals(self, other: Order<Item>) -> Bool { @by_leaf == other.by_leaf and @tree == other.tree }
+  fn equals(self, other: Order<Item>) -> Bool {
+    @items() == other.items() and @groups() == other.groups()
+  }
 }
 
 // Whether the list has each of the items once, and nothing else.

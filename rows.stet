@@ -50,10 +50,6 @@ pub type Rows {
     if id < @cells.size { is_sound(@cells, @notes, id) }
   }
 
-pub Rows is Equal {
-  fn equals(self, other: Rows) -> Bool { @cells == other.cells }
-}
-
 // The cells of a row, from first to last.
 pub spec fn Rows.ids(self, row: Row) -> [Id] { ids_in(@notes, row) }
 

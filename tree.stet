@@ -35,12 +35,6 @@ pub type Tree {
   pub readonly shape: ProofOnly<Shape>,
 }
 
-pub Tree is Equal {
-  fn equals(self, other: Tree) -> Bool {
-    @rows == other.rows and @groups == other.groups and @vacant == other.vacant
-  }
-}
-
 pub spec fn Tree.is_valid(self) -> Bool { @is_valid_except(none) }
 
 // The tree has its shape, except that one group's row may have been taken out to be changed.

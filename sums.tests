@@ -12,3 +12,11 @@ test pick {
   [2, 2, 2], 8       => none
   [2, 2, 2, 3, 3], 7 => [3, 1, 0]
 }
+
+// No machine could make a table of every number up to this.
+const huge = 1 << 50
+
+test "a long step is as easy to take as a short one" {
+  expect totals([huge]) == [0, huge]
+  expect pick([huge], 1) is none
+}

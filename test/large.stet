@@ -44,6 +44,15 @@ fn chain(size: Int) {
     }
   })
 
+  timed("positions of each item", () => {
+    for item in 0..size / 2 {
+      ends: List<Int> = [item, size - 1 - item]
+      for end in ends {
+        check(order.positions(end) == ends, "the two places in a chain")
+      }
+    }
+  })
+
   timed("refuse a demand for each item", () => {
     for item in 2..size {
       check(not order.can_keep_together([item - 2, item]), "a gap is refused")

@@ -1,7 +1,9 @@
 // Which totals can be made by picking some of a list of sizes.
 //
-// The time is about the sum of the sizes for each run of equal ones, so callers sort them.
+// The time is about the number of totals for each run of equal sizes, so callers sort them.
 // Different sizes that add up to n number at most the square root of 2n.
+
+part proofs/totals
 
 // Whether picking some of the first `count` sizes can make this total.
 pub spec fn can_make(sizes: [Size], count: Int, total: Int) -> Bool {
@@ -20,18 +22,7 @@ pub fn totals(sizes: [Size]) -> List<Size> {
 
   claim every i in 1..result.size { result[i - 1] < result[i] }
 
-  var found = List<Size>()
-  table = fewest_needed(sizes)
-  for total, needed in table {
-    invariant every made in found { made < total and can_make(sizes, sizes.size, made) }
-    invariant every made in 0..total {
-      if table[made] is not none { found.has(made) }
-    }
-
-    if needed is not none { found.push(total) }
-  }
-
-  found
+  all_sums(sizes).map(sum => sum.total)
 }
 
 // Returns the indexes of sizes that make the total, or none if no choice does. Within a run of
@@ -44,85 +35,89 @@ pub fn pick(sizes: [Size], total: Int) -> List<Size>? {
       and picked.sum(index => sizes.get(index) else 0) == total
   }
 
-  table = fewest_needed(sizes)
-  if not 0 <= total < table.size or table[total] is none { return none }
+  sums = all_sums(sizes)
+  if not sums.any(sum => sum.total == total) { return none }
   var picked = List<Size>(), rest = total
-  while table[rest] is some(needed) and needed > 0 {
-    invariant 0 <= rest < table.size and table[rest] is not none
-    invariant every index in picked { index < sizes.size and (table[rest] else 0) <= index }
+  spec var count = sizes.size
+  for done, sum in reverse sums {
+    invariant 0 <= count <= sizes.size and can_make(sizes, count, rest)
+    invariant rest == 0 or any i in 0..done { sums[i].total == rest }
+    invariant every index in picked { count <= index < sizes.size }
+    invariant every i in 1..picked.size { picked[i] < picked[i - 1] }
     invariant picked.sum(index => sizes.get(index) else 0) + rest == total
 
-    picked.push(needed - 1)
-    rest -= sizes[needed - 1]
+    if sum.total == rest and sum.needed > 0 {
+      proof more_sizes_make_more(sizes)
+      picked.push(sum.needed - 1)
+      rest -= sizes[sum.needed - 1]
+      spec count = sum.needed - 1
+    }
   }
 
   picked
 }
 
-// Each entry says how its total was made: by the last size that it needed, on top of an earlier
-// entry.
-spec fn can_be_traced(sizes: [Size], table: [Size?], total: Int) -> Bool {
-  needed = table[total] else return true
-  if needed == 0 { return total == 0 }
-  needed <= sizes.size
-    and total >= sizes[needed - 1]
-    and table[total - sizes[needed - 1]] is some(earlier)
-    and earlier < needed
+// A total, and how far into the list one has to go to make it.
+type Sum { total: Size, needed: Size }
+
+// Lists the sums in rising order.
+fn all_sums(sizes: [Size]) -> List<Sum> {
+  claim are_sums(sizes, sizes.size, result)
+  claim every sum in result { can_make(sizes, sizes.size, sum.total) } by {
+    is_still_made(sizes, sum.needed, sizes.size, sum.total)
+  }
+
+  var sums: List<Sum> = [Sum { total: 0, needed: 0 }], start: Size = 0
+  while start < sizes.size {
+    invariant start <= sizes.size and are_sums(sizes, start, sums)
+
+    var end = start + 1
+    while end < sizes.size and sizes[end] == sizes[start] {
+      invariant is_run(sizes, start, end)
+
+      end += 1
+    }
+
+    sums = add_run(sums, sizes, start, end)
+    start = end
+  }
+
+  sums
 }
 
-// For each total, finds how far into the list one has to go to make it.
-fn fewest_needed(sizes: [Size]) -> List<Size?> {
-  claim every total: Int {
-    can_make(sizes, sizes.size, total) == (0 <= total < result.size and result[total] is not none)
+// Takes the sums of the sizes before a run of equal ones, and returns those up to its end. They're
+// merged with the result itself, one size further on, so a run of any length takes one pass.
+fn add_run(earlier: [Sum], sizes: [Size], start: Size, end: Size) -> List<Sum> {
+  proved require is_run(sizes, start, end), are_sums(sizes, start, earlier)
+  claim are_sums(sizes, end, result)
+
+  size = sizes[start]
+  if size == 0 {
+    proof zeros_make_nothing(sizes, start, end)
+    return copy earlier
   }
 
-  claim every total in 0..result.size { can_be_traced(sizes, result, total) }
+  var sums = List<Sum>(), extended: Size = 0
+  for copied in 0..earlier.size + 1 {
+    invariant is_merging(sizes, start, end, earlier, copied, sums, extended)
+    invariant copied <= earlier.size or extended == sums.size
 
-  var table = List<Size?>.filled(sizes.sum() + 1, none)
-  table[0] = 0
-  var made: List<Size> = [0], old_count: Size = 0
-  for index, size in sizes {
-    invariant every total: Int {
-      can_make(sizes, index, total) == (0 <= total < table.size and table[total] is not none)
+    limit = earlier.get(copied)?.total else Int.max_value()
+    while sums.get(extended) is some(base) and base.total + size <= limit {
+      invariant is_merging(sizes, start, end, earlier, copied, sums, extended)
+
+      spec before = sums
+      if base.total + size < limit and base.needed < end {
+        sums.push(Sum { total: base.total + size, needed: max(base.needed, start) + 1 })
+      }
+
+      proof extending_goes_on(sizes, start, end, earlier, copied, before, extended, sums)
+      extended += 1
     }
 
-    invariant every total in 0..table.size {
-      if table[total] is some(needed) { needed <= index and made.has(total) }
-    }
-
-    invariant every j in 0..made.size { can_make(sizes, index, made[j]) }
-
-    // The totals up to `old_count` were made without the last size, which was then added to each.
-    invariant old_count <= made.size
-      and every j in 0..old_count { can_make(sizes, index - 1, made[j]) }
-
-    // A size that's the same as the last one has been added to all but the newest totals already.
-    from = if index > 0 and sizes[index - 1] == size { old_count } else { 0 }
-    old_count = made.size
-    spec before = made
-    spec table_before = table
-    for j in from..old_count {
-      invariant every total in 0..table.size {
-        if table_before[total] is not none { table[total] == table_before[total] }
-      }
-
-      invariant every total in 0..table.size {
-        if table[total] is some(needed) {
-          needed <= index + 1 and made.has(total) and can_make(sizes, index + 1, total)
-        }
-      }
-
-      invariant every k in 0..j {
-        before[k] + size < table.size and table[before[k] + size] is not none
-      }
-
-      total = made[j] + size
-      if table[total] is none {
-        table[total] = index + 1
-        made.push(total)
-      }
-    }
+    if copied < earlier.size { sums.push(earlier[copied]) }
   }
 
-  table
+  proof merging_ends(sizes, start, end, earlier, sums)
+  sums
 }

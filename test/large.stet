@@ -22,6 +22,18 @@ fn timed<E>(what: Str, work: fn() fails E) fails E {
   Console.print("{(Clock.monotonic() - start).ms().with_commas().pad_start(7)} ms  {what}")
 }
 
+// Times many calls that should each be quick. They're allowed 0.5 ms apiece, which is far more than
+// they need, and far less than a pass over 100,000 items takes.
+fn timed_each<E>(what: Str, calls: Int, call: fn(Int) fails E) fails E {
+  deadline = Clock.monotonic() + 500us * calls
+  timed(what, () => {
+    for nth in 0..calls {
+      call(nth)
+      if Clock.monotonic() > deadline { panic("too slow: {what}") }
+    }
+  })
+}
+
 // Neighbors are demanded in random order, until one long reversible group is left.
 fn chain(size: Int) {
   var order = Order.new(shuffled(size, 1))
@@ -117,6 +129,7 @@ fn no_demands(size: Int) {
     }
   })
 
+  timed_each("move_to for each item", size, item => order.move_to(item, rng.below(size)))
   timed("shuffle", () => order.shuffle(edit rng))
   timed("arrange", () => order.arrange(numbers(size)))
   check(order.items() == numbers(size), "the arrangement was adopted")

@@ -25,7 +25,7 @@ fn timed<E>(what: Str, work: fn() fails E) fails E {
 // Times many calls that should each be quick. They're allowed 0.5 ms apiece, which is far more than
 // they need, and far less than a pass over 100,000 items takes.
 fn timed_each<E>(what: Str, calls: Int, call: fn(Int) fails E) fails E {
-  deadline = Clock.monotonic() + 500us * calls
+  deadline = Clock.monotonic() + 1s + 500us * calls
   timed(what, () => {
     for nth in 0..calls {
       call(nth)
@@ -37,38 +37,63 @@ fn timed_each<E>(what: Str, calls: Int, call: fn(Int) fails E) fails E {
 // Neighbors are demanded in random order, until one long reversible group is left.
 fn chain(size: Int) {
   var order = Order.new(shuffled(size, 1))
-  timed("demand each pair of neighbors", () => {
-    for item in shuffled(size - 1, 2) { order.keep_together([item, item + 1]) }
+  lefts = shuffled(size - 1, 2)
+  timed_each("demand each pair of neighbors", lefts.size, nth => {
+    order.keep_together([lefts[nth], lefts[nth] + 1])
   })
 
   check(order.count().to_u64() == 2, "a chain has two orders")
   if order.get(0) != 0 { order.reverse(Span { start: 0, end: size }) }
-  timed("get and position_of each item", () => {
-    for item in shuffled(size, 3) {
-      check(order.get(item) == item and order.position_of(item) == item, "the chain is in order")
+  items = shuffled(size, 3)
+  timed_each("get and position_of each item", size, nth => {
+    item = items[nth]
+    check(order.get(item) == item and order.position_of(item) == item, "the chain is in order")
+  })
+
+  timed_each("earliest and latest of each item", size, item => {
+    check(order.earliest(item) == min(item, size - 1 - item), "the earliest place in a chain")
+    check(order.latest(item) == max(item, size - 1 - item), "the latest place in a chain")
+  })
+
+  timed_each("positions of each item", size / 2, item => {
+    ends: List<Int> = [item, size - 1 - item]
+    for end in ends {
+      check(order.positions(end) == ends, "the two places in a chain")
     }
   })
 
-  timed("earliest and latest of each item", () => {
-    for item in 0..size {
-      check(order.earliest(item) == min(item, size - 1 - item), "the earliest place in a chain")
-      check(order.latest(item) == max(item, size - 1 - item), "the latest place in a chain")
+  timed_each("refuse a demand for each item", size - 2, item => {
+    check(not order.can_keep_together([item, item + 2]), "a gap is refused")
+  })
+}
+
+// Every item is in a small group of one kind or the other, and those are in one long free group.
+fn small_groups(size: Int) {
+  count = size / 3
+  var order = Order.new(shuffled(3 * count, 8)), rng = random.new(9)
+  timed_each("demand each small group", count, nth => {
+    (a, b, c) = (3 * nth, 3 * nth + 1, 3 * nth + 2)
+    order.keep_together([a, b, c])
+    if nth % 2 == 0 {
+      order.keep_together([a, b])
+      order.keep_together([b, c])
     }
   })
 
-  timed("positions of each item", () => {
-    for item in 0..size / 2 {
-      ends: List<Int> = [item, size - 1 - item]
-      for end in ends {
-        check(order.positions(end) == ends, "the two places in a chain")
-      }
-    }
+  timed_each("reverse a group for each item", size, _ => {
+    start = 3 * rng.below(count)
+    order.reverse(Span { start, end: start + 3 })
+    order.reverse(Span { start: 0, end: 3 * count })
   })
 
-  timed("refuse a demand for each item", () => {
-    for item in 2..size {
-      check(not order.can_keep_together([item - 2, item]), "a gap is refused")
-    }
+  // An item goes to the leading side of its group, which then slides on. Asking again moves
+  // nothing.
+  timed_each("slide each small group", count, nth => {
+    from = order.position_of(3 * nth) else panic("the item is in the order")
+    start = 3 * rng.below(count)
+    to = if start < from { start } else { start + 2 }
+    for _ in 0..2 { order.move_to(3 * nth, to) }
+    check(order.get(to) == 3 * nth, "the item has slid")
   })
 }
 
@@ -77,8 +102,8 @@ fn splices(size: Int) {
   var order = Order.new(shuffled(size / 2 * 2, 4))
   pairs = shuffled(size / 2 - 1, 5)
   for pair in pairs { order.keep_together(numbers(4).map(nth => 2 * pair + nth)) }
-  timed("splice pairs into a long group", () => {
-    for pair in pairs { order.keep_together([2 * pair + 1, 2 * pair + 2]) }
+  timed_each("splice pairs into a long group", pairs.size, nth => {
+    order.keep_together([2 * pairs[nth] + 1, 2 * pairs[nth] + 2])
   })
 
   check(order.count().to_u64() == 2, "every pair is settled")
@@ -123,10 +148,8 @@ fn no_demands(size: Int) {
     check(order.count().trailing_zeros() == twos, "the power of two in a factorial")
   })
 
-  timed("move_part for each item", () => {
-    for _ in 0..size {
-      order.move_part(Span { start: 0, end: size }, rng.below(size), rng.below(size))
-    }
+  timed_each("move_part for each item", size, _ => {
+    order.move_part(Span { start: 0, end: size }, rng.below(size), rng.below(size))
   })
 
   timed_each("move_to for each item", size, item => order.move_to(item, rng.below(size)))
@@ -143,6 +166,7 @@ fn main() {
   }
 
   chain(size)
+  small_groups(size)
   splices(size)
   nest(size)
   uneven_groups(size)

@@ -51,7 +51,7 @@ internal fn Tree.latest(self, leaf: Id) -> Size {
 type Step { node: Id, size: Size }
 
 // Lists a leaf's steps in the order that it would take them, sliding from left to right. Those that
-// it has taken come first.
+// it has taken come first, so that a search prefers them to others of the same size.
 fn Tree.steps(self, leaf: Id) -> List<Step> {
   proved require @is_valid(), leaf < @size
   claim are_all_steps(@shape, leaf, result)
@@ -126,6 +126,21 @@ internal fn Tree.move_to(edit self, leaf: Id, position: Int) fails Refusal {
 
   proof shape.first_and_last_places(@shape, leaf)
   if not 0 <= position < @size { fail :no_such_position }
+  if not @slide(leaf, position) { @jump(leaf, position) }
+  proof shape.start_is_a_place(old @shape, @shape, leaf)
+}
+
+// Searches for any valid order that has the leaf at this position.
+fn Tree.jump(edit self, leaf: Id, position: Size) fails Refusal {
+  proved require @is_valid(), leaf < @size
+  claim @is_rearranged(old self)
+  claim succeeds == (old @shape).can_be_at(leaf, position)
+  claim if succeeds {
+    @shape.start(leaf) == position
+  } else {
+    fails :conflict and identical(self, old self)
+  }
+
   steps = @steps(leaf)
   proof steps_give_places(@shape, leaf, steps)
   chosen = choose_steps(steps, position - @earliest(leaf)) else fail :conflict
@@ -169,15 +184,6 @@ fn choose_steps(steps: [Step], distance: Int) -> Set<Id>? {
   } else {
     not can_cover(steps, distance)
   }
-
-  // A plain slide disturbs the other leaves least, so it's tried first.
-  var count: Size = 0, covered = 0
-  while covered < distance and count < steps.size {
-    covered += steps[count].size
-    count += 1
-  }
-
-  if covered == distance { return nodes_of(steps[..count], proof_only(steps)) }
 
   by_size = steps.sorted_by(step => step.size)
   sizes = by_size.map(step => step.size)

@@ -42,6 +42,18 @@ internal fn Tree.move_part(edit self, span: Span, from: Int, to: Int) fails Refu
   if not (0 <= from < count and 0 <= to < count) { fail :no_such_part }
   if from == to { return }
   if @group(group).kind == :reversible { fail :conflict }
+  @shift(group, from, to)
+}
+
+// Moves a part of a free group from one index to another.
+fn Tree.shift(edit self, group: Id, from: Size, to: Size) {
+  spec row = (old @shape).at(group).parts
+  proved require @is_valid(), @shape.is_group(group), @shape.at(group).kind == :free
+  proved require from < row.size, to < row.size
+  spec rest = row.without(from)
+  claim @is_valid()
+    and @shape.is_reordering_of(old @shape, group, rest[..to] + [row[from]] + rest[to..])
+
   (others, part) = @rows.remove(@take_parts(group), from)
   parts = @rows.insert(others, to, part)
   @note_order(group, proof_only(@rows.ids(parts)))

@@ -7,12 +7,13 @@
 // The functions here and in rows.stet are `internal`, since a `proved require` on a `pub` one would
 // make every program that uses the package prove all of it again.
 
-part demand, places, rearrange, proofs/touches, proofs/climb, proofs/plans, proofs/steps
+part demand, places, rearrange, slide
+part proofs/touches, proofs/climb, proofs/plans, proofs/steps, proofs/stops
 
 import big { Nat }
 import random { Rng }
 import ./counting
-import ./ids { Id, ids_below, listed, members, total_is_more, weight_in }
+import ./ids { Id, ids_below, listed, members, total_in, total_is_more, weight_in }
 import ./layout { Kind, Span }
 import ./refusal { Refusal }
 import ./rows { Row, Rows }

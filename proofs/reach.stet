@@ -168,7 +168,7 @@ proof fn reversible_offset(shape: Shape, placing: Placing, order: [Id], leaf: Id
   prove shape.holds(group, leaf) and shape.part_with(group, leaf) == node
 }
 
-proof fn reversed_offset(shape: Shape, node: Id) {
+pub proof fn reversed_offset(shape: Shape, node: Id) {
   require shape.is_tree(), shape.is_part(node)
 
   spec (parts, index) = (shape.at(shape.at(node).owner).parts, shape.at(node).index)
@@ -377,4 +377,12 @@ pub proof fn first_and_last_places(shape: Shape, leaf: Id) {
   all = ids_below(shape.nodes.size)
 
   reach_is_bounded(shape, leaf, all)
+}
+
+// Wherever a rearrangement has left a leaf, it could be there.
+pub proof fn start_is_a_place(before: Shape, after: Shape, leaf: Id) {
+  require after.is_tree(), have_same_orders(before, after), leaf < after.size
+  claim before.can_be_at(leaf, after.start(leaf))
+
+  arrangement_is_valid(after)
 }

@@ -107,12 +107,7 @@ internal fn Tree.positions(self, leaf: Id) -> List<Size> {
     sizes_stand_for_steps(unsorted, by_size, sizes)
   }
 
-  totals = sums.totals(sizes)
-  prove every position: Int {
-    if @shape.can_be_at(leaf, position) { totals.has(Size(position - earliest)) }
-  }
-
-  totals.map(total => earliest + total)
+  sums.totals(sizes).map(total => earliest + total)
 }
 
 internal fn Tree.move_to(edit self, leaf: Id, position: Int) fails Refusal {
@@ -124,7 +119,6 @@ internal fn Tree.move_to(edit self, leaf: Id, position: Int) fails Refusal {
   claim succeeds or fails :no_such_position or fails :conflict
   claim if succeeds { @shape.start(leaf) == position }
 
-  proof shape.first_and_last_places(@shape, leaf)
   if not 0 <= position < @size { fail :no_such_position }
   if not @slide(leaf, position) { @jump(leaf, position) }
   proof shape.start_is_a_place(old @shape, @shape, leaf)
@@ -195,7 +189,6 @@ fn choose_steps(steps: [Step], distance: Int) -> Set<Id>? {
     every i in 0..j { indexes[j] < indexes[i] }
   }
 
-  prove picked.sum(step => step.size) == distance
   nodes_of(picked, proof_only(steps))
 }
 

@@ -39,7 +39,6 @@ fn Tree.stops(self, levels: [Level], distance: Int) -> List<Stop>? {
 
   var stops = List<Stop>(), rest = distance
   for done, level in levels {
-    invariant are_stops(@shape, levels[..done], stops)
     invariant stops.sum(stop => stop.offset) + rest
       == levels[..done].sum(level => level.before) + distance
 

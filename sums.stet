@@ -43,7 +43,6 @@ pub fn pick(sizes: [Size], total: Int) -> List<Size>? {
     invariant 0 <= count <= sizes.size and can_make(sizes, count, rest)
     invariant rest == 0 or any i in 0..done { sums[i].total == rest }
     invariant every index in picked { count <= index < sizes.size }
-    invariant every i in 1..picked.size { picked[i] < picked[i - 1] }
     invariant picked.sum(index => sizes.get(index) else 0) + rest == total
 
     if sum.total == rest and sum.needed > 0 {
@@ -69,14 +68,11 @@ fn all_sums(sizes: [Size]) -> List<Sum> {
 
   var sums: List<Sum> = [Sum { total: 0, needed: 0 }], start: Size = 0
   while start < sizes.size {
+    // Each pass takes in one run of equal sizes.
     invariant start <= sizes.size and are_sums(sizes, start, sums)
 
     var end = start + 1
-    while end < sizes.size and sizes[end] == sizes[start] {
-      invariant is_run(sizes, start, end)
-
-      end += 1
-    }
+    while end < sizes.size and sizes[end] == sizes[start] { end += 1 }
 
     sums = add_run(sums, sizes, start, end)
     start = end
@@ -92,15 +88,11 @@ fn add_run(earlier: [Sum], sizes: [Size], start: Size, end: Size) -> List<Sum> {
   claim are_sums(sizes, end, result)
 
   size = sizes[start]
-  if size == 0 {
-    proof zeros_make_nothing(sizes, start, end)
-    return copy earlier
-  }
+  if size == 0 { return copy earlier }
 
   var sums = List<Sum>(), extended: Size = 0
   for copied in 0..earlier.size + 1 {
     invariant is_merging(sizes, start, end, earlier, copied, sums, extended)
-    invariant copied <= earlier.size or extended == sums.size
 
     limit = earlier.get(copied)?.total else Int.max_value()
     while sums.get(extended) is some(base) and base.total + size <= limit {

@@ -52,14 +52,6 @@ proof fn more_sizes_make_more(sizes: [Size]) {
   }
 }
 
-proof fn zeros_make_nothing(sizes: [Size], start: Int, end: Int) {
-  require is_run(sizes, start, end), sizes[start] == 0
-  decreases end
-  claim every total: Int { can_make(sizes, end, total) == can_make(sizes, start, total) }
-
-  if start < end - 1 { zeros_make_nothing(sizes, start, end - 1) }
-}
-
 // The first `copied` of the earlier sums are in the list, and its first `extended` have had the
 // run's size added. Whatever comes next from either is beyond them all.
 spec fn is_merging(
@@ -116,7 +108,6 @@ proof fn extending_goes_on(
   claim is_merging(sizes, start, end, earlier, copied, after, extended + 1)
 
   if after.size > sums.size {
-    prove not can_make(sizes, start, total)
     next_needs(sizes, start, end, base.total, base.needed)
   } else if base.needed < end {
     is_still_made(sizes, earlier[copied].needed, start, total)

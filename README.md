@@ -41,7 +41,7 @@ An item can be of any type that can be copied and used as a Map's key. Positions
 | `count()` | Counts the valid orders exactly, as a `big.Nat`. |
 | `earliest(item)`, `latest(item)` | Give the first and last position that a valid order gives the item. |
 | `positions(item)` | Lists all such positions. There may be gaps. |
-| `move_to(item, position)` | Adopts a valid order that has the item there. |
+| `move_to(item, position)` | Adopts a valid order that has the item there. If the item can't slide there, many others may move. |
 | `reverse(span)` | Reverses the parts of the group that covers a `Span { start, end }`, where `end` is one past its last position. |
 | `move_part(span, from, to)` | Moves a part of a free group from one index among its parts to another. |
 | `arrange(items)`, `allows(items)` | Adopt a whole order, or say whether it's valid. |
@@ -51,9 +51,11 @@ An item can be of any type that can be copied and used as a Map's key. Positions
 A question about an item or a position that isn't there returns none, or false. A change that can't be made fails with a `Refusal`. That's `:conflict` if the accepted demands rule it out, and otherwise names what's wrong with the arguments: `:unknown_item`, `:repeated_item`, `:missing_item`, `:no_such_position`, `:no_such_group` or `:no_such_part`.
 
 ## Speed
-With n items, a demand takes O(log n) for each of its items and each group that it climbs through, however many items it moves. `get`, `position_of`, `earliest`, `latest`, `reverse` and `move_part` take O(log n) for each level of nesting. The calls that cover the whole order take O(n log n), apart from `count`'s multiplications. `positions` and `move_to` take up to O(n√n), when groups have many different sizes.
+With n items, a demand takes O(log n) for each of its items and each group that it climbs through, however many items it moves. `get`, `position_of`, `earliest`, `latest`, `reverse` and `move_part` take O(log n) for each level of nesting. So does `move_to`, if the item can slide to the position: through its own group, then with that group through the next one out, and so on. The calls that cover the whole order, including `==`, take O(n log n), apart from `count`'s multiplications.
 
-With a million items, a demand for a pair took about 8 µs, a lookup 1 µs and `count` 0.2 s, in under 200 MB. test/large.stet measures those.
+`positions` has to search, and so does a `move_to` that can't slide or is refused. A search visits each part of the free groups around the item, and each position that the item can take. That's quick in a settled order. It takes about a pass over the items in a mostly free one, and up to O(n√n) when groups have many different sizes.
+
+With a million items, a demand for a pair took about 8 µs, a lookup 1 µs and `count` 0.2 s, in under 200 MB. The slowest search took under 2 s. test/large.stet measures those.
 
 ## What's proved
 A *valid order* lists each item once and has every accepted set side by side. The claims in pqtree.stet are in those terms, with no mention of a tree, and are proved of the real code down to its balanced rows, at any size.
@@ -67,7 +69,7 @@ A *valid order* lists each item once and has every accepted set side by side. Th
 - `allows` says whether a list is a valid order. `arrange` accepts just those, and adopts the list that it's given, so every valid order can be reached.
 - Only `keep_together` changes which orders are valid, and nothing changes which items there are.
 
-The proofs are about calls that return. They don't show that a call ends, or that it never panics: indexes and sums that aren't proved safe are checked at run time. They're checked for items of Int and Text. A program that uses the package doesn't have to prove them again.
+The proofs are about calls that return. They don't show that a call ends, or that it never panics: indexes and sums that aren't proved safe are checked at run time. They're checked for items of Int, and for Text in the calls that the demo makes. The same code runs for other types. A program that uses the package doesn't have to prove them again.
 
 shape.stet says which orders a tree allows, and proofs/ has the lemmas. `stet doc FILE --code` prints a file without its proofs.
 
@@ -77,4 +79,4 @@ shape.stet says which orders a tree allows, and proofs/ has the lemmas. `stet do
 - Which refusal a call gives for bad arguments, apart from those above.
 - That calls return without a panic, and that the rows stay balanced and dissolved groups are reused, which the speed and the memory depend on.
 
-The tests make every demand on every tree of up to seven items, and compare the outcome with a plain list of all valid orders. They also mix random demands with rearrangements, and compare refusals, counts and positions with two more models, one at 14 items and one at 15 to 200. Scripts check awkward shapes of 100,000 items, and release a program that uses the package with items of its own type.
+The tests make every demand on every tree of up to seven items, and compare the outcome with a plain list of all valid orders. They also mix random demands with rearrangements, and compare refusals, counts and positions with two more models, one at 14 items and one at 15 to 200. Scripts check the answers and the times for awkward shapes of 100,000 items, and release a program that uses the package with items of its own type.

@@ -1,20 +1,7 @@
 # Notes
 
 ## Open questions about the spec
-- **Can items come and go?** The spec speaks only of demands, so the items are fixed when an order
-  is made, and an accepted demand can't be withdrawn. To change either, make a new order and repeat
-  the demands.
-- **Is an order the same as its mirror image?** They're taken to be two orders, since they put items
-  in different positions. So three items with no demands have 6 orders.
-- **Should `move_to` disturb as little as it can?** When it can't slide the item, it picks any valid
-  order, and that can undo much arranging by hand. In `((a b) (c d) e f x (g h) i j k l m n o)`,
-  moving x one place right gives `(e f i j k l m x (a b) (c d) (g h) n o)`, though bringing just i
-  forward would do. It could look for a near order, or refuse and leave the choice to the user.
-- **May the count depend on the order of demands that conflict?** It does, since the later one is
-  refused. Among a to e, the demands ab, bc, bde leave 12 orders, and bde, ab, bc leave 8. The spec's
-  promise is taken to be about the accepted demands.
-- **Should `outline` quote its items?** It prints them as they are, so the one item "price (net)"
-  looks like an item and a group. Quotes would be exact, but harder to read. `groups` is exact.
+None.
 
 ## Rules that must always hold
 1. A set that was accepted sits side by side in every arrangement that I'm offered.
@@ -24,6 +11,10 @@
 5. An item's earliest and latest place are the first and last that any valid order gives it.
 6. Each of my items is in the arrangement exactly once, at the position that I'm told.
 7. I can reach every valid order by rearranging.
+8. When I move an item, no valid order that has it there would have changed a shorter stretch of my
+   arrangement. A stretch runs from the first position whose item changes to the last, inclusive.
+9. A move is refused only if no valid order has the item there, and it never splits an accepted set
+   or changes which orders are valid.
 
 ## Other rules
 - A demand for no items, for one or for all of them is accepted, and changes nothing. An item that a
@@ -35,5 +26,17 @@
 - Reversing a group leaves the order inside each of its parts alone.
 - Moving a part to the index that it has is accepted, even in a reversible group.
 - `move_to` first tries to slide the item through its own group, and then that group through the next
-  one out. If that passes over the position, it picks some other valid order, which needn't be the
-  nearest.
+  one out. If that passes over the position, any order with the shortest stretch will do, within
+  these limits:
+  - A group that doesn't hold the item stays as it was inside.
+  - In a free group that holds the item, the parts that end up ahead of it keep their order among
+    themselves, and so do those that end up behind it. Two parts of the same size never change their
+    order, unless one holds the item.
+  - The same calls always give the same arrangement.
+- A move that can't slide takes a few seconds at most among 100,000 items.
+- An order and its mirror image are two orders, so three items with no demands have 6.
+- The promise about the count is about the accepted demands. Which of two conflicting demands is
+  accepted depends on which came first: among a to e, the demands ab, bc, bde leave 12 orders, and
+  bde, ab, bc leave 8.
+- The items are fixed when an order is made, and an accepted demand can't be withdrawn. To change
+  either, make a new order and repeat the demands.

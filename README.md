@@ -25,7 +25,7 @@ fn main() {
 }
 ```
 
-The items are kept in a PQ-tree. In an outline, `( )` is a *free* group, whose parts can go in any order, and `[ ]` is a *reversible* one, whose parts can only go as they are or backward. A part is an item or another group. demo/main.stet is a longer example.
+The items are kept in a PQ-tree. In an outline, `( )` is a *free* group, whose parts can go in any order, and `[ ]` is a *reversible* one, whose parts can only go as they are or backward. A part is an item or another group. An outline is for people to read, and doesn't quote its items, so a program that needs the exact structure should call `groups`. demo/main.stet is a longer example.
 
 ## Calls
 An item can be of any type that can be copied and used as a Map's key. Positions count from 0.

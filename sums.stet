@@ -1,7 +1,7 @@
 // Which totals can be made by picking some of a list of sizes.
 //
-// The time is about the number of totals for each run of equal sizes, so callers sort them.
-// Different sizes that add up to n number at most the square root of 2n.
+// The time is about the number of totals for each different size. Different sizes that add up to n
+// number at most the square root of 2n.
 
 part proofs/totals
 
@@ -13,7 +13,8 @@ pub spec fn can_make(sizes: [Size], count: Int, total: Int) -> Bool {
   can_make(sizes, count - 1, total) or can_make(sizes, count - 1, total - sizes[count - 1])
 }
 
-// Lists the totals that can be made, in rising order.
+// Lists the totals that can be made, in rising order. Each run of equal sizes takes a pass over the
+// totals, so callers sort them.
 pub fn totals(sizes: [Size]) -> List<Size> {
   claim every total in result { can_make(sizes, sizes.size, total) }
   claim every total: Int {
@@ -112,4 +113,42 @@ fn add_run(earlier: [Sum], sizes: [Size], start: Size, end: Size) -> List<Sum> {
 
   proof merging_ends(sizes, start, end, earlier, sums)
   sums
+}
+
+// For each total up to the sum of the sizes, says how far into the list one has to go to make it,
+// or has none if it can't be made. The sizes may be in any order.
+pub fn needs_of(sizes: [Size]) -> List<Size?> {
+  var needed = List<Size?>.filled(sizes.sum() + 1, none), found: List<Size> = [0]
+  needed[0] = 0
+
+  // How many of the totals in `found` each size has been added to. When a size comes up again, only
+  // the later ones can make anything new with it.
+  var tried = Map<Size, Size>()
+  for index, size in sizes {
+    known = found.size
+    for at in (tried.get(size) else 0)..known {
+      total = found[at] + size
+      if needed[total] is none {
+        needed[total] = index + 1
+        found.push(total)
+      }
+    }
+
+    tried[size] = known
+  }
+
+  needed
+}
+
+// Returns the indexes of sizes that make a total, given the table from `needs_of`. It goes no
+// further into the list than it has to, and among equal sizes it picks the first ones.
+pub fn pick_first(sizes: [Size], needed: [Size?], total: Size) -> List<Size> {
+  var picked = List<Size>(), rest = total
+  while rest > 0 {
+    count = needed[rest] else panic("the total can be made, and so can what's left of it")
+    picked.push(count - 1)
+    rest -= sizes[count - 1]
+  }
+
+  picked
 }

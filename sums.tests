@@ -35,3 +35,29 @@ test "sizes of any magnitude make the totals that trying every choice does" (dra
     expect (pick(sizes, total + 1) is not none) == expected.has(total + 1)
   }
 }
+
+test needs_of {
+  []           => [0]
+  [2, 2]       => [0, none, 1, none, 2]
+  [2, 0, 2, 1] => [0, 4, 1, 4, 3, 4]
+}
+
+test "a total needs the shortest prefix that makes it, and the first of equal sizes" (
+  drawn: List<u8>,
+) {
+  sizes = drawn.first_items(12).map(bits => Size(bits % 7))
+  needed = needs_of(sizes)
+  by_count = List.filled_by(sizes.size + 1, count => totals(sizes[..count]))
+  expect needed.size == sizes.sum() + 1
+  for total, count in needed {
+    expect count == by_count.find_where(made => made.has(total))
+    if count is none { continue }
+
+    picked = pick_first(sizes, needed, total)
+    expect picked.sum(index => sizes[index]) == total and Set.of(picked).size == picked.size
+    expect picked.max().map(last => last + 1) == if total == 0 { none } else { count }
+    for index in picked {
+      for earlier in 0..index { expect sizes[earlier] != sizes[index] or picked.has(earlier) }
+    }
+  }
+}

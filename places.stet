@@ -50,25 +50,22 @@ internal fn Tree.latest(self, leaf: Id) -> Size {
 // forward.
 type Step { node: Id, size: Size }
 
-// Lists a leaf's steps in the order that it would take them, sliding from left to right. Those that
-// it has taken come first, so that a search prefers them to others of the same size.
 fn Tree.steps(self, leaf: Id) -> List<Step> {
   proved require @is_valid(), leaf < @size
   claim are_all_steps(@shape, leaf, result)
 
-  var taken = List<Step>(), untaken = List<Step>()
+  var steps = List<Step>()
   levels = @levels(leaf)
   for done, level in levels {
-    invariant are_steps_inside(@shape, leaf, reached(levels, leaf, done), taken + untaken)
+    invariant are_steps_inside(@shape, leaf, reached(levels, leaf, done), steps)
 
-    spec inner = taken + untaken
-    (own, taken_count) = @steps_at(level)
-    taken.append(own[..taken_count].reversed())
-    untaken.extend(own[taken_count..])
-    proof steps_go_up(@shape, leaf, level.part, inner, own, taken + untaken)
+    spec inner = steps
+    (own, _) = @steps_at(level)
+    steps.extend(own)
+    proof steps_go_up(@shape, leaf, level.part, inner, own, steps)
   }
 
-  taken.reversed() + untaken
+  steps
 }
 
 // Returns the steps that one level offers, and how many of them have been taken.
@@ -124,7 +121,8 @@ internal fn Tree.move_to(edit self, leaf: Id, position: Int) fails Refusal {
   proof shape.start_is_a_place(old @shape, @shape, leaf)
 }
 
-// Searches for any valid order that has the leaf at this position.
+// Of the valid orders that have the leaf at this position, adopts one that changes the shortest
+// stretch.
 fn Tree.jump(edit self, leaf: Id, position: Size) fails Refusal {
   proved require @is_valid(), leaf < @size
   claim @is_rearranged(old self)
@@ -135,9 +133,11 @@ fn Tree.jump(edit self, leaf: Id, position: Size) fails Refusal {
     fails :conflict and identical(self, old self)
   }
 
-  steps = @steps(leaf)
-  proof steps_give_places(@shape, leaf, steps)
-  chosen = choose_steps(steps, position - @earliest(leaf)) else fail :conflict
+  // The search below would refuse this too, but it takes a pass over even a settled order.
+  if not @positions(leaf).has(position) { fail :conflict }
+
+  (back, forward) = @ways(leaf)
+  chosen = choose_steps(back, forward, position - @position_of(leaf)) else fail :conflict
   spec choice = members(chosen)
   prove @shape.reach(leaf, choice) == position
   levels = @levels(leaf)
@@ -168,37 +168,4 @@ fn put_ahead(parts: [Id], part: Id, chosen: Set<Id>) -> List<Id> {
 
   others = parts.filter(node => node != part)
   others.filter(node => chosen.has(node)) + [part] + others.filter(node => not chosen.has(node))
-}
-
-// Returns the nodes of some steps that add up to the distance, or none if no steps do.
-fn choose_steps(steps: [Step], distance: Int) -> Set<Id>? {
-  proved require steps.all_distinct(step => step.node)
-  claim if result is some(chosen) {
-    distance_of(steps, members(chosen)) == distance
-  } else {
-    not can_cover(steps, distance)
-  }
-
-  by_size = steps.sorted_by(step => step.size)
-  sizes = by_size.map(step => step.size)
-  proof sizes_stand_for_steps(steps, by_size, sizes)
-
-  indexes = try sums.pick(sizes, distance)
-  picked = indexes.map(index => by_size[index])
-  prove every j in 0..indexes.size {
-    every i in 0..j { indexes[j] < indexes[i] }
-  }
-
-  nodes_of(picked, proof_only(steps))
-}
-
-fn nodes_of(picked: [Step], all: ProofOnly<List<Step>>) -> Set<Id> {
-  proved require all.all_distinct(step => step.node),
-    picked.all_distinct(step => step.node),
-    every step in picked { all.has(step) }
-  claim distance_of(all, members(result)) == picked.sum(step => step.size)
-
-  nodes = Set.of(picked.map(step => step.node))
-  proof some_steps(all, picked, members(nodes))
-  nodes
 }

@@ -258,7 +258,9 @@ pub fn Order.positions(self, item: Item) -> List<Size>? {
 }
 
 // Adopts a valid order that has the item at this position, and fails with `conflict` if there's
-// none. Other items may have to move too, but if it's there already, nothing does.
+// none. Of those orders, it adopts one that changes the shortest stretch of the arrangement, from
+// the first position whose item changes to the last. So if the item is there already, nothing
+// moves.
 pub fn Order.move_to(edit self, item: Item, position: Int) fails Refusal {
   claim if fails { identical(self, old self) }
   claim succeeds == (old self).can_be_at(item, position)

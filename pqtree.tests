@@ -223,6 +223,29 @@ test after_move {
   "abcdef", "ab cde", 'f', 3     => "cdefab"
 }
 
+test "a move that can't slide changes the shortest stretch" {
+  expect after_move("abcdxefghijk", "ab cd ef", 'x', 5) == "abcdgxefhijk"
+  expect after_move("abxcdefg", "cd ef", 'x', 3) == "acdxbefg"
+  expect after_move("abcdefgxhi", "bc de fg hi", 'x', 6) == "bcdefgxahi"
+}
+
+test "a move may turn a reversible group around" {
+  expect outline_after("axbcdefg", "xb de xbc cde") == "(a [(x b) c (d e)] f g)"
+  expect after_move("axbcdefg", "xb de xbc cde", 'x', 4) == "adecxbfg"
+}
+
+test "either of two shortest stretches will do" {
+  moved = after_move("abcdefxghijklmno", "ab cd gh", 'x', 7)
+  expect moved == "abcdefixghjklmno" or moved == "abcdeghxfijklmno"
+}
+
+test "a move slides if it can, and is refused if nothing fits ahead of the item" {
+  expect after_move("xabcd", "xab", 'x', 3) == "cabxd"
+  var order = demanded("xabcd", "ab cd")
+  expect order.move_to('x', 1) fails :conflict
+  expect order == demanded("xabcd", "ab cd")
+}
+
 test "an item can't be moved to a position that no valid order gives it" {
   var order = demanded("abcdef", "ab cde")
   expect order.move_to('f', each(1, 4)) fails :conflict

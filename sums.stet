@@ -26,37 +26,6 @@ pub fn totals(sizes: [Size]) -> List<Size> {
   all_sums(sizes).map(sum => sum.total)
 }
 
-// Returns the indexes of sizes that make the total, or none if no choice does. Within a run of
-// equal sizes, it picks the first ones.
-pub fn pick(sizes: [Size], total: Int) -> List<Size>? {
-  claim (result is not none) == can_make(sizes, sizes.size, total)
-  claim if result is some(picked) {
-    (every index in picked { index < sizes.size })
-      and (every i in 1..picked.size { picked[i] < picked[i - 1] })
-      and picked.sum(index => sizes.get(index) else 0) == total
-  }
-
-  sums = all_sums(sizes)
-  if not sums.any(sum => sum.total == total) { return none }
-  var picked = List<Size>(), rest = total
-  spec var count = sizes.size
-  for done, sum in reverse sums {
-    invariant 0 <= count <= sizes.size and can_make(sizes, count, rest)
-    invariant rest == 0 or any i in 0..done { sums[i].total == rest }
-    invariant every index in picked { count <= index < sizes.size }
-    invariant picked.sum(index => sizes.get(index) else 0) + rest == total
-
-    if sum.total == rest and sum.needed > 0 {
-      proof more_sizes_make_more(sizes)
-      picked.push(sum.needed - 1)
-      rest -= sizes[sum.needed - 1]
-      spec count = sum.needed - 1
-    }
-  }
-
-  picked
-}
-
 // A total, and how far into the list one has to go to make it.
 type Sum { total: Size, needed: Size }
 
@@ -142,7 +111,7 @@ pub fn needs_of(sizes: [Size]) -> List<Size?> {
 
 // Returns the indexes of sizes that make a total, given the table from `needs_of`. It goes no
 // further into the list than it has to, and among equal sizes it picks the first ones.
-pub fn pick_first(sizes: [Size], needed: [Size?], total: Size) -> List<Size> {
+pub fn pick(sizes: [Size], needed: [Size?], total: Size) -> List<Size> {
   var picked = List<Size>(), rest = total
   while rest > 0 {
     count = needed[rest] else panic("the total can be made, and so can what's left of it")

@@ -7,7 +7,7 @@
 // The functions here and in rows.stet are `internal`, since a `proved require` on a `pub` one would
 // make every program that uses the package prove all of it again.
 
-part demand, places, rearrange, slide
+part demand, nearest, places, rearrange, slide
 part proofs/touches, proofs/climb, proofs/plans, proofs/steps, proofs/stops
 
 import big { Nat }

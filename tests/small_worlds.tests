@@ -1,9 +1,10 @@
-// Tries every demand on every tree of a few items. Any tree can be relabeled so that its items are
-// in rising order, and it's then made by demands for stretches of that order.
+// Tries every demand and every move on every tree of a few items. Any tree can be relabeled so that
+// its items are in rising order, and it's then made by demands for stretches of that order.
 
 import pqtree { Order }
 import ./against_model { demand, expect_agreement }
 import ./model { Model, is_together, numbers, subset }
+import ./stretches { expect_shortest_moves }
 
 // Returns how many trees there were.
 fn try_every_tree(size: Int) -> Int {
@@ -11,6 +12,7 @@ fn try_every_tree(size: Int) -> Int {
   var seen = Set.of([Model.new(size).orders])
   while waiting.pop() is some((start, start_model)) {
     expect_agreement(start, start_model)
+    expect_shortest_moves(start, start_model)
     for mask in 0..(1 << size) {
       set = subset(size, mask)
       var order = copy start, model = copy start_model
@@ -30,7 +32,7 @@ fn try_every_tree(size: Int) -> Int {
 }
 
 // The expected numbers count ordered trees whose nodes of three or more parts come in two kinds.
-test "every demand on every tree of up to seven items agrees with the model" {
+test "every demand and move on every tree of up to seven items agrees with the model" {
   set_time_limit(120s)
   expect numbers(8).map(try_every_tree) == [1, 1, 1, 4, 17, 82, 422, 2274]
 }

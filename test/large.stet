@@ -34,6 +34,15 @@ fn timed_each<E>(what: Str, calls: Int, call: fn(Int) fails E) fails E {
   })
 }
 
+// Times a move that can't slide. It's allowed a few seconds among 100,000 items, which is far more
+// than it needs.
+fn timed_move(what: Str, edit order: Order<Int>, item: Int, position: Int) {
+  deadline = Clock.monotonic() + 30us * max(order.size(), 100_000)
+  timed(what, () => order.move_to(item, position))
+  if Clock.monotonic() > deadline { panic("too slow: {what}") }
+  check(order.get(position) == item, "the item has moved")
+}
+
 // Neighbors are demanded in random order, until one long reversible group is left.
 fn chain(size: Int) {
   var order = Order.new(shuffled(size, 1))
@@ -64,6 +73,11 @@ fn chain(size: Int) {
 
   timed_each("refuse a demand for each item", size - 2, item => {
     check(not order.can_keep_together([item, item + 2]), "a gap is refused")
+  })
+
+  timed_each("refuse a move for each item", size / 2 - 1, item => {
+    order.move_to(item, item + 1) catch :conflict { return }
+    panic("wrong: an item in a chain has only two places")
   })
 }
 
@@ -137,8 +151,51 @@ fn uneven_groups(size: Int) {
     check(order.positions(0)?.size == size, "the loose items fill every gap")
   })
 
-  timed("move_to among uneven groups", () => order.move_to(0, size / 2 + 1))
-  check(order.get(size / 2 + 1) == 0, "the item has moved")
+  timed_move("move_to among uneven groups", edit order, 0, size / 2 + 1)
+}
+
+// Only the last item has an odd size, so it has to be fetched whenever the first moves an odd way.
+fn pairs_and_fours(size: Int) {
+  last = (size - 2) / 6 * 6 + 1
+  var start = Order.new(numbers(last + 1))
+  for first in 1..last by 6 {
+    start.keep_together([first, first + 1])
+    start.keep_together(List.filled_by(4, nth => first + 2 + nth))
+  }
+
+  var order = copy start
+  timed_move("move_to by one, past pairs and fours", edit order, 0, 1)
+  check(order.items() == [last] + numbers(last), "only the last item has come forward")
+
+  middle = (last / 2) | 1
+  order = start
+  timed_move("move_to the middle of pairs and fours", edit order, 0, middle)
+  check(order.get(middle - 1) == last, "the last item is just ahead")
+  sets = order.items().filter(item => 0 < item < last)
+  check(sets.filter(item => (item - 1) % 6 < 2).is_sorted(), "the pairs are in their order")
+  check(sets.filter(item => (item - 1) % 6 >= 2).is_sorted(), "the fours are in their order")
+}
+
+// The slowest case for a move has many totals, and then many sizes to add to each. Here the sizes
+// are even, and are the same on both sides of the item, apart from one loose item at the far end.
+fn mirrored_groups(size: Int) {
+  var widths = List.filled(size / 8, 2), half = size / 8 * 2, width = 4
+  while half + width < size / 2 {
+    widths.push(width)
+    half += width
+    width += 2
+  }
+
+  var order = Order.new(numbers(2 * half + 2)), near = 1
+  for own in widths {
+    order.keep_together(List.filled_by(own, nth => half - near - nth))
+    order.keep_together(List.filled_by(own, nth => half + near + nth))
+    near += own
+  }
+
+  timed_move("move_to between mirrored groups", edit order, half, half + 1)
+  expected = numbers(half) + [2 * half + 1] + List.filled_by(half + 1, nth => half + nth)
+  check(order.items() == expected, "only the loose item has come forward")
 }
 
 fn no_demands(size: Int) {
@@ -170,5 +227,7 @@ fn main() {
   splices(size)
   nest(size)
   uneven_groups(size)
+  pairs_and_fours(size)
+  mirrored_groups(size)
   no_demands(size)
 }

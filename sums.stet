@@ -3,7 +3,7 @@
 // The time is about the number of totals for each different size. Different sizes that add up to n
 // number at most the square root of 2n.
 
-part proofs/totals
+part proofs/needs, proofs/totals
 
 // Whether picking some of the first `count` sizes can make this total.
 pub spec fn can_make(sizes: [Size], count: Int, total: Int) -> Bool {
@@ -11,6 +11,20 @@ pub spec fn can_make(sizes: [Size], count: Int, total: Int) -> Bool {
 
   if not 0 < count <= sizes.size { return total == 0 }
   can_make(sizes, count - 1, total) or can_make(sizes, count - 1, total - sizes[count - 1])
+}
+
+// Whether the table says how many of the first sizes each total needs.
+pub spec fn are_needs(sizes: [Size], needed: [Size?]) -> Bool {
+  (every total, need in needed {
+    if need is some(count) { count <= sizes.size and needs(sizes, total, count) }
+  })
+    and every count in 0..=sizes.size {
+      every total: Int {
+        if can_make(sizes, count, total) {
+          total < needed.size and needed[total] is some(least) and least <= count
+        }
+      }
+    }
 }
 
 // Lists the totals that can be made, in rising order. Each run of equal sizes takes a pass over the
@@ -87,6 +101,8 @@ fn add_run(earlier: [Sum], sizes: [Size], start: Size, end: Size) -> List<Sum> {
 // For each total up to the sum of the sizes, says how far into the list one has to go to make it,
 // or has none if it can't be made. The sizes may be in any order.
 pub fn needs_of(sizes: [Size]) -> List<Size?> {
+  claim are_needs(sizes, result)
+
   var needed = List<Size?>.filled(sizes.sum() + 1, none), found: List<Size> = [0]
   needed[0] = 0
 
@@ -94,29 +110,50 @@ pub fn needs_of(sizes: [Size]) -> List<Size?> {
   // the later ones can make anything new with it.
   var tried = Map<Size, Size>()
   for index, size in sizes {
+    invariant is_filling(sizes, index, needed, found) and are_tried(found, needed, tried)
+
     known = found.size
+    spec (earlier, earlier_needed) = (found, needed)
     for at in (tried.get(size) else 0)..known {
+      invariant is_adding(sizes, index, earlier_needed, earlier, at, needed, found)
+
       total = found[at] + size
+      proof more_sizes_make_more(sizes)
+      prove can_make(sizes, index, found[at]) and can_make(sizes, index + 1, total)
       if needed[total] is none {
         needed[total] = index + 1
         found.push(total)
       }
     }
 
+    proof adding_ends(sizes, index, earlier_needed, earlier, needed, found)
     tried[size] = known
   }
 
+  proof more_sizes_make_more(sizes)
   needed
 }
 
 // Returns the indexes of sizes that make a total, given the table from `needs_of`. It goes no
 // further into the list than it has to, and among equal sizes it picks the first ones.
 pub fn pick(sizes: [Size], needed: [Size?], total: Size) -> List<Size> {
+  proved require are_needs(sizes, needed), total < needed.size, needed[total] is not none
+  spec limit = needed[total] else 0
+  claim every index in result { index < limit <= sizes.size }
+  claim every i in 1..result.size { result[i] < result[i - 1] }
+  claim result.sum(index => sizes.get(index) else 0) == total
+
   var picked = List<Size>(), rest = total
+  spec var left = limit
   while rest > 0 {
+    invariant 0 <= left <= limit and can_make(sizes, left, rest)
+    invariant every index in picked { left <= index < limit }
+    invariant picked.sum(index => sizes.get(index) else 0) + rest == total
+
     count = needed[rest] else panic("the total can be made, and so can what's left of it")
     picked.push(count - 1)
     rest -= sizes[count - 1]
+    spec left = count - 1
   }
 
   picked

@@ -5,7 +5,7 @@ part proofs/arrangement
 part proofs/reorder
 part proofs/nesting
 part proofs/narrowing
-part proofs/runs, proofs/gathering, proofs/tiling, proofs/reach, proofs/variants
+part proofs/runs, proofs/gathering, proofs/tiling, proofs/reach, proofs/variants, proofs/windows
 
 import ./layout { Kind }
 import ./ids {

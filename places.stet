@@ -72,6 +72,7 @@ fn Tree.steps(self, leaf: Id) -> List<Step> {
 fn Tree.steps_at(self, level: Level) -> (List<Step>, Size) {
   proved require @is_valid(), is_level(@shape, level)
   claim are_steps_of(@shape, level.part, result.0)
+  claim are_steps_in_row(@shape, level.part, result.0, result.1)
 
   Level { group, part, before, after } = level
   if @group(group).kind == :reversible {
@@ -137,6 +138,7 @@ fn Tree.jump(edit self, leaf: Id, position: Size) fails Refusal {
   if not @positions(leaf).has(position) { fail :conflict }
 
   (back, forward) = @ways(leaf)
+  proof ways_give_places(@shape, leaf, back, forward)
   chosen = choose_steps(back, forward, position - @position_of(leaf)) else fail :conflict
   spec choice = members(chosen)
   prove @shape.reach(leaf, choice) == position

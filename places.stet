@@ -129,7 +129,7 @@ fn Tree.jump(edit self, leaf: Id, position: Size) fails Refusal {
   claim @is_rearranged(old self)
   claim succeeds == (old @shape).can_be_at(leaf, position)
   claim if succeeds {
-    @shape.start(leaf) == position
+    @shape.start(leaf) == position and @shape.is_nearest_to(old @shape, leaf)
   } else {
     fails :conflict and identical(self, old self)
   }
@@ -147,6 +147,7 @@ fn Tree.jump(edit self, leaf: Id, position: Size) fails Refusal {
   for done, level in levels {
     invariant @is_valid() and @size == old @size
     invariant @shape.is_moving(old @shape, leaf, reached(levels, leaf, done), choice)
+    invariant @shape.has_nodes_of(old @shape) and @shape.has_chosen_rows(old @shape, leaf, choice)
 
     spec before = @shape
     prove is_level(old @shape, level) and level.part == reached(levels, leaf, done)
@@ -158,10 +159,19 @@ fn Tree.jump(edit self, leaf: Id, position: Size) fails Refusal {
       :free => @reorder(level.group, put_ahead(@parts_of(level.group), level.part, chosen))
     }
 
+    prove (old @shape).holds(level.part, leaf)
+      and (old @shape).part_with(level.group, leaf) == level.part
     proof shape.moving_goes_on(old @shape, before, @shape, leaf, level.part, choice)
   }
 
   proof shape.moving_ends(old @shape, @shape, leaf, leaf, choice)
+  prove every window: Span {
+    if is_best_choice(back, forward, position - (old @shape).start(leaf), choice, window) {
+      @shape.is_nearest_to(old @shape, leaf)
+    }
+  } by {
+    best_choice_is_nearest(old @shape, @shape, leaf, back, forward, choice, window)
+  }
 }
 
 // Puts the chosen parts ahead of this one, and the rest behind it.

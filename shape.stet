@@ -5,9 +5,10 @@ part proofs/arrangement
 part proofs/reorder
 part proofs/nesting
 part proofs/narrowing
-part proofs/runs, proofs/gathering, proofs/tiling, proofs/reach, proofs/variants, proofs/windows
+part proofs/runs, proofs/gathering, proofs/tiling, proofs/reach, proofs/variants
+part proofs/windows, proofs/stretches
 
-import ./layout { Kind }
+import ./layout { Kind, Span }
 import ./ids {
   Id, ids_below, index_in, listed, sorted_ids, total_in, total_is_kept, total_is_more,
   total_of_prefix, weight_in, with_weight,
@@ -195,6 +196,25 @@ pub spec fn is_together<T: Exact>(order: [T], set: [T]) -> Bool {
       every first in 0..middle {
         if set.has(order[first]) and set.has(order[last]) { set.has(order[middle]) }
       }
+    }
+  }
+}
+
+// How many positions there are from the first at which two orders differ to the last, inclusive.
+pub spec fn stretch<T: Exact>(a: [T], b: [T]) -> Int {
+  claim result >= 0
+
+  if a.size != b.size { return 0 }
+  max(0, end_of_changes(a, b, a.size) - first_change(a, b, a.size))
+}
+
+// No valid order that has the leaf where this arrangement does is a shorter stretch from the old
+// one.
+pub spec fn Shape.is_nearest_to(self, before: Shape, leaf: Id) -> Bool {
+  opaque
+  @has_root() and before.has_root() and every order: List<Id> {
+    if before.admits(order) and 0 <= @start(leaf) < order.size and order[@start(leaf)] == leaf {
+      stretch(before.arrangement(), @arrangement()) <= stretch(before.arrangement(), order)
     }
   }
 }

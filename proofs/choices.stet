@@ -247,3 +247,87 @@ proof fn crossed_is_the_rest(steps: [Step], chosen: [Id]) {
   claim crossed_in(steps, false, chosen) == distance_of(steps, chosen)
   claim crossed_in(steps, true, chosen) == steps.sum(step => step.size) - distance_of(steps, chosen)
 }
+
+// A choice's steps are in a window just if their spans are.
+proof fn ways_stay_within(
+  tree: Shape,
+  leaf: Id,
+  back: Way,
+  forward: Way,
+  chosen: [Id],
+  window: Span,
+) {
+  require tree.is_tree(), leaf < tree.size, are_ways(tree, leaf, back, forward)
+  claim (back.stays_in(true, chosen, window) and forward.stays_in(false, chosen, window))
+    == (tree.lies_in(leaf, window.start, window.end)
+      and tree.is_within(leaf, chosen, window.start, window.end))
+
+  prove every node: Id {
+    if tree.is_step(leaf, node) {
+      tree.rank(group_of(tree, leaf, node)) <= tree.rank(tree.size)
+    }
+  }
+}
+
+// An order that keeps to a window comes from a choice that does.
+proof fn rival_is_a_choice(
+  tree: Shape,
+  leaf: Id,
+  back: Way,
+  forward: Way,
+  placing: shape.Placing,
+  order: [Id],
+  window: Span,
+) {
+  require tree.is_changed_in(placing, order, window.start, window.end), leaf < tree.size
+  require tree.lies_in(leaf, window.start, window.end), are_ways(tree, leaf, back, forward)
+
+  spec distance = placing.at(leaf).start - tree.start(leaf)
+  claim any chosen: List<Id> { moves_in(back, forward, distance, chosen, window) }
+
+  other = tree.choice_in(placing, leaf)
+  ways_give_places(tree, leaf, back, forward)
+  shape.choice_is_within(tree, placing, order, window.start, window.end, leaf)
+  ways_stay_within(tree, leaf, back, forward, other, window)
+  prove tree.reach(leaf, other) == tree.start(leaf) + moved_by(back, forward, other)
+  prove moves_in(back, forward, distance, other, window)
+}
+
+proof fn best_choice_is_nearest(
+  before: Shape,
+  after: Shape,
+  leaf: Id,
+  back: Way,
+  forward: Way,
+  chosen: [Id],
+  window: Span,
+) {
+  spec distance = after.start(leaf) - before.start(leaf)
+
+  require before.is_tree(), after.is_tree(), after.has_nodes_of(before), leaf < before.size
+  require are_ways(before, leaf, back, forward),
+    is_best_choice(back, forward, distance, chosen, window)
+  require after.has_chosen_rows(before, leaf, chosen)
+
+  claim after.is_nearest_to(before, leaf)
+
+  ways_give_places(before, leaf, back, forward)
+  ways_stay_within(before, leaf, back, forward, chosen, window)
+  prove every step in back.steps + forward.steps { before.is_step(leaf, step.node) }
+  shape.chosen_rows_keep_to(before, after, leaf, chosen, window.start, window.end)
+  prove every placing: shape.Placing {
+    every order: List<Id> {
+      every span: Span {
+        if before.is_changed_in(placing, order, span.start, span.end)
+            and before.lies_in(leaf, span.start, span.end)
+            and placing.at(leaf).start == after.start(leaf) {
+          length_of(window) <= span.end - span.start
+        }
+      }
+    }
+  } by {
+    rival_is_a_choice(before, leaf, back, forward, placing, order, span)
+  }
+
+  shape.window_is_shortest(before, after, leaf, window.start, window.end)
+}

@@ -115,7 +115,9 @@ internal fn Tree.move_to(edit self, leaf: Id, position: Int) fails Refusal {
   claim succeeds == (old @shape).can_be_at(leaf, position)
   claim (fails :no_such_position) == not 0 <= position < @size
   claim succeeds or fails :no_such_position or fails :conflict
-  claim if succeeds { @shape.start(leaf) == position }
+  claim if succeeds {
+    @shape.start(leaf) == position and @shape.is_nearest_to(old @shape, leaf)
+  }
 
   if not 0 <= position < @size { fail :no_such_position }
   if not @slide(leaf, position) { @jump(leaf, position) }

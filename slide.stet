@@ -11,21 +11,29 @@ fn Tree.slide(edit self, leaf: Id, position: Int) -> Bool {
   proved require @is_valid(), leaf < @size
   claim @is_rearranged(old self)
   claim if result { @shape.start(leaf) == position } else { identical(self, old self) }
+  claim if result { @shape.is_nearest_to(old @shape, leaf) }
 
   levels = @levels(leaf)
   proof levels_add_up(@shape, levels, leaf)
-  stops = @stops(levels, position - levels.sum(level => level.before)) else return false
+  distance = position - levels.sum(level => level.before)
+  stops = @stops(levels, distance) else return false
   proof levels_rise(@shape, levels, leaf)
+  prove stops.all_distinct(stop => (old @shape).at(stop.part).owner)
   for done, stop in stops {
     invariant @is_rearranged(old self) and @shape.has_nodes_of(old @shape)
     invariant every i, other in stops {
       if i < done { @shape.offset(other.part) == other.offset } else { can_stop(@shape, other) }
     }
 
+    invariant only_passes(old @shape, @shape, stops, done)
+
+    spec before = @shape
     @go_to(stop)
+    proof passing_goes_on(old @shape, before, @shape, stops, done)
   }
 
   proof stops_add_up(old @shape, @shape, levels, stops, leaf)
+  proof slide_is_nearest(old @shape, @shape, levels, stops, leaf, distance, levels.size)
   true
 }
 
@@ -34,6 +42,7 @@ fn Tree.stops(self, levels: [Level], distance: Int) -> List<Stop>? {
   proved require @is_valid(), every level in levels { is_level(@shape, level) }
   claim if result is some(stops) {
     are_stops(@shape, levels, stops)
+      and is_sliding(@shape, levels, stops, distance)
       and stops.sum(stop => stop.offset) == levels.sum(level => level.before) + distance
   }
 
@@ -41,6 +50,10 @@ fn Tree.stops(self, levels: [Level], distance: Int) -> List<Stop>? {
   for done, level in levels {
     invariant stops.sum(stop => stop.offset) + rest
       == levels[..done].sum(level => level.before) + distance
+    invariant stops.size == done
+      and is_sliding(@shape, levels, stops, distance)
+      and is_toward(rest, distance)
+    invariant rest == 0 or are_far(@shape, levels, stops, distance, done)
 
     stop = try @stop_toward(level, rest)
     rest -= stop.offset - level.before
@@ -55,6 +68,11 @@ fn Tree.stops(self, levels: [Level], distance: Int) -> List<Stop>? {
 fn Tree.stop_toward(self, level: Level, distance: Int) -> Stop? {
   proved require @is_valid(), is_level(@shape, level)
   claim if result is some(stop) { stop.part == level.part and can_stop(@shape, stop) }
+  claim if result is some(stop) {
+    is_toward(stop.offset - level.before, distance)
+      and (stop.offset == level.before + distance
+        or stop.offset == far_offset(@shape, level, distance))
+  }
 
   Level { group, part, before, after } = level
   if @group(group).kind == :reversible {
@@ -79,6 +97,11 @@ fn Tree.go_to(edit self, stop: Stop) {
   claim @is_rearranged(old self) and @shape.has_nodes_of(old @shape)
   claim @shape.is_change_of(old @shape, (old @shape).at(stop.part).owner)
   claim @shape.offset(stop.part) == stop.offset
+  claim every part: Id {
+    if (old @shape).is_part(part) and @shape.offset(part) != (old @shape).offset(part) {
+      is_passed(old @shape, stop, part)
+    }
+  }
 
   place = @place(stop.part)
   if place.offset == stop.offset { return }
@@ -88,4 +111,11 @@ fn Tree.go_to(edit self, stop: Stop) {
   }
 
   proof stop_is_reached(old @shape, @shape, stop)
+  prove every part: Id {
+    if (old @shape).is_part(part) and not is_passed(old @shape, stop, part) {
+      @shape.offset(part) == (old @shape).offset(part)
+    }
+  } by {
+    unpassed_stays(old @shape, @shape, stop, part)
+  }
 }

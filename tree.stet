@@ -9,7 +9,7 @@
 
 part demand, nearest, places, rearrange, slide
 part proofs/touches, proofs/climb, proofs/plans, proofs/steps, proofs/stops
-part proofs/ways, proofs/choices
+part proofs/ways, proofs/choices, proofs/slides
 
 import big { Nat }
 import random { Rng }

@@ -386,3 +386,29 @@ pub proof fn start_is_a_place(before: Shape, after: Shape, leaf: Id) {
 
   arrangement_is_valid(after)
 }
+
+// However a group is placed, a part is no nearer to either end than its least offset.
+pub proof fn placed_offset_is_bounded(shape: Shape, placing: Placing, order: [Id], part: Id) {
+  require shape.is_tree(), shape.gives(placing, order), shape.is_part(part)
+
+  spec group = shape.at(part).owner
+  spec least = if shape.at(group).kind == :free {
+    0
+  } else {
+    min(shape.offset(part), shape.behind(part))
+  }
+
+  claim least
+    <= placing.at(part).start - placing.at(group).start
+    <= shape.offset(part) + shape.behind(part) - least
+
+  is_tight(shape, placing, order, part)
+  if group != shape.size { is_tight(shape, placing, order, group) }
+  prove placing.is_inside(part, group)
+  if shape.at(group).kind == :reversible {
+    row_is_tiled(shape, placing, order, group, shape.row_in(placing, group))
+    reversed_offset(shape, part)
+    prove placing.at(part).start - placing.at(group).start
+      == if placing.at(group).is_backward { shape.behind(part) } else { shape.offset(part) }
+  }
+}

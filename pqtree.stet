@@ -12,7 +12,7 @@ import random { Rng }
 import ./ids { Id }
 import ./layout
 import ./refusal
-import ./shape { Shape, is_order_of, is_together }
+import ./shape { Shape, is_order_of, is_together, stretch }
 import ./tree { Tree }
 
 pub type Group = layout.Group
@@ -268,10 +268,21 @@ pub fn Order.move_to(edit self, item: Item, position: Int) fails Refusal {
   claim (fails :conflict)
     == (@has(item) and 0 <= position < @size() and not (old self).can_be_at(item, position))
 
+  // No valid order that has the item there would have changed a shorter stretch.
+  claim every other: List<Item> {
+    before = (old self).arrangement()
+    if succeeds and (old self).is_valid(other) and other.get(position) == item {
+      stretch(before, @arrangement()) <= stretch(before, other)
+    }
+  }
+
   leaf = @leaves.get(item) else fail :unknown_item
   proof places_are_known(self, leaf)
   @tree.move_to(leaf, position)
-  proof arrangement_is_valid(self)
+  proof {
+    arrangement_is_valid(self)
+    nearest_is_named(old self, @tree.shape, leaf)
+  }
 }
 
 // Reverses the parts of the group that covers this span. Each part keeps its own order.

@@ -208,6 +208,27 @@ pub spec fn stretch<T: Exact>(a: [T], b: [T]) -> Int {
   max(0, end_of_changes(a, b, a.size) - first_change(a, b, a.size))
 }
 
+// The first position at which the orders differ, or `count` if they agree that far.
+pub spec fn first_change<T: Exact>(a: [T], b: [T], count: Int) -> Int {
+  require 0 <= count <= a.size, a.size == b.size
+  claim 0 <= result <= count and (result == count or not identical(a[result], b[result]))
+  claim every position in 0..result { identical(a[position], b[position]) }
+
+  if count == 0 { return 0 }
+  first = first_change(a, b, count - 1)
+  if first == count - 1 and identical(a[first], b[first]) { count } else { first }
+}
+
+// One past the last such position, or 0.
+pub spec fn end_of_changes<T: Exact>(a: [T], b: [T], count: Int) -> Int {
+  require 0 <= count <= a.size, a.size == b.size
+  claim 0 <= result <= count and (result == 0 or not identical(a[result - 1], b[result - 1]))
+  claim every position in result..count { identical(a[position], b[position]) }
+
+  if count == 0 or not identical(a[count - 1], b[count - 1]) { return count }
+  end_of_changes(a, b, count - 1)
+}
+
 // No valid order that has the leaf where this arrangement does is a shorter stretch from the old
 // one.
 pub spec fn Shape.is_nearest_to(self, before: Shape, leaf: Id) -> Bool {

@@ -3,27 +3,6 @@
 
 part of shape
 
-// The first position at which the orders differ, or `count` if they agree that far.
-spec fn first_change<T: Exact>(a: [T], b: [T], count: Int) -> Int {
-  require 0 <= count <= a.size, a.size == b.size
-  claim 0 <= result <= count and (result == count or not identical(a[result], b[result]))
-  claim every position in 0..result { identical(a[position], b[position]) }
-
-  if count == 0 { return 0 }
-  first = first_change(a, b, count - 1)
-  if first == count - 1 and identical(a[first], b[first]) { count } else { first }
-}
-
-// One past the last such position, or 0.
-spec fn end_of_changes<T: Exact>(a: [T], b: [T], count: Int) -> Int {
-  require 0 <= count <= a.size, a.size == b.size
-  claim 0 <= result <= count and (result == 0 or not identical(a[result - 1], b[result - 1]))
-  claim every position in result..count { identical(a[position], b[position]) }
-
-  if count == 0 or not identical(a[count - 1], b[count - 1]) { return count }
-  end_of_changes(a, b, count - 1)
-}
-
 // The parts that aren't inside the window have the offsets that they had.
 pub spec fn Shape.keeps_to(self, before: Shape, from: Int, to: Int) -> Bool {
   every part: Id {

@@ -126,11 +126,9 @@ pub fn needs_of(sizes: [Size]) -> List<Size?> {
       }
     }
 
-    proof adding_ends(sizes, index, earlier_needed, earlier, needed, found)
     tried[size] = known
   }
 
-  proof more_sizes_make_more(sizes)
   needed
 }
 

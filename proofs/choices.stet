@@ -140,11 +140,7 @@ proof fn picked_steps_go(way: Way, total: Int, picked: [Size], nodes: [Id]) {
   claim way.is_gone_by(total, nodes)
 
   steps = picked.map(index => way.steps[index])
-  prove every j in 0..picked.size {
-    every i in 0..j { picked[j] < picked[i] }
-  }
 
-  prove steps.sum(step => step.size) == total
   some_steps(way.steps, steps, nodes)
 }
 
@@ -176,24 +172,9 @@ proof fn best_total_gives_best_choice(
   spec window = hull_at(back, forward, distance, total)
   claim is_best_choice(back, forward, distance, chosen, window)
 
-  all = back.steps + forward.steps
-  prove every i, step in back.steps { all[i] == step }
-  prove every i, step in forward.steps { all[back.steps.size + i] == step }
-  prove every a in back.steps {
-    every b in forward.steps { a.node != b.node }
-  }
-
   prove every step in steps {
     back.steps.has(step) and not undone.has(step.node)
       or forward.steps.has(step) and added.has(step.node)
-  }
-
-  prove every step in back.steps {
-    if not undone.has(step.node) { steps.has(step) }
-  }
-
-  prove every step in forward.steps {
-    if added.has(step.node) { steps.has(step) }
   }
 
   same_steps_are_crossed(back.steps, true, chosen, undone)
@@ -311,9 +292,7 @@ proof fn best_choice_is_nearest(
 
   claim after.is_nearest_to(before, leaf)
 
-  ways_give_places(before, leaf, back, forward)
   ways_stay_within(before, leaf, back, forward, chosen, window)
-  prove every step in back.steps + forward.steps { before.is_step(leaf, step.node) }
   shape.chosen_rows_keep_to(before, after, leaf, chosen, window.start, window.end)
   prove every placing: shape.Placing {
     every order: List<Id> {

@@ -154,13 +154,6 @@ proof fn places_are_known<Item: Key + Copy + Owned>(order: Order<Item>, leaf: Id
 proof fn naming_keeps_stretch<T: Exact>(by_leaf: [T], a: [Id], b: [Id]) {
   require by_leaf.all_distinct(item => item), are_leaves(by_leaf, a), are_leaves(by_leaf, b)
   claim stretch(named(by_leaf, a), named(by_leaf, b)) == stretch(a, b)
-
-  if a.size == b.size {
-    (x, y) = (named(by_leaf, a), named(by_leaf, b))
-    prove every i in 0..a.size { identical(x[i], y[i]) == (a[i] == b[i]) }
-    prove shape.first_change(x, y, a.size) == shape.first_change(a, b, a.size)
-    prove shape.end_of_changes(x, y, a.size) == shape.end_of_changes(a, b, a.size)
-  }
 }
 
 proof fn nearest_is_named<Item: Key + Copy + Owned>(order: Order<Item>, after: Shape, leaf: Id) {
@@ -177,13 +170,10 @@ proof fn nearest_is_named<Item: Key + Copy + Owned>(order: Order<Item>, after: S
       leaves = numbered(order.by_leaf, other)
       valid_is_admitted(order, leaves)
       prove leaves[after.start(leaf)] == leaf
-      naming_keeps_stretch(order.by_leaf, order.tree.shape.arrangement(), leaves)
       naming_keeps_stretch(order.by_leaf, order.tree.shape.arrangement(), after.arrangement())
     }
   }
 
-  prove order.by_leaf.all_distinct(item => item)
-  shape.arrangement_is_valid(order.tree.shape)
   shape.arrangement_is_valid(after)
 }
 

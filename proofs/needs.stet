@@ -47,16 +47,3 @@ spec fn is_adding(
     })
     and every i in 0..done { is_noted(needed, earlier[i] + sizes[index]) }
 }
-
-proof fn adding_ends(
-  sizes: [Size],
-  index: Int,
-  earlier_needed: [Size?],
-  earlier: [Size],
-  needed: [Size?],
-  found: [Size],
-) {
-  require is_filling(sizes, index, earlier_needed, earlier)
-  require is_adding(sizes, index, earlier_needed, earlier, earlier.size, needed, found)
-  claim is_filling(sizes, index + 1, needed, found)
-}

@@ -403,12 +403,8 @@ pub proof fn placed_offset_is_bounded(shape: Shape, placing: Placing, order: [Id
     <= shape.offset(part) + shape.behind(part) - least
 
   is_tight(shape, placing, order, part)
-  if group != shape.size { is_tight(shape, placing, order, group) }
-  prove placing.is_inside(part, group)
   if shape.at(group).kind == :reversible {
     row_is_tiled(shape, placing, order, group, shape.row_in(placing, group))
     reversed_offset(shape, part)
-    prove placing.at(part).start - placing.at(group).start
-      == if placing.at(group).is_backward { shape.behind(part) } else { shape.offset(part) }
   }
 }

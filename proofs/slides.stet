@@ -84,8 +84,6 @@ proof fn unpassed_stays(before: Shape, after: Shape, stop: Stop, part: Id) {
   passing_reaches(before, stop.part, other)
   (low, high) = (min(own, stop.index), max(own, stop.index) + 1)
   prove not low <= before.at(part).index < high
-  prove after.at(group).parts[..low] == parts[..low]
-    and after.at(group).parts[high..] == parts[high..]
   shape.ends_keep_offsets(before, after, part, low, high)
 }
 
@@ -100,17 +98,6 @@ proof fn passing_goes_on(before: Shape, tree: Shape, after: Shape, stops: [Stop]
   }
 
   claim only_passes(before, after, stops, done + 1)
-
-  group = before.at(stops[done].part).owner
-  prove every part: Id {
-    if before.is_part_of(part, group) { tree.offset(part) == before.offset(part) }
-  }
-
-  prove every part: Id {
-    if before.is_part(part) and after.offset(part) != tree.offset(part) {
-      is_passed(before, stops[done], part)
-    }
-  }
 }
 
 // The levels before this one are all inside its part.
@@ -129,11 +116,7 @@ proof fn levels_nest(tree: Shape, levels: [Level], leaf: Id, top: Int) {
     tree.lies_in(levels[i].group, tree.start(part), tree.end(part))
   }
 
-  if top > 0 {
-    levels_nest(tree, levels, leaf, top - 1)
-    prove is_level(tree, levels[top - 1]) and levels[top - 1].group == part
-    shape.offsets_rise(tree, part)
-  }
+  if top > 0 { levels_nest(tree, levels, leaf, top - 1) }
 }
 
 // No order has the leaf farther into this level's part than the slide has left it.
@@ -272,7 +255,6 @@ proof fn slide_keeps_to(
 
   levels_nest(before, levels, leaf, top)
   shape.starts_add_up(before)
-  shape.offsets_rise(before, levels[top].group)
   prove before.lies_in(levels[top].part, from, to)
   prove every i, stop in stops {
     every part: Id {

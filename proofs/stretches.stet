@@ -36,7 +36,6 @@ proof fn outside_stays(before: Shape, after: Shape, from: Int, to: Int, node: Id
   claim after.start(node) == before.start(node)
 
   if node != before.size {
-    offsets_rise(before, before.at(node).owner)
     outside_stays(before, after, from, to, before.at(node).owner)
   }
 }
@@ -75,7 +74,6 @@ pub proof fn window_is_shortest(before: Shape, after: Shape, leaf: Id, from: Int
     span = Span { start: own, end: own + 1 }
     prove before.is_changed_in(before.upright(), was, span.start, span.end)
     prove to - from <= 1
-    stretch_is_least(was, now, 0, 0)
   } else {
     stretch_is_least(was, now, from, to)
     prove every placing: Placing {
@@ -98,7 +96,6 @@ proof fn stretch_is_a_window(shape: Shape, leaf: Id, length: Int, placing: Placi
 
   arrangement_is_valid(shape)
   was = shape.arrangement()
-  prove was[shape.start(leaf)] != order[shape.start(leaf)]
   span = Span {
     start: first_change(was, order, was.size),
     end: end_of_changes(was, order, was.size),
@@ -120,19 +117,11 @@ pub proof fn ends_keep_offsets(before: Shape, after: Shape, part: Id, low: Int, 
   claim after.offset(part) == before.offset(part)
 
   prove after.is_group(group) and now[index] == part
-  prove after.at(part).index == index
   prove after.offset(part) == total_in(before.weights, now[..index])
-  if index < low {
-    prove now[..index] == was[..index]
-  } else {
+  if index >= high {
     prove now[index..] == was[index..]
     prove total_in(before.weights, now) == total_in(before.weights, was)
     prove now == now[..index] + now[index..] and was == was[..index] + was[index..]
-    prove total_in(before.weights, now)
-      == total_in(before.weights, now[..index]) + total_in(before.weights, now[index..])
-    prove total_in(before.weights, was)
-      == total_in(before.weights, was[..index]) + total_in(before.weights, was[index..])
-    prove total_in(before.weights, now[..index]) == total_in(before.weights, was[..index])
   }
 }
 
@@ -189,13 +178,10 @@ proof fn chosen_row_keeps_offset(
   starts_add_up(before)
   chosen_row_has_offset(before, held, chosen)
   if before.at(group).kind == :reversible {
-    prove not before.lies_in(group, from, to)
     prove after.at(group).parts == parts
-    ends_keep_offsets(before, after, part, 0, 0)
     return
   }
 
-  prove parts.all_distinct(other => other)
   prove every i, other in parts {
     if i != own and chosen.has(other) != (i < own) {
       before.lies_in(other, from, to) and before.lies_in(held, from, to)
@@ -204,14 +190,12 @@ proof fn chosen_row_keeps_offset(
     prove before.is_part_of(other, group) and before.at(other).index == i
     if i != own {
       prove not before.holds(other, leaf) and before.is_step(leaf, other)
-      prove before.partner(leaf, other) == held and before.is_taken(leaf, other) == (i < own)
     }
   }
 
   if not before.lies_in(held, from, to) {
     uncrossed_ends_stay(parts, own, chosen, own, own + 1)
     prove after.at(group).parts == parts
-    ends_keep_offsets(before, after, part, 0, 0)
   } else if index < own {
     prove every i in 0..index + 1 { before.start(parts[i]) < from }
     uncrossed_ends_stay(parts, own, chosen, index + 1, parts.size)
@@ -242,9 +226,7 @@ pub proof fn chosen_rows_keep_to(
     }
   } by {
     group = before.at(part).owner
-    if after.at(group).parts == before.at(group).parts {
-      ends_keep_offsets(before, after, part, 0, 0)
-    } else {
+    if after.at(group).parts != before.at(group).parts {
       chosen_row_keeps_offset(before, after, leaf, chosen, from, to, part)
     }
   }

@@ -112,15 +112,6 @@ proof fn way_begins(tree: Shape, leaf: Id, is_back: Bool, span: Span) {
     span.start == tree.start(leaf),
     span.end == span.start + 1
   claim is_way_inside(tree, leaf, leaf, is_back, [], [span])
-
-  prove every node: Id {
-    if tree.is_step(leaf, node) { tree.rank(group_of(tree, leaf, node)) > tree.rank(leaf) }
-  } by {
-    prove tree.is_part_of(
-      tree.part_with(group_of(tree, leaf, node), leaf),
-      group_of(tree, leaf, node),
-    )
-  }
 }
 
 // A level's steps are the nodes that it offers.
@@ -154,8 +145,6 @@ proof fn row_has_steps(tree: Shape, leaf: Id, part: Id, own: [Step], taken_count
       prove own[0].node == node
     }
   }
-
-  prove tree.part_with(group, leaf) == part
 }
 
 proof fn row_has_legs(
@@ -198,7 +187,6 @@ proof fn row_has_legs(
   }
 
   prove every i in 0..taken_count { own[..taken_count].reversed()[taken_count - 1 - i] == own[i] }
-  prove every i in taken_count..own.size { own[taken_count..][i - taken_count] == own[i] }
 }
 
 proof fn way_goes_up(
@@ -218,7 +206,6 @@ proof fn way_goes_up(
   spec group = tree.at(part).owner
   claim is_way_inside(tree, leaf, group, is_back, steps + leg, spans + leg_spans)
 
-  shape.offsets_rise(tree, group)
   prove tree.start(group) <= tree.start(part) and tree.end(part) <= tree.end(group)
   prove are_growing(spans + leg_spans)
   prove every node: Id {
@@ -232,10 +219,6 @@ proof fn way_goes_up(
         and other != group
         and tree.is_step(leaf, node) {
       shape.holders_nest(tree, part, other, leaf)
-      shape.holders_nest(tree, other, group, leaf)
     }
   }
-
-  prove every i, step in steps { (steps + leg)[i] == step }
-  prove every i, step in leg { (steps + leg)[steps.size + i] == step }
 }

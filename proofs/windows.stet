@@ -121,12 +121,9 @@ pub proof fn turned_is_inside(
     prove shape.start(first) == shape.start(group) and shape.end(last) == shape.end(group)
     moved_is_inside(shape, placing, order, from, to, first)
     moved_is_inside(shape, placing, order, from, to, last)
-    prove placing.is_inside(first, group) and placing.is_inside(last, group)
     prove shape.are_in_line(placing, first, last)
     prove not placing.at(group).is_backward
   }
-
-  prove row[shape.at(part).index] == part and row == parts
 }
 
 // Two parts that change their order are both inside the window.
@@ -189,7 +186,6 @@ proof fn step_is_inside(
     part = shape.part_with(node, leaf)
     if not shape.lies_in(node, from, to) {
       turned_is_inside(shape, placing, order, from, to, part)
-      moved_is_inside(shape, placing, order, from, to, part)
       moved_is_inside(shape, placing, order, from, to, node)
     }
   } else {
@@ -197,7 +193,6 @@ proof fn step_is_inside(
     offsets_rise(shape, group)
     parts_are_apart(shape, placing, group)
     held_is_inside(shape, placing, part, leaf)
-    prove placing.is_inside(node, group) and shape.at(node).index != shape.at(part).index
     if shape.is_taken(leaf, node) {
       crossed_is_inside(shape, placing, order, from, to, node, part)
     } else {

@@ -51,8 +51,8 @@ fn Tree.ways(self, leaf: Id) -> (Way, Way) {
   }
 
   for done, level in levels {
-    invariant @shape.holds(reached(levels, leaf, done), leaf)
     invariant start == @shape.start(reached(levels, leaf, done))
+    invariant @shape.holds(reached(levels, leaf, done), leaf)
     invariant are_steps_inside(@shape, leaf, reached(levels, leaf, done), taken + untaken)
     invariant is_way_inside(@shape, leaf, reached(levels, leaf, done), true, taken, back_spans)
     invariant is_way_inside(
@@ -67,37 +67,18 @@ fn Tree.ways(self, leaf: Id) -> (Way, Way) {
     spec inner = taken + untaken
     prove is_level(@shape, level) and level.part == reached(levels, leaf, done)
     start -= level.before
-    (own, taken_count) = @steps_at(level)
+    (own, split) = @steps_at(level)
     spans = own.map(step => @span_of(step, level, start))
     proof {
-      row_has_steps(@shape, leaf, level.part, own, taken_count)
-      row_has_legs(@shape, leaf, level.part, own, spans, taken_count)
-      way_goes_up(
-        @shape,
-        leaf,
-        level.part,
-        true,
-        taken,
-        back_spans,
-        own[..taken_count].reversed(),
-        spans[..taken_count].reversed(),
-      )
-      way_goes_up(
-        @shape,
-        leaf,
-        level.part,
-        false,
-        untaken,
-        forward_spans,
-        own[taken_count..],
-        spans[taken_count..],
-      )
+      row_has_steps(@shape, leaf, level.part, own, split)
+      way_takes_row(@shape, leaf, level.part, true, taken, back_spans, own, spans, split)
+      way_takes_row(@shape, leaf, level.part, false, untaken, forward_spans, own, spans, split)
     }
 
-    taken.append(own[..taken_count].reversed())
-    back_spans.append(spans[..taken_count].reversed())
-    untaken.extend(own[taken_count..])
-    forward_spans.extend(spans[taken_count..])
+    taken.append(own[..split].reversed())
+    back_spans.append(spans[..split].reversed())
+    untaken.extend(own[split..])
+    forward_spans.extend(spans[split..])
     proof steps_go_up(@shape, leaf, level.part, inner, own, taken + untaken)
   }
 
@@ -134,17 +115,7 @@ fn choose_steps(back: Way, forward: Way, distance: Int) -> Set<Id>? {
     every chosen: List<Id> { moved_by(back, forward, chosen) != distance }
   }
 
-  prove every chosen: List<Id> {
-    total = crossed_in(back.steps, true, chosen)
-    if moved_by(back, forward, chosen) == distance {
-      back.can_go(total) and forward.can_go(total + distance)
-    }
-  } by {
-    if moved_by(back, forward, chosen) == distance {
-      choices_have_totals(back, forward, distance, chosen, back.spans[0])
-    }
-  }
-
+  proof every_choice_has_totals(back, forward, distance)
   total = try best_total_to_undo(back, forward, distance)
   (undone, added) = (back.nodes_for(total), forward.nodes_for(total + distance))
   steps = back.steps.filter(step => not undone.has(step.node))

@@ -117,6 +117,20 @@ proof fn choices_have_totals(back: Way, forward: Way, distance: Int, chosen: [Id
   crossed_is_noted(forward, false, chosen, window, forward.steps.size)
 }
 
+proof fn every_choice_has_totals(back: Way, forward: Way, distance: Int) {
+  require are_searchable(back, forward)
+  claim every chosen: List<Id> {
+    total = crossed_in(back.steps, true, chosen)
+    if moved_by(back, forward, chosen) == distance {
+      back.can_go(total) and forward.can_go(total + distance)
+    }
+  } by {
+    if moved_by(back, forward, chosen) == distance {
+      choices_have_totals(back, forward, distance, chosen, back.spans[0])
+    }
+  }
+}
+
 // These nodes go just this far along the way, and disturb no more than the table says.
 spec fn Way.is_gone_by(self, total: Int, nodes: [Id]) -> Bool {
   @spans.size == @steps.size + 1

@@ -222,3 +222,34 @@ proof fn way_goes_up(
     }
   }
 }
+
+// A way goes on through the next group out, with the steps on its side of the part.
+proof fn way_takes_row(
+  tree: Shape,
+  leaf: Id,
+  part: Id,
+  is_back: Bool,
+  steps: [Step],
+  spans: [Span],
+  own: [Step],
+  own_spans: [Span],
+  taken_count: Int,
+) {
+  require tree.is_tree(), tree.is_part(part), tree.holds(part, leaf)
+  require is_way_inside(tree, leaf, part, is_back, steps, spans)
+  require are_steps_in_row(tree, part, own, taken_count), 0 <= taken_count <= own.size
+  require own_spans.size == own.size,
+    every i, step in own { is_span_of(tree, leaf, step.node, own_spans[i]) }
+
+  spec leg = if is_back { own[..taken_count].reversed() } else { own[taken_count..] }
+  spec leg_spans = if is_back {
+    own_spans[..taken_count].reversed()
+  } else {
+    own_spans[taken_count..]
+  }
+
+  claim is_way_inside(tree, leaf, tree.at(part).owner, is_back, steps + leg, spans + leg_spans)
+
+  row_has_legs(tree, leaf, part, own, own_spans, taken_count)
+  way_goes_up(tree, leaf, part, is_back, steps, spans, leg, leg_spans)
+}

@@ -25,14 +25,6 @@ None.
 - A group of two parts is always shown as free.
 - Reversing a group leaves the order inside each of its parts alone.
 - Moving a part to the index that it has is accepted, even in a reversible group.
-- `move_to` first tries to slide the item through its own group, and then that group through the next
-  one out. If that passes over the position, any order with the shortest stretch will do, within
-  these limits:
-  - A group that doesn't hold the item stays as it was inside.
-  - In a free group that holds the item, the parts that end up ahead of it keep their order among
-    themselves, and so do those that end up behind it. Two parts of the same size never change their
-    order, unless one holds the item.
-  - The same calls always give the same arrangement.
 - A move that can't slide takes a few seconds at most among 100,000 items.
 - An order and its mirror image are two orders, so three items with no demands have 6.
 - The promise about the count is about the accepted demands. Which of two conflicting demands is

@@ -41,7 +41,7 @@ An item can be of any type that can be copied and used as a Map's key. Positions
 | `count()` | Counts the valid orders exactly, as a `big.Nat`. |
 | `earliest(item)`, `latest(item)` | Give the first and last position that a valid order gives the item. |
 | `positions(item)` | Lists all such positions. There may be gaps. |
-| `move_to(item, position)` | Adopts a valid order that has the item there. If the item can't slide there, many others may move. |
+| `move_to(item, position)` | Adopts a valid order that has the item there, and changes the shortest stretch that it can. |
 | `reverse(span)` | Reverses the parts of the group that covers a `Span { start, end }`, where `end` is one past its last position. |
 | `move_part(span, from, to)` | Moves a part of a free group from one index among its parts to another. |
 | `arrange(items)`, `allows(items)` | Adopt a whole order, or say whether it's valid. |
@@ -50,12 +50,22 @@ An item can be of any type that can be copied and used as a Map's key. Positions
 
 A question about an item or a position that isn't there returns none, or false. A change that can't be made fails with a `Refusal`. That's `:conflict` if the accepted demands rule it out, and otherwise names what's wrong with the arguments: `:unknown_item`, `:repeated_item`, `:missing_item`, `:no_such_position`, `:no_such_group` or `:no_such_part`.
 
+## What a move disturbs
+A move's *stretch* runs from the first position whose item changes to the last one, inclusive. Of all the valid orders that have the item at the position, `move_to` adopts one whose stretch is shortest. In `((a b) (c d) x (e f) g h i j k)`, moving x one place right brings g forward, and gives `a b c d g x e f h i j k`.
+
+If it can, the item *slides*: through its own group, then with that group through the next one out, and so on. Otherwise, where several orders have the shortest stretch, it picks one within these limits:
+- A group that doesn't hold the item stays as it was inside.
+- In a free group that holds the item, the parts that end up ahead of the item keep their order among themselves, and so do those that end up behind it. Two parts of the same size never change their order, unless one holds the item.
+- The same calls always give the same arrangement.
+
 ## Speed
-With n items, a demand takes O(log n) for each of its items and each group that it climbs through, however many items it moves. `get`, `position_of`, `earliest`, `latest`, `reverse` and `move_part` take O(log n) for each level of nesting. So does `move_to`, if the item can slide to the position: through its own group, then with that group through the next one out, and so on. The calls that cover the whole order, including `==`, take O(n log n), apart from `count`'s multiplications.
+With n items, a demand takes O(log n) for each of its items and each group that it climbs through, however many items it moves. `get`, `position_of`, `earliest`, `latest`, `reverse` and `move_part` take O(log n) for each level of nesting. So does `move_to`, if the item can slide to the position. The calls that cover the whole order, including `==`, take O(n log n), apart from `count`'s multiplications.
 
-`positions` has to search, and so does a `move_to` that can't slide or is refused. A search visits each part of the free groups around the item, and each position that the item can take. That's quick in a settled order. It takes about a pass over the items in a mostly free one, and up to O(n√n) when groups have many different sizes.
+`positions` has to search, and so does a `move_to` that's refused. A search visits each part of the free groups around the item, and each position that the item can take. That's quick in a settled order. It takes about a pass over the items in a mostly free one, and up to O(n√n) when groups have many different sizes.
 
-With a million items, a demand for a pair took about 8 µs, a lookup 1 µs and `count` 0.2 s, in under 200 MB. The slowest search took under 2 s. test/large.stet measures those.
+A `move_to` that can't slide makes that search, and then another for the shortest stretch. That one can take a pass over the items and O(n) memory even in a settled order, and at most O(n√n) time, however far the stretch reaches. Among 100,000 items, the slowest that was tried took about 0.1 s.
+
+With a million items, a demand for a pair took about 8 µs, a lookup 1 µs and `count` 0.2 s, in under 200 MB. The slowest search took under 2 s, and so did the slowest move. test/large.stet measures those, and peaks under 300 MB, with two such orders at once.
 
 ## What's proved
 A *valid order* lists each item once and has every accepted set side by side. The claims in pqtree.stet are in those terms, with no mention of a tree, and are proved of the real code down to its balanced rows, at any size.
@@ -65,7 +75,7 @@ A *valid order* lists each item once and has every accepted set side by side. Th
 - A refusal changes nothing, in every call that can be refused.
 - `count` is exactly the number of valid orders. So the same items and accepted demands give the same count, in whatever order they came.
 - `earliest`, `latest` and `positions` give the first, the last and all of the positions that valid orders give an item.
-- `move_to` succeeds exactly when some valid order has the item at that position, and the item is then there.
+- `move_to` succeeds exactly when some valid order has the item at that position, and the item is then there. No valid order that has it there would have changed a shorter stretch, whether it slides or not.
 - `allows` says whether a list is a valid order. `arrange` accepts just those, and adopts the list that it's given, so every valid order can be reached.
 - Only `keep_together` changes which orders are valid, and nothing changes which items there are.
 
@@ -74,9 +84,9 @@ The proofs are about calls that return. They don't show that a call ends, or tha
 shape.stet says which orders a tree allows, and proofs/ has the lemmas. `stet doc FILE --code` prints a file without its proofs.
 
 ## What's only tested
-- Which valid order a call picks: what `reverse` and `move_part` move and refuse, where a demand gathers its items, what else `move_to` moves, that nothing moves when nothing has to, and that `shuffle` is fair.
+- Which valid order a call picks: what `reverse` and `move_part` move and refuse, where a demand gathers its items, that `move_to` slides when it can and otherwise keeps its three limits, that a demand moves nothing when nothing has to, and that `shuffle` is fair.
 - What `groups` and `outline` show, and which orders `==` calls equal.
 - Which refusal a call gives for bad arguments, apart from those above.
 - That calls return without a panic, and that the rows stay balanced and dissolved groups are reused, which the speed and the memory depend on.
 
-The tests make every demand on every tree of up to seven items, and compare the outcome with a plain list of all valid orders. They also mix random demands with rearrangements, and compare refusals, counts and positions with two more models, one at 14 items and one at 15 to 200. Scripts check the answers and the times for awkward shapes of 100,000 items, and release a program that uses the package with items of its own type.
+The tests make every demand and every move on every tree of up to seven items, and compare the outcome with a plain list of all valid orders. They also mix random demands with rearrangements, and compare refusals, counts and positions with two more models, one at 14 items and one at 15 to 200. Among 30 items, they check a move's limits, and that no shorter stretch would do. Scripts check the answers and the times for awkward shapes of 100,000 items, and release a program that uses the package with items of its own type.

@@ -134,7 +134,7 @@ pub fn needs_of(sizes: [Size]) -> List<Size?> {
 
 // Returns the indexes of sizes that make a total, given the table from `needs_of`. It goes no
 // further into the list than it has to, and among equal sizes it picks the first ones.
-pub fn pick(sizes: [Size], needed: [Size?], total: Size) -> List<Size> {
+internal fn pick(sizes: [Size], needed: [Size?], total: Size) -> List<Size> {
   proved require are_needs(sizes, needed), total < needed.size, needed[total] is not none
   spec limit = needed[total] else 0
   claim every index in result { index < limit <= sizes.size }

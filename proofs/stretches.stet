@@ -144,14 +144,20 @@ proof fn uncrossed_ends_stay(parts: [Id], own: Int, chosen: [Id], low: Int, high
   claim with_chosen_ahead(parts, parts[own], chosen) == parts[..low] + middle + parts[high..]
   claim high > low + 1 or middle == [parts[own]]
 
-  (head, tail) = (parts[..low], parts[high..])
-  prove parts == head + parts[low..high] + tail
-  prove head.filter(node => node != parts[own]) == head
-  prove tail.filter(node => node != parts[own]) == tail
-  prove head.filter(node => chosen.has(node)) == head
-  prove tail.filter(node => not chosen.has(node)) == tail
-  prove head.filter(node => not chosen.has(node)).size == 0
-  prove tail.filter(node => chosen.has(node)).size == 0
+  (head, inner, tail, part) = (parts[..low], parts[low..high], parts[high..], parts[own])
+  prove parts == head + inner + tail
+  prove (every node in head { node != part }) and every node in tail { node != part }
+  filter_keeps_ends(head, inner, tail, node => node != part)
+  others = inner.filter(node => node != part)
+  filter_keeps_ends(head, others, tail, node => chosen.has(node))
+  filter_keeps_ends(head, others, tail, node => not chosen.has(node))
+}
+
+proof fn filter_keeps_ends(head: [Id], inner: [Id], tail: [Id], keep: fn(Id) -> Bool) {
+  spec (all, kept) = ((head + inner + tail).filter(keep), inner.filter(keep))
+  claim if head.all(keep) and tail.all(keep) { all == head + kept + tail }
+  claim if head.all(keep) and not tail.any(keep) { all == head + kept }
+  claim if not head.any(keep) and tail.all(keep) { all == kept + tail }
 }
 
 proof fn chosen_row_keeps_offset(

@@ -4,21 +4,45 @@
 None.
 
 ## Rules that must always hold
-1. A set that was accepted sits side by side in every arrangement that I'm offered.
-2. My demand is refused only if no order could satisfy it along with the earlier ones.
+An accepted demand *stands* until I withdraw it.
+
+1. A standing set sits side by side in every arrangement that I'm offered.
+2. My demand is refused only if no order could satisfy it along with the standing ones.
 3. A refusal changes nothing.
-4. The count is exactly the number of valid orders, in whatever order my accepted demands came.
+4. The count is exactly the number of valid orders, in whatever order my standing demands came.
 5. An item's earliest and latest place are the first and last that any valid order gives it.
 6. Each of my items is in the arrangement exactly once, at the position that I'm told.
 7. I can reach every valid order by rearranging.
 8. When I move an item, no valid order that has it there would have changed a shorter stretch of my
    arrangement. A stretch runs from the first position whose item changes to the last, inclusive.
-9. A move is refused only if no valid order has the item there, and it never splits an accepted set
+9. A move is refused only if no valid order has the item there, and it never splits a standing set
    or changes which orders are valid.
+10. After I withdraw demands, the valid orders are exactly those that meet the ones still standing,
+    and nothing has moved.
+11. The demands in a reason really do rule out what I asked for, and without any one of them the
+    rest don't.
+12. If I withdraw what I'm told to give up, my demand is accepted, and none of those withdrawn could
+    then be accepted again.
 
 ## Other rules
-- A demand for no items, for one or for all of them is accepted, and changes nothing. An item that a
-  demand repeats counts once.
+- A demand for no items, for one or for all of them is accepted and stands, but rules out no order.
+- A demand is known by its set. Demanding a standing set again changes nothing, not even its age.
+- Standing demands are listed oldest first, each with its items as first given, less repeats.
+- A withdrawal is refused whole: for an unknown item in any of its sets, or else for a set that
+  isn't standing. A set that it names twice counts once, and it may name none.
+- The refusal for a set that isn't standing is no case of `Refusal`, since a program that matches on
+  all of those has to go on compiling.
+- Refused demands don't come back after a withdrawal. A withdrawn set that's demanded again is the
+  newest.
+- A question about why changes nothing, and gives standing demands, oldest first. The list is empty
+  just when the change would be accepted, and the answer is none for bad arguments.
+- Of several reasons against a demand or a move, I get the one whose newest demand is oldest, then
+  whose next newest is oldest, and so on. Against an arrangement, I get every demand that it splits.
+- What to give up for a demand is each standing one that can't be met along with the new one and the
+  older ones that are kept.
+- Among 100,000 items with 20,000 demands of up to 30 items, a withdrawal or asking what to give up
+  takes a few seconds at most, and a reason of up to five demands under ten.
+- Equality ignores which demands stand, and compares only the arrangement and the valid orders.
 - A demand gathers the parts of a free group where the first of them is. The group's other parts
   keep their order.
 - An order with no items has one valid order. With fewer than two items there are no groups.
@@ -27,8 +51,8 @@ None.
 - Moving a part to the index that it has is accepted, even in a reversible group.
 - A move that can't slide takes a few seconds at most among 100,000 items.
 - An order and its mirror image are two orders, so three items with no demands have 6.
-- The promise about the count is about the accepted demands. Which of two conflicting demands is
+- The promise about the count is about the standing demands. Which of two conflicting demands is
   accepted depends on which came first: among a to e, the demands ab, bc, bde leave 12 orders, and
   bde, ab, bc leave 8.
-- The items are fixed when an order is made, and an accepted demand can't be withdrawn. To change
-  either, make a new order and repeat the demands.
+- The items are fixed when an order is made. To change them, make a new order and repeat the
+  demands.

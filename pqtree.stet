@@ -13,6 +13,7 @@ import ./ids { Id }
 import ./layout
 import ./refusal
 import ./shape { Shape, is_order_of, is_together, stretch }
+import ./standing { Standing }
 import ./tree { Tree }
 
 pub type Group = layout.Group
@@ -23,12 +24,13 @@ pub type Span = layout.Span
 // Any number of lists of items, for proofs.
 pub spec data Lists<Item> { all: List<List<Item>> }
 
-// A fixed set of different items, the demands that it has accepted, and one arrangement that meets
-// them all. An item's leaf in the tree is its index in the list that the order was made from.
+// A fixed set of different items, the demands that stand, and one arrangement that meets them all.
+// An item's leaf in the tree is its index in the list that the order was made from.
 pub type Order<Item: Key + Copy + Owned> {
   by_leaf: List<Item>,
   leaves: Map<Item, Size>,
   tree: Tree,
+  standing: Standing,
   pub readonly accepted: ProofOnly<Lists<Item>>,
 }
   claim @tree.is_valid() and @by_leaf.size == @tree.size
@@ -114,6 +116,7 @@ pub fn Order.new(items: [Item]) -> Order<Item> fails Refusal {
     by_leaf: copy items,
     leaves,
     tree: Tree.new(items.size),
+    standing: Standing.new(),
     accepted: proof_only(Lists { all: [] }),
   }
 }
@@ -151,7 +154,8 @@ pub fn Order.items(self) -> List<Item> {
 }
 
 // Demands that these items stay side by side, in any order among themselves. An item that's listed
-// twice counts once. If they're side by side already, nothing moves.
+// twice counts once. If they're side by side already, nothing moves. The demand then stands, and
+// keeps its age if it's made again.
 //
 // Fails with `conflict` if no order could meet this demand along with the earlier ones.
 pub fn Order.keep_together(edit self, items: [Item]) fails Refusal {
@@ -170,6 +174,7 @@ pub fn Order.keep_together(edit self, items: [Item]) fails Refusal {
   plan = @tree.plan(leaves) else fail :conflict
   spec before = @tree.shape
   @tree.tighten(plan)
+  @standing.add(leaves)
   proof demand_is_accepted(before, @tree.shape, @by_leaf, @accepted.all, leaves)
   @accepted = proof_only(Lists { all: @accepted.all + [items] })
 }
@@ -183,6 +188,10 @@ pub fn Order.can_keep_together(self, items: [Item]) -> Bool {
   proof demand_is_possible(self, leaves)
   @tree.plan(leaves) is not none
 }
+
+// Lists the standing demands, oldest first. Each has its items as they were first given, less
+// repeats.
+pub fn Order.demands(self) -> List<List<Item>> { @standing.sets().map(set => @items_of(set)) }
 
 // Counts the valid orders. An order and its mirror image count as two.
 pub fn Order.count(self) -> Nat {
@@ -341,3 +350,5 @@ fn Order.leaves_of(self, items: [Item]) -> List<Size> fails Refusal {
 
   items.map(item => @leaves.get(item) else fail Refusal.unknown_item)
 }
+
+fn Order.items_of(self, leaves: [Id]) -> List<Item> { leaves.map(leaf => @by_leaf[leaf]) }

@@ -268,3 +268,29 @@ test "moving an item to where it is leaves an equal order" {
 }
 
 expect demanded("abcde", "ab de") == demanded("abcde", "de ab")
+
+// Writes some demands as `demanded` reads them.
+fn written(demands: [List<Char>]) -> Text {
+  demands.map(set => set.map(letter => "{letter}").join("")).join(" ")
+}
+
+fn standing_after(text: Str, demands: Str) -> Text { written(demanded(text, demands).demands()) }
+
+test standing_after {
+  "abcde", ""                   => ""
+  "abcde", "ab bc abc"          => "ab bc abc"
+  "abcde", "caca d abcde ac de" => "ca d abcde de"
+}
+
+test "a demand for no items stands, and a refused one doesn't" {
+  var order = demanded("abc", "ab bc")
+  for _ in 0..2 { order.keep_together([]) }
+  expect order.keep_together(['a', 'c']) fails :conflict
+  expect order.keep_together(['a', 'z']) fails :unknown_item
+  expect order.demands() == [['a', 'b'], ['b', 'c'], []]
+}
+
+test "equal orders can have different demands" {
+  (fewer, more) = (demanded("abcde", "ab bc"), demanded("abcde", "ab bc abc"))
+  expect fewer == more and fewer.demands() != more.demands()
+}

@@ -14,6 +14,23 @@ type Touch { node: Id, index: Size, is_full: Bool }
 // `top` is none if there's nothing to do. `touches` lists each group's from left to right.
 pub type Plan { top: Id?, touches: Map<Id, List<Touch>>, pub readonly set: ProofOnly<List<Id>> }
 
+// Makes a tree that meets all these sets. Some order has to.
+internal fn Tree.meeting(size: Size, sets: [List<Id>]) -> Tree {
+  var tree = Tree.new(size)
+  for set in sets {
+    if not tree.impose(set) { panic("some order meets all the sets") }
+  }
+
+  tree
+}
+
+// Returns false, and changes nothing, if no valid order has these leaves side by side.
+internal fn Tree.impose(edit self, leaves: [Id]) -> Bool {
+  plan = @plan(leaves) else return false
+  @tighten(plan)
+  true
+}
+
 // Returns none if no valid order has these leaves side by side.
 internal fn Tree.plan(self, leaves: [Id]) -> Plan? {
   proved require @is_valid(), every leaf in leaves { leaf < @size }

@@ -18,6 +18,7 @@ import ./tree { Tree }
 
 pub type Group = layout.Group
 pub type Kind = layout.Kind
+pub type NotStanding = refusal.NotStanding
 pub type Refusal = refusal.Refusal
 pub type Span = layout.Span
 
@@ -171,9 +172,8 @@ pub fn Order.keep_together(edit self, items: [Item]) fails Refusal {
 
   leaves = @leaves_of(items)
   proof demand_is_possible(self, leaves)
-  plan = @tree.plan(leaves) else fail :conflict
   spec before = @tree.shape
-  @tree.tighten(plan)
+  if not @tree.impose(leaves) { fail :conflict }
   @standing.add(leaves)
   proof demand_is_accepted(before, @tree.shape, @by_leaf, @accepted.all, leaves)
   @accepted = proof_only(Lists { all: @accepted.all + [items] })
@@ -192,6 +192,22 @@ pub fn Order.can_keep_together(self, items: [Item]) -> Bool {
 // Lists the standing demands, oldest first. Each has its items as they were first given, less
 // repeats.
 pub fn Order.demands(self) -> List<List<Item>> { @standing.sets().map(set => @items_of(set)) }
+
+// Withdraws these demands, which leaves the valid orders of the others alone. Nothing moves. A set
+// that's named twice counts once.
+//
+// Fails with `unknown_item` if any set has one, and otherwise with `not_standing` if any set isn't
+// a standing demand.
+pub fn Order.withdraw(edit self, demands: [List<Item>]) fails Refusal | NotStanding {
+  sets = demands.map(items => @leaves_of(items))
+  rest = @standing.without(sets) else fail :not_standing
+
+  // A tree doesn't know which demand settled what, so it's made again from the rest.
+  var tree = Tree.meeting(@size(), rest.sets())
+  tree.arrange(@tree.leaves()) catch _ { panic("the arrangement meets every standing demand") }
+  @tree = tree
+  @standing = rest
+}
 
 // Counts the valid orders. An order and its mirror image count as two.
 pub fn Order.count(self) -> Nat {

@@ -294,3 +294,60 @@ test "equal orders can have different demands" {
   (fewer, more) = (demanded("abcde", "ab bc"), demanded("abcde", "ab bc abc"))
   expect fewer == more and fewer.demands() != more.demands()
 }
+
+fn sets(demands: Str) -> List<List<Char>> { demands.words().map(set => set.char_list()) }
+
+test "withdrawing leaves the valid orders of the other demands, even those that were implied" {
+  var order = demanded("abcde", "ab bc abc")
+  var other = copy order
+  expect order.count().to_u64() == 12
+  other.withdraw(sets("abc"))
+  expect other.count().to_u64() == 12 and written(other.demands()) == "ab bc"
+
+  order.withdraw(sets("ba"))
+  expect order.count().to_u64() == 24 and order.outline() == "((a (b c)) d e)"
+  order.withdraw(sets("cb"))
+  expect order.count().to_u64() == 36 and order.outline() == "((a b c) d e)"
+}
+
+test "a withdrawal is refused whole, and an unknown item comes first" {
+  var order = demanded("abcde", "caca d abcde ac de")
+  before = copy order
+  expect order.withdraw(sets("de ab")) fails :not_standing
+  expect order.withdraw(sets(each("ab az", "az ab", "de z"))) fails :unknown_item
+  expect order.withdraw([[]]) fails :not_standing
+  expect order == before and written(order.demands()) == "ca d abcde de"
+}
+
+test "a withdrawn set that's demanded again is the newest" {
+  var order = demanded("abcde", "caca d abcde ac de")
+  order.withdraw(sets(each("ac", "ac cca")))
+  expect order.withdraw(sets("ac")) fails :not_standing
+  order.keep_together(['a', 'c'])
+  expect written(order.demands()) == "d abcde de ac"
+}
+
+test "withdrawing moves nothing" {
+  var order = demanded("abcdef", "ab ef bc cd")
+  order.arrange("fedcba".char_list())
+  order.withdraw(sets("bc"))
+  expect order.outline() == "((f e) (d c) (b a))" and order.count().to_u64() == 48
+}
+
+test "no demands can be withdrawn, or all of them, even among no items" {
+  text = each("", "a", "abc")
+  var order = letters(text)
+  order.keep_together([])
+  order.keep_together(text.char_list())
+  before = order.demands()
+  order.withdraw([])
+  expect order.demands() == before
+  order.withdraw(before)
+  expect order.demands().is_empty() and order == letters(text)
+}
+
+test "a refusal to withdraw says why" {
+  var order = letters("abc"), said = ""
+  order.withdraw(sets("ab")) catch refusal { said = "{refusal}" }
+  expect said == "a set isn't one of the standing demands"
+}

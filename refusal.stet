@@ -21,3 +21,11 @@ Refusal is Shown {
     }
   }
 }
+
+// Why a withdrawal of known items was refused. It isn't a case of Refusal, since a new one there
+// would stop a program that matches on all of them from compiling.
+pub type NotStanding = not_standing
+
+NotStanding is Shown {
+  fn text(self) -> Text { "a set isn't one of the standing demands" }
+}

@@ -29,8 +29,21 @@ internal fn Standing.add(edit self, leaves: [Id]) {
   @ends.push(@leaves.size)
 }
 
+// Returns the other sets, or none if one of these isn't standing.
+internal fn Standing.without(self, sets: [List<Id>]) -> Standing? {
+  var is_kept = List.filled(@ends.size, true)
+  for set in sets { is_kept[try @age_of(set)] = false }
+
+  var rest = Standing.new()
+  for age in 0..@ends.size {
+    if is_kept[age] { rest.add(@set(age)) }
+  }
+
+  rest
+}
+
 // Returns none if the set isn't standing.
-internal fn Standing.age_of(self, leaves: [Id]) -> Size? {
+fn Standing.age_of(self, leaves: [Id]) -> Size? {
   likely = try @ages_by_hash.get(hash_of(without_repeats(leaves)))
   wanted = Set.of(leaves)
   if Set.of(@set(likely)) == wanted { return likely }

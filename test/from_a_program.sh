@@ -1,6 +1,7 @@
 #!/bin/sh
 # Releases a program that uses the package, with items of its own type. That has to work, and
-# mustn't make the program prove the package again, which would take minutes.
+# mustn't make the program prove the package again, which would take minutes. The program
+# matches on every case of Refusal, so it would notice a new one.
 set -eu
 
 package=$PWD
@@ -11,14 +12,28 @@ cd "$folder/user"
 rm -f src/main.tests
 stet add "$package" local/pqtree > /dev/null
 cat > src/main.stet <<'END'
-import local/pqtree { Order }
+import local/pqtree { Order, Refusal }
 
 data Exhibit { year: Int }
+
+fn is_my_mistake(refusal: Refusal) -> Bool {
+  match refusal {
+    :conflict => false
+    :unknown_item | :repeated_item | :missing_item => true
+    :no_such_position | :no_such_group | :no_such_part => true
+  }
+}
 
 fn main() {
   (a, b, c) = (Exhibit { year: 1 }, Exhibit { year: 2 }, Exhibit { year: 3 })
   var wall = Order<Exhibit>.new([a, b, c])
   wall.keep_together([a, c])
+  wall.keep_together([b, c])
+  wall.keep_together([a, b]) catch refusal {
+    if is_my_mistake(refusal) { panic("the items are known") }
+  }
+
+  wall.withdraw([[c, b]])
   wall.move_to(a, 2)
   Console.print("{wall.count()} {wall.items().map(exhibit => exhibit.year)}")
 }

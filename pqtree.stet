@@ -9,6 +9,7 @@ part proofs/items
 
 import big { Nat }
 import random { Rng }
+import ./conflicts
 import ./ids { Id }
 import ./layout
 import ./refusal
@@ -348,6 +349,15 @@ pub fn Order.allows(self, items: [Item]) -> Bool {
   leaves = @leaves_of(items) catch _ { return false }
   _ = @tree.starts_in(leaves) catch _ { return false }
   true
+}
+
+// Lists every standing demand that this arrangement splits, oldest first. Returns none unless it
+// lists each item once.
+pub fn Order.why_not_arrange(self, items: [Item]) -> List<List<Item>>? {
+  leaves = @leaves_of(items) catch _ { return none }
+  positions = @tree.leaf_starts(leaves) catch _ { return none }
+  sets = @standing.sets()
+  conflicts.split_by(leaves, positions, sets).map(age => @items_of(sets[age]))
 }
 
 // Adopts a valid order at random. Each is equally likely.

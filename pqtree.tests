@@ -351,3 +351,20 @@ test "a refusal to withdraw says why" {
   order.withdraw(sets("ab")) catch refusal { said = "{refusal}" }
   expect said == "a set isn't one of the standing demands"
 }
+
+fn answer(demands: List<List<Char>>?) -> Text? { written(try demands) }
+
+fn split_by(arrangement: Str) -> Text? {
+  answer(demanded("abcdef", "ab ef bc cd a abcdef").why_not_arrange(arrangement.char_list()))
+}
+
+test split_by {
+  "acbdef"  => "ab cd"
+  "aecfbd"  => "ab ef bc cd"
+  "fedcba"  => ""
+  "abc"     => none
+  ""        => none
+  "abcdee"  => none
+  "abcdeff" => none
+  "abcdez"  => none
+}

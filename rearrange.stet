@@ -84,7 +84,7 @@ internal fn Tree.starts_in(self, leaves: [Id]) -> List<Size> fails Refusal {
 }
 
 // Returns each leaf's position, with room after them for the groups'.
-fn Tree.leaf_starts(self, leaves: [Id]) -> List<Size> fails Refusal {
+internal fn Tree.leaf_starts(self, leaves: [Id]) -> List<Size> fails Refusal {
   proved require @is_valid(), every leaf in leaves { leaf < @size }
   claim succeeds == is_order_of(leaves, @size)
   claim never fails :conflict

@@ -2,6 +2,7 @@
 // and each answer gives ages, which are indexes into that list, in rising order.
 
 import ./ids { Id }
+import ./tree { Tree }
 
 // Lists the sets that this order splits. `positions` says where it has each leaf.
 internal fn split_by(order: [Id], positions: [Size], sets: [List<Id>]) -> List<Size> {
@@ -15,4 +16,14 @@ fn is_run(order: [Id], positions: [Size], set: [Id]) -> Bool {
   (first, last) = (places.min() else return true, places.max() else return true)
   members = Set.of(set)
   order[first..last].all(leaf => members.has(leaf))
+}
+
+// Adds each set to the tree in turn if it can, and lists those that it couldn't.
+internal fn left_out(take tree: Tree, sets: [List<Id>]) -> List<Size> {
+  var refused = List<Size>()
+  for age, set in sets {
+    if not tree.impose(set) { refused.push(age) }
+  }
+
+  refused
 }

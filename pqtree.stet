@@ -190,6 +190,16 @@ pub fn Order.can_keep_together(self, items: [Item]) -> Bool {
   @tree.plan(leaves) is not none
 }
 
+// Lists the standing demands to withdraw so that this one is accepted, oldest first. It goes
+// through them from the oldest, keeps each that can be met along with this one and those kept so
+// far, and lists the rest. Returns none if an item is unknown.
+pub fn Order.to_give_up_for(self, items: [Item]) -> List<List<Item>>? {
+  leaves = @leaves_of(items) catch _ { return none }
+  if @tree.plan(leaves) is not none { return [] }
+  sets = @standing.sets()
+  conflicts.left_out(Tree.meeting(@size(), [leaves]), sets).map(age => @items_of(sets[age]))
+}
+
 // Lists the standing demands, oldest first. Each has its items as they were first given, less
 // repeats.
 pub fn Order.demands(self) -> List<List<Item>> { @standing.sets().map(set => @items_of(set)) }

@@ -368,3 +368,33 @@ test split_by {
   "abcdeff" => none
   "abcdez"  => none
 }
+
+fn given_up(text: Str, demands: Str, set: Str) -> Text? {
+  answer(demanded(text, demands).to_give_up_for(set.char_list()))
+}
+
+test given_up {
+  "abcde", "ab bc", "bde"        => "bc"
+  "abcde", "ab bc cd de", "bd"   => "bc de"
+  "abcde", "de cd bc ab", "bd"   => "cd ab"
+  "abcdef", "ab ef bc cd", "de"  => ""
+  "abcdef", "ab ef bc cd", ""    => ""
+  "abcdef", "ab ef bc cd", "az"  => none
+  "abcdef", "ab ef bc cd", "adz" => none
+}
+
+test "a demand is accepted once its obstacles are given up, and doesn't come back by itself" {
+  var order = demanded("abcde", "ab bc")
+  expect order.keep_together("bde".char_list()) fails :conflict
+  order.withdraw(sets("bc"))
+  expect written(order.demands()) == "ab" and order.count().to_u64() == 48
+  order.keep_together("bde".char_list())
+  expect order.count().to_u64() == 8
+}
+
+test "more may have to be given up than one demand" {
+  var order = demanded("abcde", "ab bc cd de")
+  order.withdraw(order.to_give_up_for(['b', 'd']) else panic("the items are known"))
+  order.keep_together(['b', 'd'])
+  expect order.count().to_u64() == 4
+}

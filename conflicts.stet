@@ -27,3 +27,33 @@ internal fn left_out(take tree: Tree, sets: [List<Id>]) -> List<Size> {
 
   refused
 }
+
+// Some order of the tree has to be left without the sets, and none with all of them. Lists sets
+// that leave none by themselves, with none to spare: the oldest newest one, then the oldest next
+// newest, and so on.
+internal fn reason(take tree: Tree, sets: [List<Id>]) -> List<Size> {
+  blame(tree, sets, ages(sets.size))
+}
+
+// Junker's QuickXplain. It looks among the newer half of the suspects with all the older half in
+// force, and then among the older half with just the newer culprits in force. Each level of halving
+// adds a set to a tree once at most, and again if it's a culprit.
+fn blame(take tree: Tree, sets: [List<Id>], suspects: [Size]) -> List<Size> {
+  decreases suspects.size
+
+  if suspects.size <= 1 { return copy suspects }
+  (older, newer) = (suspects[..suspects.size / 2], suspects[suspects.size / 2..])
+  with_older = narrowed(tree, sets, older) else return blame(tree, sets, older)
+  culprits = blame(with_older, sets, newer)
+  with_culprits = narrowed(tree, sets, culprits) else return culprits
+  blame(with_culprits, sets, older) + culprits
+}
+
+// Adds the picked sets to the tree. Returns none if that leaves no order.
+fn narrowed(take tree: Tree, sets: [List<Id>], picked: [Size]) -> Tree? {
+  for age in picked {
+    if not tree.impose(sets[age]) { return none }
+  }
+
+  tree
+}

@@ -190,6 +190,17 @@ pub fn Order.can_keep_together(self, items: [Item]) -> Bool {
   @tree.plan(leaves) is not none
 }
 
+// Gives the reason that a demand would be refused: some standing demands that rule it out by
+// themselves, with none to spare, oldest first. Of several reasons, it gives the one whose newest
+// demand is oldest, then whose next newest is oldest, and so on. The list is empty if the demand
+// would be accepted. Returns none if an item is unknown.
+pub fn Order.why_not_keep_together(self, items: [Item]) -> List<List<Item>>? {
+  leaves = @leaves_of(items) catch _ { return none }
+  if @tree.plan(leaves) is not none { return [] }
+  sets = @standing.sets()
+  conflicts.reason(Tree.meeting(@size(), [leaves]), sets).map(age => @items_of(sets[age]))
+}
+
 // Lists the standing demands to withdraw so that this one is accepted, oldest first. It goes
 // through them from the oldest, keeps each that can be met along with this one and those kept so
 // far, and lists the rest. Returns none if an item is unknown.

@@ -398,3 +398,24 @@ test "more may have to be given up than one demand" {
   order.keep_together(['b', 'd'])
   expect order.count().to_u64() == 4
 }
+
+fn reason_against(text: Str, demands: Str, set: Str) -> Text? {
+  answer(demanded(text, demands).why_not_keep_together(set.char_list()))
+}
+
+test reason_against {
+  "abcde", "ab bc", "bde"        => "ab bc"
+  "abcde", "ab bc cd de", "bd"   => "ab bc"
+  "abcde", "de cd bc ab", "bd"   => "de cd"
+  "abcdef", "ab ef bc cd", "ad"  => "ab bc cd"
+  "abcdef", "ab ef bc cd", "de"  => ""
+  "abcdef", "ab ef bc cd", "az"  => none
+  "abcdef", "ab ef bc cd", "adz" => none
+}
+
+test "the reason against closing a long chain is every link" {
+  var order = Order.new(List.filled_by(1000, number => number))
+  for number in 0..999 { order.keep_together([number, number + 1]) }
+  expect order.demands().size == 999 and order.why_not_keep_together([0, 999]) == order.demands()
+  expect order.to_give_up_for([0, 999]) == [[998, 999]]
+}

@@ -4,7 +4,7 @@
 import pqtree { Order }
 import random
 import ./against_model { rearrange }
-import ./model { all_orders, is_together, numbers }
+import ./model { all_orders, is_together, numbers, subset }
 import ./standing_model { meeting, some_items }
 
 // Makes an order of up to six items, with a history of demands, withdrawals and rearrangements.
@@ -50,5 +50,35 @@ test "what to give up is each demand that can't join the new one and those kept"
     order.withdraw(expected)
     order.keep_together(items)
     for set in expected { expect order.keep_together(set) fails :conflict }
+  }
+}
+
+// Tries every choice of the demands against the orders that would grant a wish. Each choice is a
+// mask, with the newest demand as its highest bit, so the first reason is the one to give.
+fn first_reason(demands: [List<Int>], granting: [List<Int>]) -> List<List<Int>> {
+  met = Set.of(granting.map(items => {
+    numbers(demands.size).sum(age => if is_together(items, demands[age]) { 1 << age } else { 0 })
+  }))
+
+  rules_out = List.filled_by(1 << demands.size, mask => not met.any(own => (own & mask) == mask))
+  for mask, is_enough in rules_out {
+    ages = subset(demands.size, mask)
+    if is_enough and ages.all(age => not rules_out[mask - (1 << age)]) {
+      return ages.map(age => demands[age])
+    }
+  }
+
+  []
+}
+
+test "the reason against a demand is the oldest of all its reasons" (seed: u64) {
+  var rng = random.new(seed)
+  order = some_order(edit rng)
+  orders = all_orders(order.size())
+  for _ in 0..5 {
+    set = some_items(order.size(), edit rng)
+    expected = first_reason(order.demands(), orders.filter(items => is_together(items, set)))
+    expect order.why_not_keep_together(set) == expected
+    expect expected.is_empty() == order.can_keep_together(set)
   }
 }

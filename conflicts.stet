@@ -28,32 +28,40 @@ internal fn left_out(take tree: Tree, sets: [List<Id>]) -> List<Size> {
   refused
 }
 
-// Some order of the tree has to be left without the sets, and none with all of them. Lists sets
-// that leave none by themselves, with none to spare: the oldest newest one, then the oldest next
-// newest, and so on.
-internal fn reason(take tree: Tree, sets: [List<Id>]) -> List<Size> {
-  blame(tree, sets, ages(sets.size))
+// A position that a leaf is wanted at.
+pub data Spot { leaf: Id, position: Size }
+
+// Lists sets that by themselves leave the tree no order that has the spot filled, or no order at
+// all if there's no spot, with none to spare. Of such lists it gives the one with the oldest newest
+// set, then the oldest next newest, and so on. The tree has to start with such an order, and all
+// the sets together have to leave it none.
+internal fn reason(take tree: Tree, spot: Spot?, sets: [List<Id>]) -> List<Size> {
+  blame(tree, spot, sets, ages(sets.size))
 }
 
 // Junker's QuickXplain. It looks among the newer half of the suspects with all the older half in
 // force, and then among the older half with just the newer culprits in force. Each level of halving
 // adds a set to a tree once at most, and again if it's a culprit.
-fn blame(take tree: Tree, sets: [List<Id>], suspects: [Size]) -> List<Size> {
+fn blame(take tree: Tree, spot: Spot?, sets: [List<Id>], suspects: [Size]) -> List<Size> {
   decreases suspects.size
 
   if suspects.size <= 1 { return copy suspects }
   (older, newer) = (suspects[..suspects.size / 2], suspects[suspects.size / 2..])
-  with_older = narrowed(tree, sets, older) else return blame(tree, sets, older)
-  culprits = blame(with_older, sets, newer)
-  with_culprits = narrowed(tree, sets, culprits) else return culprits
-  blame(with_culprits, sets, older) + culprits
+
+  // allow(repeated-copy): a tree can't take a demand back, and copying one beats making it again.
+  with_older = narrowed(tree, spot, sets, older) else return blame(tree, spot, sets, older)
+  culprits = blame(with_older, spot, sets, newer)
+  with_culprits = narrowed(tree, spot, sets, culprits) else return culprits
+  blame(with_culprits, spot, sets, older) + culprits
 }
 
-// Adds the picked sets to the tree. Returns none if that leaves no order.
-fn narrowed(take tree: Tree, sets: [List<Id>], picked: [Size]) -> Tree? {
+// Adds the picked sets to the tree. Returns none if that leaves no order, or none with the spot
+// filled.
+fn narrowed(take tree: Tree, spot: Spot?, sets: [List<Id>], picked: [Size]) -> Tree? {
   for age in picked {
     if not tree.impose(sets[age]) { return none }
   }
 
+  if spot is some(wanted) and not tree.can_put(wanted.leaf, wanted.position) { return none }
   tree
 }

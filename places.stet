@@ -108,6 +108,12 @@ internal fn Tree.positions(self, leaf: Id) -> List<Size> {
   sums.totals(sizes).map(total => earliest + total)
 }
 
+// Says whether some valid order has the leaf at this position.
+internal fn Tree.can_put(self, leaf: Id, position: Size) -> Bool {
+  // The ends are far quicker to find, and a reason asks this of many trees.
+  @earliest(leaf) <= position <= @latest(leaf) and @positions(leaf).has(position)
+}
+
 internal fn Tree.move_to(edit self, leaf: Id, position: Int) fails Refusal {
   proved require @is_valid(), leaf < @size
   claim @is_rearranged(old self)

@@ -9,7 +9,7 @@ part proofs/items
 
 import big { Nat }
 import random { Rng }
-import ./conflicts
+import ./conflicts { Spot }
 import ./ids { Id }
 import ./layout
 import ./refusal
@@ -198,7 +198,7 @@ pub fn Order.why_not_keep_together(self, items: [Item]) -> List<List<Item>>? {
   leaves = @leaves_of(items) catch _ { return none }
   if @tree.plan(leaves) is not none { return [] }
   sets = @standing.sets()
-  conflicts.reason(Tree.meeting(@size(), [leaves]), sets).map(age => @items_of(sets[age]))
+  conflicts.reason(Tree.meeting(@size(), [leaves]), none, sets).map(age => @items_of(sets[age]))
 }
 
 // Lists the standing demands to withdraw so that this one is accepted, oldest first. It goes
@@ -330,6 +330,17 @@ pub fn Order.move_to(edit self, item: Item, position: Int) fails Refusal {
     arrangement_is_valid(self)
     nearest_is_named(old self, @tree.shape, leaf)
   }
+}
+
+// Gives the reason that a move would be refused, as `why_not_keep_together` does for a demand.
+// Returns none if the item is unknown, or the position is out of range.
+pub fn Order.why_not_move_to(self, item: Item, position: Int) -> List<List<Item>>? {
+  leaf = try @leaves.get(item)
+  if not 0 <= position < @size() { return none }
+  if @tree.can_put(leaf, position) { return [] }
+  sets = @standing.sets()
+  conflicts.reason(Tree.new(@size()), Spot { leaf, position }, sets)
+    .map(age => @items_of(sets[age]))
 }
 
 // Reverses the parts of the group that covers this span. Each part keeps its own order.

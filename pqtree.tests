@@ -419,3 +419,19 @@ test "the reason against closing a long chain is every link" {
   expect order.demands().size == 999 and order.why_not_keep_together([0, 999]) == order.demands()
   expect order.to_give_up_for([0, 999]) == [[998, 999]]
 }
+
+fn reason_against_move(demands: Str, item: Char, position: Int) -> Text? {
+  answer(demanded("xabcd", demands).why_not_move_to(item, position))
+}
+
+test reason_against_move {
+  "ab cd abcd", 'x', 1               => "ab cd"
+  "ab cd abcd", 'x', 2               => "abcd"
+  "ab cd abcd", 'x', 4               => ""
+  "ab cd abcd", 'x', 5               => none
+  "ab cd abcd", 'x', -1              => none
+  "ab cd abcd", 'x', Int.min_value() => none
+  "ab cd abcd", 'z', 0               => none
+  "ab abcd cd", 'x', 1               => "abcd"
+  "ab cd bc", 'b', 0                 => "ab bc"
+}

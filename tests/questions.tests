@@ -82,3 +82,52 @@ test "the reason against a demand is the oldest of all its reasons" (seed: u64) 
     expect expected.is_empty() == order.can_keep_together(set)
   }
 }
+
+test "the reason against a move is the oldest of all its reasons" (seed: u64) {
+  var rng = random.new(seed)
+  order = some_order(edit rng)
+  orders = all_orders(order.size())
+  for item in 0..order.size() {
+    places = order.positions(item) else panic("the item is in the order")
+    for position in 0..order.size() {
+      expected = first_reason(order.demands(), orders.filter(items => items[position] == item))
+      expect order.why_not_move_to(item, position) == expected
+      expect expected.is_empty() == places.has(position)
+    }
+  }
+}
+
+// Makes an order of the same items with just these demands.
+fn with_only(order: Order<Int>, demands: [List<Int>]) -> Order<Int> {
+  var fresh = Order.new(order.items())
+  for set in demands { fresh.keep_together(set) }
+  fresh
+}
+
+// The reason rules the wish out. Without any one of its demands the rest don't, even with the help
+// of every demand that's older than that one.
+fn expect_reason(order: Order<Int>, reason: [List<Int>], grants: fn(Order<Int>) -> Bool) {
+  demands = order.demands()
+  ages = reason.map(set => demands.find(set) else panic("a reason has only standing demands"))
+  expect ages.is_sorted() and reason.is_empty() == grants(order)
+  expect reason.is_empty() or not grants(with_only(order, reason))
+  for nth, age in ages {
+    expect grants(with_only(order, demands[..age] + reason[nth + 1..]))
+  }
+}
+
+test "reasons among 40 items and 40 demands have none to spare, and none older" (seed: u64) {
+  var rng = random.new(seed), hidden = numbers(40), order = Order.new(numbers(40))
+  rng.shuffle(edit hidden)
+  for _ in 0..40 {
+    order.keep_together(hidden[rng.below(40)..].first_items(rng.between(2, 6)))
+  }
+
+  set = some_items(40, edit rng)
+  against_set = order.why_not_keep_together(set) else panic("the items are known")
+  expect_reason(order, against_set, other => other.can_keep_together(set))
+
+  (item, position) = (rng.below(40), rng.below(40))
+  against_move = order.why_not_move_to(item, position) else panic("the arguments are good")
+  expect_reason(order, against_move, other => other.positions(item)?.has(position) == true)
+}

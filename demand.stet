@@ -16,8 +16,23 @@ pub type Plan { top: Id?, touches: Map<Id, List<Touch>>, pub readonly set: Proof
 
 // Makes a tree that meets all these sets. Some order has to.
 internal fn Tree.meeting(size: Size, sets: [List<Id>]) -> Tree {
+  proved require every set in sets {
+    every leaf in set { leaf < size }
+  }
+
+  claim result.size == size and result.is_valid()
+  claim every order: List<Id> {
+    result.shape.admits(order) == (is_order_of(order, size) and shape.meets_all(order, sets))
+  }
+
   var tree = Tree.new(size)
-  for set in sets {
+  for done, set in sets {
+    invariant tree.size == size and tree.is_valid()
+    invariant every order: List<Id> {
+      tree.shape.admits(order)
+        == (is_order_of(order, size) and shape.meets_all(order, sets[..done]))
+    }
+
     if not tree.impose(set) { panic("some order meets all the sets") }
   }
 
@@ -26,8 +41,19 @@ internal fn Tree.meeting(size: Size, sets: [List<Id>]) -> Tree {
 
 // Returns false, and changes nothing, if no valid order has these leaves side by side.
 internal fn Tree.impose(edit self, leaves: [Id]) -> Bool {
+  proved require @is_valid(), every leaf in leaves { leaf < @size }
+  claim @is_valid() and @size == old @size
+  claim result == not (old @shape).rules_out(leaves)
+  claim if not result { identical(self, old self) }
+  claim every order: List<Id> {
+    if result {
+      @shape.admits(order) == ((old @shape).admits(order) and shape.is_together(order, leaves))
+    }
+  }
+
   plan = @plan(leaves) else return false
   @tighten(plan)
+  proof shape.arrangement_is_valid(@shape)
   true
 }
 

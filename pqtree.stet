@@ -5,15 +5,15 @@
 
 pub module
 
-part proofs/items
+part proofs/items, proofs/demands
 
 import big { Nat }
 import random { Rng }
 import ./conflicts { Spot }
-import ./ids { Id }
+import ./ids { Id, adds_set, are_distinct_sets, has_set, is_same_set, other_sets }
 import ./layout
 import ./refusal
-import ./shape { Shape, is_order_of, is_together, stretch }
+import ./shape { Shape, is_order_of, is_together, meets_all, stretch }
 import ./standing { Standing }
 import ./tree { Tree }
 
@@ -27,7 +27,8 @@ pub type Span = layout.Span
 pub spec data Lists<Item> { all: List<List<Item>> }
 
 // A fixed set of different items, the demands that stand, and one arrangement that meets them all.
-// An item's leaf in the tree is its index in the list that the order was made from.
+// An item's leaf in the tree is its index in the list that the order was made from. `accepted` has
+// the standing demands as proofs see them, oldest first.
 pub type Order<Item: Key + Copy + Owned> {
   by_leaf: List<Item>,
   leaves: Map<Item, Size>,
@@ -38,11 +39,13 @@ pub type Order<Item: Key + Copy + Owned> {
   claim @tree.is_valid() and @by_leaf.size == @tree.size
   claim every item, leaf in @leaves { leaf < @by_leaf.size and @by_leaf[leaf] == item }
   claim every leaf, item in @by_leaf { @leaves.get(item) == leaf }
-  // The tree allows just the orders that meet the accepted demands.
+  claim are_named(@by_leaf, @standing.known.all, @accepted.all)
+  // The tree allows just the orders that meet the standing demands.
   claim is_tree_of(@tree.shape, @by_leaf, @accepted.all)
-  // Nothing changes which items there are, and only a demand changes which orders are valid.
+  // Nothing changes which items there are, and only a demand or a withdrawal changes which orders
+  // are valid.
   claim every pub method { @by_leaf == old @by_leaf }
-  claim every pub method except [keep_together] { @accepted.all == old @accepted.all }
+  claim every pub method except [keep_together, withdraw] { @accepted.all == old @accepted.all }
 
 // Orders are equal if they have the same arrangement and the same valid orders. The fields can't be
 // compared, since they also depend on the calls that led there.
@@ -148,7 +151,7 @@ pub fn Order.position_of(self, item: Item) -> Size? {
 pub fn Order.items(self) -> List<Item> {
   claim result == @arrangement()
 
-  // Every accepted set is side by side in it, and each item is there once.
+  // Every standing set is side by side in it, and each item is there once.
   claim @is_valid(result)
 
   proof arrangement_is_valid(self)
@@ -169,15 +172,33 @@ pub fn Order.keep_together(edit self, items: [Item]) fails Refusal {
   // A demand is refused just if no order could meet it along with the earlier ones.
   claim succeeds == (are_known and (old self).could_keep(items))
   claim (fails :conflict) == (are_known and not (old self).could_keep(items))
-  claim if succeeds { @accepted.all == old @accepted.all + [items] }
+  claim if succeeds { adds_set(old @accepted.all, @accepted.all, items) }
+  claim every order: List<Item> {
+    if succeeds {
+      @is_valid(order) == ((old self).is_valid(order) and is_together(order, items))
+    }
+  } by {
+    if succeeds {
+      added_set_is_met(order, old @accepted.all, @accepted.all, items)
+    }
+  }
 
   leaves = @leaves_of(items)
   proof demand_is_possible(self, leaves)
   spec before = @tree.shape
   if not @tree.impose(leaves) { fail :conflict }
   @standing.add(leaves)
-  proof demand_is_accepted(before, @tree.shape, @by_leaf, @accepted.all, leaves)
-  @accepted = proof_only(Lists { all: @accepted.all + [items] })
+  spec after = Lists<Item> { all: all_named(@by_leaf, @standing.known.all) }
+  proof demand_stands(
+    @by_leaf,
+    old @standing.known.all,
+    @standing.known.all,
+    @accepted.all,
+    after.all,
+    leaves,
+  )
+  proof demand_is_accepted(before, @tree.shape, @by_leaf, @accepted.all, after.all, leaves)
+  @accepted = proof_only(after)
 }
 
 // Says whether `keep_together` would accept these items.
@@ -213,7 +234,12 @@ pub fn Order.to_give_up_for(self, items: [Item]) -> List<List<Item>>? {
 
 // Lists the standing demands, oldest first. Each has its items as they were first given, less
 // repeats.
-pub fn Order.demands(self) -> List<List<Item>> { @standing.sets().map(set => @items_of(set)) }
+pub fn Order.demands(self) -> List<List<Item>> {
+  claim result == @accepted.all and are_distinct_sets(result)
+
+  proof naming_keeps_distinct(@by_leaf, @standing.known.all, @accepted.all)
+  @standing.sets().map(set => @items_of(set))
+}
 
 // Withdraws these demands, which leaves the valid orders of the others alone. Nothing moves. A set
 // that's named twice counts once.
@@ -221,14 +247,33 @@ pub fn Order.demands(self) -> List<List<Item>> { @standing.sets().map(set => @it
 // Fails with `unknown_item` if any set has one, and otherwise with `not_standing` if any set isn't
 // a standing demand.
 pub fn Order.withdraw(edit self, demands: [List<Item>]) fails Refusal | NotStanding {
+  spec are_known = every items in demands { items.all(item => (old self).has(item)) }
+  spec are_standing = every items in demands { has_set(old @accepted.all, items) }
+  claim if fails { identical(self, old self) }
+  claim succeeds == (are_known and are_standing)
+  claim (fails :unknown_item) == not are_known
+  claim (fails :not_standing) == (are_known and not are_standing)
+
+  // The valid orders are those that meet the demands that still stand, and nothing has moved.
+  claim if succeeds { @accepted.all == other_sets(old @accepted.all, demands) }
+  claim @arrangement() == (old self).arrangement()
+
   sets = demands.map(items => @leaves_of(items))
+  prove are_named(@by_leaf, sets, demands)
+  proof naming_keeps_standing(@by_leaf, @standing.known.all, @accepted.all, sets, demands)
   rest = @standing.without(sets) else fail :not_standing
+
+  proof others_are_named(@by_leaf, @standing.known.all, @accepted.all, sets, demands)
 
   // A tree doesn't know which demand settled what, so it's made again from the rest.
   var tree = Tree.meeting(@size(), rest.sets())
+  proof shape.arrangement_is_valid(@tree.shape)
   tree.arrange(@tree.leaves()) catch _ { panic("the arrangement meets every standing demand") }
+  spec after = Lists<Item> { all: other_sets(@accepted.all, demands) }
+  proof rebuilt_is_tree_of(tree.shape, @by_leaf, rest.known.all, after.all)
   @tree = tree
   @standing = rest
+  @accepted = proof_only(after)
 }
 
 // Counts the valid orders. An order and its mirror image count as two.
@@ -240,12 +285,12 @@ pub fn Order.count(self) -> Nat {
   count
 }
 
-// The count depends only on which items there are and which sets were accepted, and not on the
+// The count depends only on which items there are and which sets stand, and not on the
 // order that either came in.
 pub proof fn count_ignores_history<Item: Key + Copy + Owned>(a: Order<Item>, b: Order<Item>) {
   require a.is_listed_by(b.arrangement())
-  require (every set in a.accepted.all { b.accepted.all.has(set) }),
-    every set in b.accepted.all { a.accepted.all.has(set) }
+  require (every set in a.accepted.all { has_set(b.accepted.all, set) }),
+    every set in b.accepted.all { has_set(a.accepted.all, set) }
   claim a.count().value() == b.count().value()
 
   counts_agree(a, b, a.count().value(), b.count().value())
@@ -359,7 +404,7 @@ pub fn Order.move_part(edit self, group: Span, from: Int, to: Int) fails Refusal
 }
 
 // Adopts this arrangement, which has to list each item once. Fails with `conflict` if it would
-// split an accepted set.
+// split a standing set.
 pub fn Order.arrange(edit self, items: [Item]) fails Refusal {
   claim if fails { identical(self, old self) }
   claim succeeds == (old self).allows(items)
@@ -409,4 +454,8 @@ fn Order.leaves_of(self, items: [Item]) -> List<Size> fails Refusal {
   items.map(item => @leaves.get(item) else fail Refusal.unknown_item)
 }
 
-fn Order.items_of(self, leaves: [Id]) -> List<Item> { leaves.map(leaf => @by_leaf[leaf]) }
+fn Order.items_of(self, leaves: [Id]) -> List<Item> {
+  claim result == named(@by_leaf, leaves)
+
+  leaves.map(leaf => @by_leaf[leaf])
+}

@@ -200,6 +200,10 @@ pub spec fn is_together<T: Exact>(order: [T], set: [T]) -> Bool {
   }
 }
 
+pub spec fn meets_all<T: Exact>(order: [T], sets: [List<T>]) -> Bool {
+  every set in sets { is_together(order, set) }
+}
+
 // How many positions there are from the first at which two orders differ to the last, inclusive.
 pub spec fn stretch<T: Exact>(a: [T], b: [T]) -> Int {
   claim result >= 0

@@ -94,27 +94,29 @@ proof fn demand_is_accepted<T: Exact>(
   after: Shape,
   by_leaf: [T],
   accepted: [List<T>],
+  standing: [List<T>],
   set: [Id],
 ) {
   require is_tree_of(before, by_leaf, accepted),
     by_leaf.all_distinct(item => item),
     are_leaves(by_leaf, set)
-  require before.size == by_leaf.size,
-    after.size == before.size,
-    shape.narrows(before, after, set),
-    after.meets(set)
-  require after.is_tree()
-  claim is_tree_of(after, by_leaf, accepted + [named(by_leaf, set)]) and not before.rules_out(set)
+  require before.size == by_leaf.size, after.size == before.size
+  require every order: List<Id> {
+    after.admits(order) == (before.admits(order) and is_together(order, set))
+  }
+
+  require adds_set(accepted, standing, named(by_leaf, set))
+  claim is_tree_of(after, by_leaf, standing)
 
   prove every order: List<Id> {
     if is_order_of(order, before.size) {
-      is_together(named(by_leaf, order), named(by_leaf, set)) == is_together(order, set)
+      meets_all(named(by_leaf, order), standing)
+        == (meets_all(named(by_leaf, order), accepted) and is_together(order, set))
     }
   } by {
     naming_keeps_together(by_leaf, order, set)
+    added_set_is_met(named(by_leaf, order), accepted, standing, named(by_leaf, set))
   }
-
-  shape.arrangement_is_valid(after)
 }
 
 proof fn places_are_known<Item: Key + Copy + Owned>(order: Order<Item>, leaf: Id) {
@@ -218,13 +220,20 @@ proof fn counts_agree<Item: Key + Copy + Owned>(
   b_count: Int,
 ) {
   require a.is_listed_by(b.arrangement()), a.has_count(a_count), b.has_count(b_count)
-  require (every set in a.accepted.all { b.accepted.all.has(set) }),
-    every set in b.accepted.all { a.accepted.all.has(set) }
+  require (every set in a.accepted.all { has_set(b.accepted.all, set) }),
+    every set in b.accepted.all { has_set(a.accepted.all, set) }
   claim a_count == b_count
 
   arrangement_is_valid(b)
   pigeonhole(b.arrangement(), item => item, a.by_leaf)
   prove every item: Item { a.by_leaf.has(item) == b.by_leaf.has(item) }
+  prove every order: List<Item> {
+    meets_all(order, a.accepted.all) == meets_all(order, b.accepted.all)
+  } by {
+    fewer_sets_are_met(order, a.accepted.all, b.accepted.all)
+    fewer_sets_are_met(order, b.accepted.all, a.accepted.all)
+  }
+
   prove every first: Lists<Item> {
     every second: Lists<Item> {
       if a.has_orders(first.all) and b.has_orders(second.all) { first.all.size == second.all.size }

@@ -1,0 +1,172 @@
+// Turns what's proved about the standing sets of leaves into the same about the user's demands.
+
+part of pqtree
+
+// Each demand has the items that its set's leaves stand for.
+spec fn are_named<T: Exact>(by_leaf: [T], sets: [List<Id>], demands: [List<T>]) -> Bool {
+  demands.size == sets.size and every age, set in sets {
+    are_leaves(by_leaf, set) and demands[age] == named(by_leaf, set)
+  }
+}
+
+spec fn all_named<T: Exact>(by_leaf: [T], sets: [List<Id>]) -> [List<T>] {
+  opaque
+
+  claim result.size == sets.size
+  claim every age, set in sets { result[age] == named(by_leaf, set) }
+
+  sets.map(set => named(by_leaf, set))
+}
+
+proof fn same_set_is_together<T: Exact>(order: [T], a: [T], b: [T]) {
+  claim if is_same_set(a, b) { is_together(order, a) == is_together(order, b) }
+}
+
+proof fn fewer_sets_are_met<T: Exact>(order: [T], fewer: [List<T>], sets: [List<T>]) {
+  require every set in fewer { has_set(sets, set) }
+  claim if meets_all(order, sets) { meets_all(order, fewer) }
+
+  prove every set in fewer {
+    every other in sets {
+      if is_same_set(other, set) { is_together(order, other) == is_together(order, set) }
+    }
+  } by {
+    same_set_is_together(order, other, set)
+  }
+}
+
+proof fn added_set_is_met<T: Exact>(order: [T], before: [List<T>], after: [List<T>], set: [T]) {
+  require adds_set(before, after, set)
+  claim meets_all(order, after) == (meets_all(order, before) and is_together(order, set))
+
+  prove every other in after {
+    if is_same_set(other, set) { is_together(order, other) == is_together(order, set) }
+  } by {
+    same_set_is_together(order, other, set)
+  }
+}
+
+proof fn naming_keeps_same<T: Exact>(by_leaf: [T], a: [Id], b: [Id]) {
+  require by_leaf.all_distinct(item => item), are_leaves(by_leaf, a), are_leaves(by_leaf, b)
+  claim is_same_set(named(by_leaf, a), named(by_leaf, b)) == is_same_set(a, b)
+}
+
+proof fn naming_keeps_has<T: Exact>(by_leaf: [T], sets: [List<Id>], demands: [List<T>], set: [Id]) {
+  require by_leaf.all_distinct(item => item),
+    are_named(by_leaf, sets, demands),
+    are_leaves(by_leaf, set)
+  claim has_set(demands, named(by_leaf, set)) == has_set(sets, set)
+
+  prove every age, other in sets {
+    is_same_set(demands[age], named(by_leaf, set)) == is_same_set(other, set)
+  } by {
+    naming_keeps_same(by_leaf, other, set)
+  }
+}
+
+proof fn naming_keeps_distinct<T: Exact>(by_leaf: [T], sets: [List<Id>], demands: [List<T>]) {
+  require by_leaf.all_distinct(item => item),
+    are_named(by_leaf, sets, demands),
+    are_distinct_sets(sets)
+  claim are_distinct_sets(demands)
+
+  prove every j in 0..sets.size {
+    every i in 0..j { not is_same_set(demands[i], demands[j]) }
+  } by {
+    naming_keeps_same(by_leaf, sets[i], sets[j])
+  }
+}
+
+proof fn demand_stands<T: Exact>(
+  by_leaf: [T],
+  sets: [List<Id>],
+  more_sets: [List<Id>],
+  demands: [List<T>],
+  more_demands: [List<T>],
+  set: [Id],
+) {
+  require by_leaf.all_distinct(item => item),
+    are_named(by_leaf, sets, demands),
+    are_leaves(by_leaf, set)
+  require adds_set(sets, more_sets, set), more_demands == all_named(by_leaf, more_sets)
+  claim are_named(by_leaf, more_sets, more_demands)
+  claim adds_set(demands, more_demands, named(by_leaf, set))
+
+  naming_keeps_has(by_leaf, sets, demands, set)
+  if not has_set(sets, set) { naming_keeps_same(by_leaf, more_sets[sets.size], set) }
+}
+
+proof fn naming_keeps_standing<T: Exact>(
+  by_leaf: [T],
+  sets: [List<Id>],
+  demands: [List<T>],
+  some_sets: [List<Id>],
+  some_demands: [List<T>],
+) {
+  require by_leaf.all_distinct(item => item)
+  require are_named(by_leaf, sets, demands), are_named(by_leaf, some_sets, some_demands)
+  claim every nth, set in some_sets {
+    has_set(demands, some_demands[nth]) == has_set(sets, set)
+  } by {
+    naming_keeps_has(by_leaf, sets, demands, set)
+  }
+}
+
+proof fn others_are_named<T: Exact>(
+  by_leaf: [T],
+  sets: [List<Id>],
+  demands: [List<T>],
+  gone_sets: [List<Id>],
+  gone_demands: [List<T>],
+) {
+  require by_leaf.all_distinct(item => item)
+  require are_named(by_leaf, sets, demands), are_named(by_leaf, gone_sets, gone_demands)
+  claim are_named(by_leaf, other_sets(sets, gone_sets), other_sets(demands, gone_demands))
+
+  if sets.size > 0 {
+    last = sets.size - 1
+    others_are_named(by_leaf, sets[..last], demands[..last], gone_sets, gone_demands)
+    naming_keeps_has(by_leaf, gone_sets, gone_demands, sets[last])
+  }
+}
+
+// A list of leaves is an order that meets a set just if its items are one that meets the demand.
+proof fn naming_keeps_met<T: Exact>(
+  by_leaf: [T],
+  sets: [List<Id>],
+  demands: [List<T>],
+  order: [Id],
+) {
+  require by_leaf.all_distinct(item => item),
+    are_named(by_leaf, sets, demands),
+    are_leaves(by_leaf, order)
+  claim every age, set in sets {
+    is_together(named(by_leaf, order), demands[age]) == is_together(order, set)
+  } by {
+    naming_keeps_together(by_leaf, order, set)
+  }
+}
+
+proof fn rebuilt_is_tree_of<T: Exact>(
+  tree: Shape,
+  by_leaf: [T],
+  sets: [List<Id>],
+  demands: [List<T>],
+) {
+  require by_leaf.all_distinct(item => item),
+    are_named(by_leaf, sets, demands),
+    tree.size == by_leaf.size
+  require every order: List<Id> {
+    tree.admits(order) == (is_order_of(order, tree.size) and meets_all(order, sets))
+  }
+
+  claim is_tree_of(tree, by_leaf, demands)
+
+  prove every order: List<Id> {
+    if is_order_of(order, tree.size) {
+      meets_all(named(by_leaf, order), demands) == meets_all(order, sets)
+    }
+  } by {
+    naming_keeps_met(by_leaf, sets, demands, order)
+  }
+}

@@ -1,17 +1,37 @@
 // Finds which of some sets of leaves are in the way of a change. The sets are listed oldest first,
 // and each answer gives ages, which are indexes into that list, in rising order.
 
-import ./ids { Id }
+import ./ids { Id, are_below, are_rising }
+import ./shape { Shape, is_order_of, is_together }
 import ./tree { Tree }
+
+pub spec fn has_positions(order: [Id], positions: [Size]) -> Bool {
+  order.size <= positions.size
+    and (every position, leaf in order { leaf < order.size and positions[leaf] == position })
+    and every leaf in 0..order.size {
+      positions[leaf] < order.size and order[positions[leaf]] == leaf
+    }
+}
 
 // Lists the sets that this order splits. `positions` says where it has each leaf.
 internal fn split_by(order: [Id], positions: [Size], sets: [List<Id>]) -> List<Size> {
+  proved require has_positions(order, positions), are_below(sets, order.size)
+  claim are_rising(result, sets.size)
+  claim every age, set in sets { result.has(age) == not is_together(order, set) }
+
   ages(sets.size).filter(age => not is_run(order, positions, sets[age]))
 }
 
-fn ages(count: Size) -> List<Size> { List.filled_by(count, age => age) }
+fn ages(count: Size) -> List<Size> {
+  claim result.size == count and every index, age in result { age == index }
+
+  List.filled_by(count, age => age)
+}
 
 fn is_run(order: [Id], positions: [Size], set: [Id]) -> Bool {
+  proved require has_positions(order, positions), every leaf in set { leaf < order.size }
+  claim result == is_together(order, set)
+
   places = set.map(leaf => positions[leaf])
   (first, last) = (places.min() else return true, places.max() else return true)
   members = Set.of(set)

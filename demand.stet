@@ -16,10 +16,7 @@ pub type Plan { top: Id?, touches: Map<Id, List<Touch>>, pub readonly set: Proof
 
 // Makes a tree that meets all these sets. Some order has to.
 internal fn Tree.meeting(size: Size, sets: [List<Id>]) -> Tree {
-  proved require every set in sets {
-    every leaf in set { leaf < size }
-  }
-
+  proved require are_below(sets, size)
   claim result.size == size and result.is_valid()
   claim every order: List<Id> {
     result.shape.admits(order) == (is_order_of(order, size) and shape.meets_all(order, sets))

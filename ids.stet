@@ -93,6 +93,19 @@ pub spec fn members(set: Set<Id>) -> [Id] {
   set.items().map(entry => entry.key)
 }
 
+// Each index is below the count, and above the one before it.
+pub spec fn are_rising(indexes: [Size], count: Int) -> Bool {
+  (every index in indexes { index < count }) and every j in 0..indexes.size {
+    every i in 0..j { indexes[i] < indexes[j] }
+  }
+}
+
+pub spec fn are_below(sets: [List<Id>], size: Size) -> Bool {
+  every set in sets {
+    every leaf in set { leaf < size }
+  }
+}
+
 // Any number of lists, for proofs.
 pub spec data IdLists { all: List<List<Id>> }
 

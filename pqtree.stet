@@ -10,7 +10,9 @@ part proofs/items, proofs/demands
 import big { Nat }
 import random { Rng }
 import ./conflicts { Spot }
-import ./ids { Id, adds_set, are_distinct_sets, has_set, is_same_set, other_sets }
+import ./ids {
+  Id, adds_set, are_below, are_rising, are_distinct_sets, has_set, is_same_set, other_sets,
+}
 import ./layout
 import ./refusal
 import ./shape { Shape, is_order_of, is_together, meets_all, stretch }
@@ -91,6 +93,18 @@ pub spec fn Order.has_orders(self, orders: [List<Item>]) -> Bool {
 // Whether there are exactly this many valid orders.
 pub spec fn Order.has_count(self, count: Int) -> Bool {
   any orders: Lists<Item> { @has_orders(orders.all) and orders.all.size == count }
+}
+
+// How many standing demands are older than this one.
+pub spec fn Order.age_of(self, demand: [Item]) -> Int {
+  @accepted.all.find_where(other => other == demand) else @accepted.all.size
+}
+
+// The list has only standing demands, each once, oldest first.
+pub spec fn Order.has_in_order(self, demands: [List<Item>]) -> Bool {
+  (every demand in demands { @accepted.all.has(demand) }) and every j in 0..demands.size {
+    every i in 0..j { @age_of(demands[i]) < @age_of(demands[j]) }
+  }
 }
 
 // The current arrangement, which `items`, `get` and `position_of` all read.
@@ -218,8 +232,7 @@ pub fn Order.can_keep_together(self, items: [Item]) -> Bool {
 pub fn Order.why_not_keep_together(self, items: [Item]) -> List<List<Item>>? {
   leaves = @leaves_of(items) catch _ { return none }
   if @tree.plan(leaves) is not none { return [] }
-  sets = @standing.sets()
-  conflicts.reason(Tree.meeting(@size(), [leaves]), none, sets).map(age => @items_of(sets[age]))
+  @demands_at(conflicts.reason(Tree.meeting(@size(), [leaves]), none, @standing.sets()))
 }
 
 // Lists the standing demands to withdraw so that this one is accepted, oldest first. It goes
@@ -228,8 +241,7 @@ pub fn Order.why_not_keep_together(self, items: [Item]) -> List<List<Item>>? {
 pub fn Order.to_give_up_for(self, items: [Item]) -> List<List<Item>>? {
   leaves = @leaves_of(items) catch _ { return none }
   if @tree.plan(leaves) is not none { return [] }
-  sets = @standing.sets()
-  conflicts.left_out(Tree.meeting(@size(), [leaves]), sets).map(age => @items_of(sets[age]))
+  @demands_at(conflicts.left_out(Tree.meeting(@size(), [leaves]), @standing.sets()))
 }
 
 // Lists the standing demands, oldest first. Each has its items as they were first given, less
@@ -383,9 +395,7 @@ pub fn Order.why_not_move_to(self, item: Item, position: Int) -> List<List<Item>
   leaf = try @leaves.get(item)
   if not 0 <= position < @size() { return none }
   if @tree.can_put(leaf, position) { return [] }
-  sets = @standing.sets()
-  conflicts.reason(Tree.new(@size()), Spot { leaf, position }, sets)
-    .map(age => @items_of(sets[age]))
+  @demands_at(conflicts.reason(Tree.new(@size()), Spot { leaf, position }, @standing.sets()))
 }
 
 // Reverses the parts of the group that covers this span. Each part keeps its own order.
@@ -431,10 +441,27 @@ pub fn Order.allows(self, items: [Item]) -> Bool {
 // Lists every standing demand that this arrangement splits, oldest first. Returns none unless it
 // lists each item once.
 pub fn Order.why_not_arrange(self, items: [Item]) -> List<List<Item>>? {
+  claim (result is not none) == @is_listed_by(items)
+  claim if result is some(split) {
+    @has_in_order(split)
+      and split.is_empty() == @is_valid(items)
+      and every set in @accepted.all { split.has(set) == not is_together(items, set) }
+  }
+
   leaves = @leaves_of(items) catch _ { return none }
+  proof valid_is_admitted(self, leaves)
   positions = @tree.leaf_starts(leaves) catch _ { return none }
-  sets = @standing.sets()
-  conflicts.split_by(leaves, positions, sets).map(age => @items_of(sets[age]))
+  proof {
+    shape.order_has_every_leaf(leaves, @size())
+    naming_keeps_met(@by_leaf, @standing.known.all, @accepted.all, leaves)
+  }
+
+  ages = conflicts.split_by(leaves, positions, @standing.sets())
+  prove if ages.first() is some(age) {
+    ages.has(age) and not is_together(items, @accepted.all[age])
+  }
+
+  @demands_at(ages)
 }
 
 // Adopts a valid order at random. Each is equally likely.
@@ -458,4 +485,13 @@ fn Order.items_of(self, leaves: [Id]) -> List<Item> {
   claim result == named(@by_leaf, leaves)
 
   leaves.map(leaf => @by_leaf[leaf])
+}
+
+fn Order.demands_at(self, ages: [Size]) -> List<List<Item>> {
+  proved require are_rising(ages, @accepted.all.size)
+  claim is_picked(@accepted.all, ages, result) and @has_in_order(result)
+  claim every age, demand in @accepted.all { result.has(demand) == ages.has(age) }
+
+  proof ages_are_known(self)
+  ages.map(age => @items_of(@standing.set(age)))
 }

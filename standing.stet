@@ -37,7 +37,7 @@ internal fn Standing.sets(self) -> List<List<Id>> {
   List.filled_by(@ends.size, age => copy @set(age))
 }
 
-fn Standing.set(self, age: Size) -> [Id] {
+internal fn Standing.set(self, age: Size) -> [Id] {
   claim age < @known.all.size and result == @known.all[age]
 
   @leaves[(if age == 0 { 0 } else { @ends[age - 1] })..@ends[age]]

@@ -14,7 +14,7 @@ part proofs/ways, proofs/choices, proofs/slides
 import big { Nat }
 import random { Rng }
 import ./counting
-import ./ids { Id, ids_below, listed, members, total_in, total_is_more, weight_in }
+import ./ids { Id, are_below, ids_below, listed, members, total_in, total_is_more, weight_in }
 import ./layout { Kind, Span }
 import ./refusal { Refusal }
 import ./rows { Row, Rows }

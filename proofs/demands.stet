@@ -170,3 +170,14 @@ proof fn rebuilt_is_tree_of<T: Exact>(
     naming_keeps_met(by_leaf, sets, demands, order)
   }
 }
+
+spec fn is_picked<T: Exact>(demands: [List<T>], ages: [Size], picked: [List<T>]) -> Bool {
+  picked.size == ages.size
+    and every nth, age in ages { age < demands.size and picked[nth] == demands[age] }
+}
+
+proof fn ages_are_known<Item: Key + Copy + Owned>(order: Order<Item>) {
+  claim every age, demand in order.accepted.all { order.age_of(demand) == age }
+
+  naming_keeps_distinct(order.by_leaf, order.standing.known.all, order.accepted.all)
+}

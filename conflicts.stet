@@ -1,9 +1,54 @@
 // Finds which of some sets of leaves are in the way of a change. The sets are listed oldest first,
 // and each answer gives ages, which are indexes into that list, in rising order.
 
+part proofs/conflicts
+
 import ./ids { Id, are_below, are_rising }
 import ./shape { Shape, is_order_of, is_together }
 import ./tree { Tree }
+
+// A position that a leaf is wanted at.
+pub data Spot { leaf: Id, position: Size }
+
+pub spec fn is_filled(spot: Spot?, order: [Id]) -> Bool {
+  wanted = spot else return true
+  order.get(wanted.position) == wanted.leaf
+}
+
+// Whether the order has each of the picked sets side by side.
+pub spec fn keeps<T: Exact>(order: [T], sets: [List<T>], picked: [Size]) -> Bool {
+  every age in picked { age < sets.size and is_together(order, sets[age]) }
+}
+
+// Whether the picked sets leave the tree an order, with the spot filled if there is one.
+pub spec fn is_open(tree: Shape, spot: Spot?, sets: [List<Id>], picked: [Size]) -> Bool {
+  any order: List<Id> {
+    tree.admits(order) and is_filled(spot, order) and keeps(order, sets, picked)
+  }
+}
+
+spec fn has_added(before: Shape, after: Shape, sets: [List<Id>], picked: [Size]) -> Bool {
+  every order: List<Id> {
+    after.admits(order) == (before.admits(order) and keeps(order, sets, picked))
+  }
+}
+
+// The ages below the count that weren't refused.
+pub spec fn kept(refused: [Size], count: Int) -> [Size] {
+  require 0 <= count <= 1 << 56
+  claim every age: Size { result.has(age) == (age < count and not refused.has(age)) }
+
+  if count == 0 { return [] }
+  last = Size(count - 1)
+  if refused.has(last) { kept(refused, last) } else { kept(refused, last) + [last] }
+}
+
+// Of the first `count` sets, just those are refused that can't join the older ones that were kept.
+pub spec fn are_left_out(tree: Shape, sets: [List<Id>], refused: [Size], count: Int) -> Bool {
+  count <= 1 << 56 and are_rising(refused, count) and every age in 0..count {
+    refused.has(age) == not is_open(tree, none, sets, kept(refused, age) + [age])
+  }
+}
 
 pub spec fn has_positions(order: [Id], positions: [Size]) -> Bool {
   order.size <= positions.size
@@ -40,16 +85,27 @@ fn is_run(order: [Id], positions: [Size], set: [Id]) -> Bool {
 
 // Adds each set to the tree in turn if it can, and lists those that it couldn't.
 internal fn left_out(take tree: Tree, sets: [List<Id>]) -> List<Size> {
+  proved require tree.is_valid(), are_below(sets, tree.size)
+  spec start = (old tree).shape
+  claim are_left_out(start, sets, result, sets.size)
+  claim is_open(start, none, sets, kept(result, sets.size))
+
   var refused = List<Size>()
   for age, set in sets {
+    invariant tree.is_valid() and tree.size == (old tree).size
+    invariant are_left_out(start, sets, refused, age)
+    invariant has_added(start, tree.shape, sets, kept(refused, age))
+
+    spec (before, earlier) = (tree.shape, refused)
+    proof open_after_adding(start, before, none, sets, kept(refused, age), [age])
+    prove is_open(before, none, sets, [age]) == not before.rules_out(set)
     if not tree.impose(set) { refused.push(age) }
+    proof deciding_goes_on(earlier, refused, age)
   }
 
+  proof shape.arrangement_is_valid(tree.shape)
   refused
 }
-
-// A position that a leaf is wanted at.
-pub data Spot { leaf: Id, position: Size }
 
 // Lists sets that by themselves leave the tree no order that has the spot filled, or no order at
 // all if there's no spot, with none to spare. Of such lists it gives the one with the oldest newest

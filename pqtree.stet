@@ -5,11 +5,11 @@
 
 pub module
 
-part proofs/items, proofs/demands
+part proofs/items, proofs/demands, proofs/wishes
 
 import big { Nat }
 import random { Rng }
-import ./conflicts { Spot }
+import ./conflicts { Spot, is_filled, is_open, keeps, kept }
 import ./ids {
   Id, adds_set, are_below, are_rising, are_distinct_sets, has_set, is_same_set, other_sets,
 }
@@ -27,6 +27,16 @@ pub type Span = layout.Span
 
 // Any number of lists of items, for proofs.
 pub spec data Lists<Item> { all: List<List<Item>> }
+
+// What a demand or a move asks for, for proofs.
+pub spec type Wish<T: Exact> = together(List<T>) | at(T, Int)
+
+pub spec fn Wish.is_granted_by(self, order: [T]) -> Bool {
+  match self {
+    :together(set) => is_together(order, set)
+    :at(item, position) => order.get(position) == item
+  }
+}
 
 // A fixed set of different items, the demands that stand, and one arrangement that meets them all.
 // An item's leaf in the tree is its index in the list that the order was made from. `accepted` has
@@ -104,6 +114,27 @@ pub spec fn Order.age_of(self, demand: [Item]) -> Int {
 pub spec fn Order.has_in_order(self, demands: [List<Item>]) -> Bool {
   (every demand in demands { @accepted.all.has(demand) }) and every j in 0..demands.size {
     every i in 0..j { @age_of(demands[i]) < @age_of(demands[j]) }
+  }
+}
+
+// Whether this is an order of the same items that grants the wish, whatever it does to the demands.
+pub spec fn Order.grants(self, order: [Item], wish: Wish<Item>) -> Bool {
+  @is_listed_by(order) and wish.is_granted_by(order)
+}
+
+// The demands that aren't given up allow the wish. Each is given up just if it can't be met along
+// with the wish and the older ones that are kept.
+pub spec fn Order.is_given_up(self, given: [List<Item>], wish: Wish<Item>) -> Bool {
+  (any order: List<Item> {
+    @grants(order, wish) and meets_all(order, other_sets(@accepted.all, given))
+  }) and every age, demand in @accepted.all { given.has(demand) == not @can_join(age, given, wish) }
+}
+
+pub spec fn Order.can_join(self, age: Int, given: [List<Item>], wish: Wish<Item>) -> Bool {
+  0 <= age < @accepted.all.size and any order: List<Item> {
+    @grants(order, wish)
+      and meets_all(order, other_sets(@accepted.all[..age], given))
+      and is_together(order, @accepted.all[age])
   }
 }
 
@@ -219,6 +250,7 @@ pub fn Order.keep_together(edit self, items: [Item]) fails Refusal {
 pub fn Order.can_keep_together(self, items: [Item]) -> Bool {
   // The claims of `keep_together` show that it only says yes to those.
   claim if items.all(item => @has(item)) and @could_keep(items) { result }
+  claim if result { items.all(item => @has(item)) }
 
   leaves = @leaves_of(items) catch _ { return false }
   proof demand_is_possible(self, leaves)
@@ -230,18 +262,28 @@ pub fn Order.can_keep_together(self, items: [Item]) -> Bool {
 // demand is oldest, then whose next newest is oldest, and so on. The list is empty if the demand
 // would be accepted. Returns none if an item is unknown.
 pub fn Order.why_not_keep_together(self, items: [Item]) -> List<List<Item>>? {
-  leaves = @leaves_of(items) catch _ { return none }
-  if @tree.plan(leaves) is not none { return [] }
-  @demands_at(conflicts.reason(Tree.meeting(@size(), [leaves]), none, @standing.sets()))
+  if @can_keep_together(items) { return [] }
+  @demands_at(conflicts.reason(try @tree_for(items), none, @standing.sets()))
 }
 
 // Lists the standing demands to withdraw so that this one is accepted, oldest first. It goes
 // through them from the oldest, keeps each that can be met along with this one and those kept so
 // far, and lists the rest. Returns none if an item is unknown.
 pub fn Order.to_give_up_for(self, items: [Item]) -> List<List<Item>>? {
-  leaves = @leaves_of(items) catch _ { return none }
-  if @tree.plan(leaves) is not none { return [] }
-  @demands_at(conflicts.left_out(Tree.meeting(@size(), [leaves]), @standing.sets()))
+  claim (result is not none) == items.all(item => @has(item))
+  claim if result is some(given) {
+    @has_in_order(given)
+      and given.is_empty() == @can_keep_together(items)
+      and (given.is_empty() or @is_given_up(given, :together(items)))
+  }
+
+  if @can_keep_together(items) { return [] }
+  alone = try @tree_for(items)
+  spec start = alone.shape
+  ages = conflicts.left_out(alone, @standing.sets())
+  given = @demands_at(ages)
+  proof left_out_is_given_up(self, items, start, ages, given)
+  given
 }
 
 // Lists the standing demands, oldest first. Each has its items as they were first given, less
@@ -479,6 +521,20 @@ fn Order.leaves_of(self, items: [Item]) -> List<Size> fails Refusal {
   }
 
   items.map(item => @leaves.get(item) else fail Refusal.unknown_item)
+}
+
+// Makes a tree that has just this demand. Returns none if an item is unknown.
+fn Order.tree_for(self, items: [Item]) -> Tree? {
+  claim (result is not none) == items.all(item => @has(item))
+  claim if result is some(tree) {
+    tree.is_valid() and tree.size == @size() and @is_wish_of(:together(items), tree.shape, none)
+  }
+
+  leaves = @leaves_of(items) catch _ { return none }
+  spec set = leaves
+  tree = Tree.meeting(@size(), [leaves])
+  proof demand_is_wish(self, items, set, tree.shape)
+  tree
 }
 
 fn Order.items_of(self, leaves: [Id]) -> List<Item> {

@@ -3,7 +3,7 @@
 
 part proofs/conflicts
 
-import ./ids { Id, are_below, are_rising }
+import ./ids { Id, are_below, are_rising, ids_below }
 import ./shape { Shape, is_order_of, is_together }
 import ./tree { Tree }
 
@@ -50,6 +50,47 @@ pub spec fn are_left_out(tree: Shape, sets: [List<Id>], refused: [Size], count: 
   }
 }
 
+// The suspects that are older than this culprit, and the culprits that are newer.
+pub spec fn rivals(suspects: [Size], culprits: [Size], culprit: Size) -> [Size] {
+  opaque
+
+  claim every age: Size {
+    result.has(age) == (age < culprit and suspects.has(age) or age > culprit and culprits.has(age))
+  }
+
+  suspects.filter(age => age < culprit) + culprits.filter(age => age > culprit)
+}
+
+// The culprits leave no order, and no older suspects could stand in for any one of them.
+pub spec fn are_to_blame(
+  tree: Shape,
+  spot: Spot?,
+  sets: [List<Id>],
+  suspects: [Size],
+  culprits: [Size],
+) -> Bool {
+  are_rising(culprits, sets.size)
+    and (every culprit in culprits { suspects.has(culprit) })
+    and not is_open(tree, spot, sets, culprits)
+    and every culprit in culprits {
+      is_open(tree, spot, sets, rivals(suspects, culprits, culprit))
+    }
+}
+
+// The tree has an order to begin with, and the suspects leave it none.
+pub spec fn is_case(tree: Tree, spot: Spot?, sets: [List<Id>], suspects: [Size]) -> Bool {
+  is_about(tree, spot, sets)
+    and are_rising(suspects, sets.size)
+    and is_open(tree.shape, spot, sets, [])
+    and not is_open(tree.shape, spot, sets, suspects)
+}
+
+spec fn is_about(tree: Tree, spot: Spot?, sets: [List<Id>]) -> Bool {
+  tree.is_valid()
+    and are_below(sets, tree.size)
+    and if spot is some(wanted) { wanted.leaf < tree.size }
+}
+
 pub spec fn has_positions(order: [Id], positions: [Size]) -> Bool {
   order.size <= positions.size
     and (every position, leaf in order { leaf < order.size and positions[leaf] == position })
@@ -68,7 +109,7 @@ internal fn split_by(order: [Id], positions: [Size], sets: [List<Id>]) -> List<S
 }
 
 fn ages(count: Size) -> List<Size> {
-  claim result.size == count and every index, age in result { age == index }
+  claim result == ids_below(count)
 
   List.filled_by(count, age => age)
 }
@@ -112,6 +153,9 @@ internal fn left_out(take tree: Tree, sets: [List<Id>]) -> List<Size> {
 // set, then the oldest next newest, and so on. The tree has to start with such an order, and all
 // the sets together have to leave it none.
 internal fn reason(take tree: Tree, spot: Spot?, sets: [List<Id>]) -> List<Size> {
+  proved require is_case(tree, spot, sets, ids_below(sets.size))
+  claim are_to_blame((old tree).shape, spot, sets, ids_below(sets.size), result)
+
   blame(tree, spot, sets, ages(sets.size))
 }
 
@@ -119,25 +163,55 @@ internal fn reason(take tree: Tree, spot: Spot?, sets: [List<Id>]) -> List<Size>
 // force, and then among the older half with just the newer culprits in force. Each level of halving
 // adds a set to a tree once at most, and again if it's a culprit.
 fn blame(take tree: Tree, spot: Spot?, sets: [List<Id>], suspects: [Size]) -> List<Size> {
+  proved require is_case(tree, spot, sets, suspects)
+  spec start = (old tree).shape
+  claim are_to_blame(start, spot, sets, suspects, result)
   decreases suspects.size
 
+  proof only_suspect_is_blamed(start, spot, sets, suspects)
   if suspects.size <= 1 { return copy suspects }
   (older, newer) = (suspects[..suspects.size / 2], suspects[suspects.size / 2..])
+  prove are_halves(suspects, older, newer, sets.size)
 
   // allow(repeated-copy): a tree can't take a demand back, and copying one beats making it again.
-  with_older = narrowed(tree, spot, sets, older) else return blame(tree, spot, sets, older)
-  culprits = blame(with_older, spot, sets, newer)
-  with_culprits = narrowed(tree, spot, sets, culprits) else return culprits
-  blame(with_culprits, spot, sets, older) + culprits
+  with_older = narrowed(tree, spot, sets, older) else {
+    culprits = blame(tree, spot, sets, older)
+    proof older_are_blamed(start, spot, sets, suspects, older, newer, culprits)
+    return culprits
+  }
+
+  spec past_older = with_older.shape
+  proof case_goes_on(start, past_older, spot, sets, older, newer, suspects)
+  late = blame(with_older, spot, sets, newer)
+  proof newer_are_needed(start, past_older, spot, sets, suspects, older, newer, late)
+  with_late = narrowed(tree, spot, sets, late) else return late
+
+  spec past_late = with_late.shape
+  proof case_goes_on(start, past_late, spot, sets, late, older, older + late)
+  early = blame(with_late, spot, sets, older)
+  proof both_are_blamed(start, past_late, spot, sets, suspects, older, newer, early, late)
+  early + late
 }
 
 // Adds the picked sets to the tree. Returns none if that leaves no order, or none with the spot
 // filled.
 fn narrowed(take tree: Tree, spot: Spot?, sets: [List<Id>], picked: [Size]) -> Tree? {
-  for age in picked {
+  proved require is_about(tree, spot, sets), every age in picked { age < sets.size }
+  spec start = (old tree).shape
+  claim (result is not none) == is_open(start, spot, sets, picked)
+  claim if result is some(after) {
+    is_about(after, spot, sets) and has_added(start, after.shape, sets, picked)
+  }
+
+  for done, age in picked {
+    invariant is_about(tree, spot, sets) and has_added(start, tree.shape, sets, picked[..done])
+
+    spec before = tree.shape
+    proof adding_goes_on(start, before, spot, sets, picked, done)
     if not tree.impose(sets[age]) { return none }
   }
 
+  proof adding_ends(start, tree.shape, spot, sets, picked)
   if spot is some(wanted) and not tree.can_put(wanted.leaf, wanted.position) { return none }
   tree
 }

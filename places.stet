@@ -110,6 +110,11 @@ internal fn Tree.positions(self, leaf: Id) -> List<Size> {
 
 // Says whether some valid order has the leaf at this position.
 internal fn Tree.can_put(self, leaf: Id, position: Size) -> Bool {
+  proved require @is_valid(), leaf < @size
+  claim result == @shape.can_be_at(leaf, position)
+
+  proof shape.first_and_last_places(@shape, leaf)
+
   // The ends are far quicker to find, and a reason asks this of many trees.
   @earliest(leaf) <= position <= @latest(leaf) and @positions(leaf).has(position)
 }

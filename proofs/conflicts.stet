@@ -2,6 +2,17 @@
 
 part of conflicts
 
+pub proof fn fewer_leave_open(
+  tree: Shape,
+  spot: Spot?,
+  sets: [List<Id>],
+  fewer: [Size],
+  more: [Size],
+) {
+  require every age in fewer { more.has(age) }
+  claim if is_open(tree, spot, sets, more) { is_open(tree, spot, sets, fewer) }
+}
+
 proof fn open_after_adding(
   before: Shape,
   after: Shape,
@@ -35,4 +46,176 @@ proof fn kept_is_unchanged(refused: [Size], more_refused: [Size], count: Int) {
   claim kept(more_refused, count) == kept(refused, count)
 
   if count > 0 { kept_is_unchanged(refused, more_refused, count - 1) }
+}
+
+proof fn adding_goes_on(
+  start: Shape,
+  tree: Shape,
+  spot: Spot?,
+  sets: [List<Id>],
+  picked: [Size],
+  done: Int,
+) {
+  require 0 <= done < picked.size,
+    picked[done] < sets.size,
+    has_added(start, tree, sets, picked[..done])
+
+  spec set = sets[picked[done]]
+  claim if tree.rules_out(set) { not is_open(start, spot, sets, picked) }
+  claim every order: List<Id> {
+    keeps(order, sets, picked[..done + 1])
+      == (keeps(order, sets, picked[..done]) and is_together(order, set))
+  }
+}
+
+proof fn adding_ends(start: Shape, tree: Shape, spot: Spot?, sets: [List<Id>], picked: [Size]) {
+  require tree.is_tree(), has_added(start, tree, sets, picked)
+  claim is_open(start, spot, sets, picked)
+    == if spot is some(wanted) { tree.can_be_at(wanted.leaf, wanted.position) } else { true }
+
+  shape.arrangement_is_valid(tree)
+}
+
+spec fn are_halves(suspects: [Size], older: [Size], newer: [Size], count: Int) -> Bool {
+  are_rising(older, count)
+    and are_rising(newer, count)
+    and (every age: Size { suspects.has(age) == (older.has(age) or newer.has(age)) })
+    and every a in older {
+      every b in newer { a < b }
+    }
+}
+
+proof fn only_suspect_is_blamed(tree: Shape, spot: Spot?, sets: [List<Id>], suspects: [Size]) {
+  require are_rising(suspects, sets.size),
+    is_open(tree, spot, sets, []),
+    not is_open(tree, spot, sets, suspects)
+  claim if suspects.size <= 1 { are_to_blame(tree, spot, sets, suspects, suspects) }
+
+  if suspects.size == 1 {
+    fewer_leave_open(tree, spot, sets, rivals(suspects, suspects, suspects[0]), [])
+  }
+}
+
+proof fn older_are_blamed(
+  tree: Shape,
+  spot: Spot?,
+  sets: [List<Id>],
+  suspects: [Size],
+  older: [Size],
+  newer: [Size],
+  culprits: [Size],
+) {
+  require are_halves(suspects, older, newer, sets.size),
+    are_to_blame(tree, spot, sets, older, culprits)
+  claim are_to_blame(tree, spot, sets, suspects, culprits)
+
+  prove every culprit in culprits {
+    is_open(tree, spot, sets, rivals(suspects, culprits, culprit))
+  } by {
+    fewer_leave_open(
+      tree,
+      spot,
+      sets,
+      rivals(suspects, culprits, culprit),
+      rivals(older, culprits, culprit),
+    )
+  }
+}
+
+// Once some sets are added and an order is still left, the rest of those that left none are a case.
+proof fn case_goes_on(
+  before: Shape,
+  after: Shape,
+  spot: Spot?,
+  sets: [List<Id>],
+  added: [Size],
+  rest: [Size],
+  closing: [Size],
+) {
+  require has_added(before, after, sets, added), is_open(before, spot, sets, added)
+  require not is_open(before, spot, sets, closing),
+    every age in closing { added.has(age) or rest.has(age) }
+  claim is_open(after, spot, sets, []) and not is_open(after, spot, sets, rest)
+
+  open_after_adding(before, after, spot, sets, added, [])
+  open_after_adding(before, after, spot, sets, added, rest)
+  fewer_leave_open(before, spot, sets, closing, added + rest)
+}
+
+proof fn newer_are_needed(
+  tree: Shape,
+  with_older: Shape,
+  spot: Spot?,
+  sets: [List<Id>],
+  suspects: [Size],
+  older: [Size],
+  newer: [Size],
+  late: [Size],
+) {
+  require are_halves(suspects, older, newer, sets.size), has_added(tree, with_older, sets, older)
+  require are_to_blame(with_older, spot, sets, newer, late)
+  claim not is_open(tree, spot, sets, older + late)
+  claim every culprit in late { is_open(tree, spot, sets, rivals(suspects, late, culprit)) } by {
+    open_after_adding(tree, with_older, spot, sets, older, rivals(newer, late, culprit))
+    fewer_leave_open(
+      tree,
+      spot,
+      sets,
+      rivals(suspects, late, culprit),
+      older + rivals(newer, late, culprit),
+    )
+  }
+
+  open_after_adding(tree, with_older, spot, sets, older, late)
+}
+
+proof fn both_are_blamed(
+  tree: Shape,
+  with_late: Shape,
+  spot: Spot?,
+  sets: [List<Id>],
+  suspects: [Size],
+  older: [Size],
+  newer: [Size],
+  early: [Size],
+  late: [Size],
+) {
+  require are_halves(suspects, older, newer, sets.size), has_added(tree, with_late, sets, late)
+  require are_rising(late, sets.size), every culprit in late { newer.has(culprit) }
+  require every culprit in late { is_open(tree, spot, sets, rivals(suspects, late, culprit)) }
+  require are_to_blame(with_late, spot, sets, older, early)
+  claim are_to_blame(tree, spot, sets, suspects, early + late)
+
+  culprits = early + late
+  prove every a in early {
+    every b in late { a < b }
+  }
+
+  prove are_rising(culprits, sets.size)
+  open_after_adding(tree, with_late, spot, sets, late, early)
+  fewer_leave_open(tree, spot, sets, late + early, culprits)
+  prove every culprit in early {
+    is_open(tree, spot, sets, rivals(suspects, culprits, culprit))
+  } by {
+    open_after_adding(tree, with_late, spot, sets, late, rivals(older, early, culprit))
+    fewer_leave_open(
+      tree,
+      spot,
+      sets,
+      rivals(suspects, culprits, culprit),
+      late + rivals(older, early, culprit),
+    )
+  }
+
+  prove every culprit in late {
+    is_open(tree, spot, sets, rivals(suspects, culprits, culprit))
+  } by {
+    fewer_leave_open(
+      tree,
+      spot,
+      sets,
+      rivals(suspects, culprits, culprit),
+      rivals(suspects, late, culprit),
+    )
+  }
 }

@@ -11,7 +11,8 @@ import big { Nat }
 import random { Rng }
 import ./conflicts { Spot, is_filled, is_open, keeps, kept }
 import ./ids {
-  Id, adds_set, are_below, are_rising, are_distinct_sets, has_set, is_same_set, other_sets,
+  Id, adds_set, are_below, are_rising, ids_below, are_distinct_sets, has_set, is_same_set,
+  other_sets,
 }
 import ./layout
 import ./refusal
@@ -120,6 +121,25 @@ pub spec fn Order.has_in_order(self, demands: [List<Item>]) -> Bool {
 // Whether this is an order of the same items that grants the wish, whatever it does to the demands.
 pub spec fn Order.grants(self, order: [Item], wish: Wish<Item>) -> Bool {
   @is_listed_by(order) and wish.is_granted_by(order)
+}
+
+// These standing demands rule out the wish by themselves, and each of them is needed.
+pub spec fn Order.is_reason(self, reason: [List<Item>], wish: Wish<Item>) -> Bool {
+  @has_in_order(reason)
+    and (every order: List<Item> {
+      if @grants(order, wish) { not meets_all(order, reason) }
+    })
+    and every nth in 0..reason.size { @needs(reason, nth, wish) }
+}
+
+// The rest of the reason would allow the wish, even with all the demands that are older than this
+// one. So it isn't spare, and no other reason has the same newer demands and then an older one.
+pub spec fn Order.needs(self, reason: [List<Item>], nth: Int, wish: Wish<Item>) -> Bool {
+  0 <= nth < reason.size and any order: List<Item> {
+    @grants(order, wish)
+      and meets_all(order, reason.without(nth))
+      and meets_all(order, @accepted.all[..@age_of(reason[nth])])
+  }
 }
 
 // The demands that aren't given up allow the wish. Each is given up just if it can't be met along
@@ -262,8 +282,16 @@ pub fn Order.can_keep_together(self, items: [Item]) -> Bool {
 // demand is oldest, then whose next newest is oldest, and so on. The list is empty if the demand
 // would be accepted. Returns none if an item is unknown.
 pub fn Order.why_not_keep_together(self, items: [Item]) -> List<List<Item>>? {
+  claim (result is not none) == items.all(item => @has(item))
+  claim if result is some(reason) {
+    reason.is_empty() == @can_keep_together(items)
+      and (reason.is_empty() or @is_reason(reason, :together(items)))
+  }
+
   if @can_keep_together(items) { return [] }
-  @demands_at(conflicts.reason(try @tree_for(items), none, @standing.sets()))
+  alone = try @tree_for(items)
+  proof demand_is_refused(self, items, alone.shape)
+  @reason(alone, none, proof_only(:together(items)))
 }
 
 // Lists the standing demands to withdraw so that this one is accepted, oldest first. It goes
@@ -434,10 +462,19 @@ pub fn Order.move_to(edit self, item: Item, position: Int) fails Refusal {
 // Gives the reason that a move would be refused, as `why_not_keep_together` does for a demand.
 // Returns none if the item is unknown, or the position is out of range.
 pub fn Order.why_not_move_to(self, item: Item, position: Int) -> List<List<Item>>? {
+  claim (result is not none) == (@has(item) and 0 <= position < @size())
+  claim if result is some(reason) {
+    reason.is_empty() == @can_be_at(item, position)
+      and (reason.is_empty() or @is_reason(reason, :at(item, position)))
+  }
+
   leaf = try @leaves.get(item)
+  proof places_are_known(self, leaf)
   if not 0 <= position < @size() { return none }
   if @tree.can_put(leaf, position) { return [] }
-  @demands_at(conflicts.reason(Tree.new(@size()), Spot { leaf, position }, @standing.sets()))
+  (free, spot) = (Tree.new(@size()), Spot { leaf, position })
+  proof move_is_refused(self, item, spot, free.shape)
+  @reason(free, spot, proof_only(:at(item, position)))
 }
 
 // Reverses the parts of the group that covers this span. Each part keeps its own order.
@@ -521,6 +558,26 @@ fn Order.leaves_of(self, items: [Item]) -> List<Size> fails Refusal {
   }
 
   items.map(item => @leaves.get(item) else fail Refusal.unknown_item)
+}
+
+// The tree has none of the standing demands. With the spot, it says what's wished for.
+fn Order.reason(
+  self,
+  take tree: Tree,
+  spot: Spot?,
+  wish: ProofOnly<Wish<Item>>,
+) -> List<List<Item>> {
+  proved require tree.is_valid(),
+    tree.size == @size(),
+    if spot is some(wanted) { wanted.leaf < @size() }
+  proved require @is_refused(wish, tree.shape, spot)
+  claim @is_reason(result, wish) and not result.is_empty()
+
+  spec start = tree.shape
+  ages = conflicts.reason(tree, spot, @standing.sets())
+  reason = @demands_at(ages)
+  proof blamed_are_reason(self, wish, start, spot, ages, reason)
+  reason
 }
 
 // Makes a tree that has just this demand. Returns none if an item is unknown.

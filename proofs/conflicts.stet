@@ -2,13 +2,7 @@
 
 part of conflicts
 
-pub proof fn fewer_leave_open(
-  tree: Shape,
-  spot: Spot?,
-  sets: [List<Id>],
-  fewer: [Size],
-  more: [Size],
-) {
+proof fn fewer_leave_open(tree: Shape, spot: Spot?, sets: [List<Id>], fewer: [Size], more: [Size]) {
   require every age in fewer { more.has(age) }
   claim if is_open(tree, spot, sets, more) { is_open(tree, spot, sets, fewer) }
 }

@@ -129,3 +129,109 @@ proof fn left_out_is_given_up<Item: Key + Copy + Owned>(
     }
   }
 }
+
+// The wish could be granted with no demands, and can't be with all that stand.
+spec fn Order.is_refused(self, wish: Wish<Item>, tree: Shape, spot: Spot?) -> Bool {
+  sets = @standing.known.all
+  sets.size <= 1 << 56
+    and @is_wish_of(wish, tree, spot)
+    and is_open(tree, spot, sets, [])
+    and not is_open(tree, spot, sets, ids_below(sets.size))
+}
+
+proof fn all_are_kept<Item: Key + Copy + Owned>(order: Order<Item>) {
+  spec all = order.accepted.all
+  claim all.size <= 1 << 56 and every items: List<Item> {
+    keeps(items, all, ids_below(all.size)) == meets_all(items, all)
+  }
+}
+
+proof fn demand_is_refused<Item: Key + Copy + Owned>(
+  order: Order<Item>,
+  items: [Item],
+  tree: Shape,
+) {
+  require order.is_wish_of(:together(items), tree, none),
+    tree.is_tree(),
+    not order.could_keep(items)
+  claim order.is_refused(:together(items), tree, none)
+
+  shape.arrangement_is_valid(tree)
+  all_are_kept(order)
+  open_is_granted(order, :together(items), tree, none, ids_below(order.accepted.all.size))
+}
+
+proof fn move_is_refused<Item: Key + Copy + Owned>(
+  order: Order<Item>,
+  item: Item,
+  spot: Spot,
+  tree: Shape,
+) {
+  spec (size, wish) = (order.tree.size, Wish<Item>.at(item, spot.position))
+
+  require spot.leaf < size, spot.position < size, order.by_leaf[spot.leaf] == item
+  require every leaves: List<Id> { tree.admits(leaves) == is_order_of(leaves, size) }
+  require not order.can_be_at(item, spot.position)
+
+  claim order.is_refused(wish, tree, spot)
+
+  prove order.is_wish_of(wish, tree, spot)
+  swapped =
+    ids_below(size).with_item_at(spot.position, spot.leaf).with_item_at(spot.leaf, spot.position)
+  filling = if spot.leaf == spot.position { ids_below(size) } else { swapped }
+  prove is_order_of(filling, size) and is_filled(spot, filling)
+  prove tree.admits(filling)
+  all_are_kept(order)
+  open_is_granted(order, wish, tree, spot, ids_below(order.accepted.all.size))
+}
+
+proof fn rivals_are_met<T: Exact>(
+  order: [T],
+  all: [List<T>],
+  ages: [Size],
+  reason: [List<T>],
+  nth: Int,
+) {
+  require all.size <= 1 << 56,
+    are_rising(ages, all.size),
+    is_picked(all, ages, reason),
+    0 <= nth < ages.size
+  require keeps(order, all, conflicts.rivals(ids_below(all.size), ages, ages[nth]))
+  claim meets_all(order, reason.without(nth)) and meets_all(order, all[..ages[nth]])
+
+  rivals = conflicts.rivals(ids_below(all.size), ages, ages[nth])
+  prove every age in 0..ages[nth] { ids_below(all.size)[age] == age and rivals.has(age) }
+  prove every other, age in ages { other == nth or rivals.has(age) }
+}
+
+proof fn blamed_are_reason<Item: Key + Copy + Owned>(
+  order: Order<Item>,
+  wish: Wish<Item>,
+  tree: Shape,
+  spot: Spot?,
+  ages: [Size],
+  reason: [List<Item>],
+) {
+  spec (sets, all) = (order.standing.known.all, order.accepted.all)
+
+  require order.is_refused(wish, tree, spot),
+    is_picked(all, ages, reason),
+    order.has_in_order(reason)
+  require conflicts.are_to_blame(tree, spot, sets, ids_below(sets.size), ages)
+
+  claim order.is_reason(reason, wish) and reason.size > 0
+
+  ages_are_known(order)
+  open_is_granted(order, wish, tree, spot, ages)
+  prove every items: List<Item> { meets_all(items, reason) == keeps(items, all, ages) }
+  prove every nth in 0..reason.size { order.needs(reason, nth, wish) } by {
+    rivals = conflicts.rivals(ids_below(all.size), ages, ages[nth])
+    open_is_granted(order, wish, tree, spot, rivals)
+    prove order.could_grant(wish, rivals) and order.age_of(reason[nth]) == ages[nth]
+    prove every items: List<Item> {
+      if order.grants(items, wish) and keeps(items, all, rivals) { order.needs(reason, nth, wish) }
+    } by {
+      rivals_are_met(items, all, ages, reason, nth)
+    }
+  }
+}

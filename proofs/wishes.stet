@@ -235,3 +235,61 @@ proof fn blamed_are_reason<Item: Key + Copy + Owned>(
     }
   }
 }
+
+internal proof fn given_up_can_be_withdrawn<Item: Key + Copy + Owned>(
+  order: Order<Item>,
+  given: [List<Item>],
+) {
+  require order.has_in_order(given)
+  claim every demand in given {
+    has_set(order.accepted.all, demand) and demand.all(item => order.has(item))
+  } by {
+    age = order.age_of(demand)
+    prove 0 <= age < order.accepted.all.size and order.accepted.all[age] == demand
+    prove every item in demand { order.by_leaf.has(item) }
+  }
+}
+
+internal proof fn giving_up_allows<Item: Key + Copy + Owned>(
+  before: Order<Item>,
+  after: Order<Item>,
+  items: [Item],
+  given: [List<Item>],
+) {
+  require after.by_leaf == before.by_leaf,
+    after.accepted.all == other_sets(before.accepted.all, given)
+  claim if before.could_keep(items) or before.is_given_up(given, :together(items)) {
+    after.could_keep(items)
+  }
+}
+
+internal proof fn given_up_stays_out<Item: Key + Copy + Owned>(
+  before: Order<Item>,
+  between: Order<Item>,
+  after: Order<Item>,
+  items: [Item],
+  given: [List<Item>],
+  nth: Int,
+) {
+  require between.by_leaf == before.by_leaf, after.by_leaf == before.by_leaf
+  require between.accepted.all == other_sets(before.accepted.all, given)
+  require every order: List<Item> {
+    if after.is_valid(order) { between.is_valid(order) and is_together(order, items) }
+  }
+
+  require before.has_in_order(given),
+    before.is_given_up(given, :together(items)),
+    0 <= nth < given.size
+  claim not after.could_keep(given[nth])
+
+  (all, age) = (before.accepted.all, before.age_of(given[nth]))
+  prove 0 <= age < all.size
+    and all[age] == given[nth]
+    and not before.can_join(age, given, :together(items))
+  prove every demand in other_sets(all[..age], given) { other_sets(all, given).has(demand) }
+  prove every order: List<Item> {
+    if after.is_valid(order) {
+      before.grants(order, :together(items)) and meets_all(order, other_sets(all[..age], given))
+    }
+  }
+}

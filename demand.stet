@@ -17,6 +17,7 @@ pub type Plan { top: Id?, touches: Map<Id, List<Touch>>, pub readonly set: Proof
 // Makes a tree that meets all these sets. Some order has to.
 internal fn Tree.meeting(size: Size, sets: [List<Id>]) -> Tree {
   proved require are_below(sets, size)
+  proved require any order: List<Id> { is_order_of(order, size) and shape.meets_all(order, sets) }
   claim result.size == size and result.is_valid()
   claim every order: List<Id> {
     result.shape.admits(order) == (is_order_of(order, size) and shape.meets_all(order, sets))
@@ -30,6 +31,8 @@ internal fn Tree.meeting(size: Size, sets: [List<Id>]) -> Tree {
         == (is_order_of(order, size) and shape.meets_all(order, sets[..done]))
     }
 
+    // So the panic is never reached.
+    prove not tree.shape.rules_out(set)
     if not tree.impose(set) { panic("some order meets all the sets") }
   }
 

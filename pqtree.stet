@@ -344,12 +344,16 @@ pub fn Order.withdraw(edit self, demands: [List<Item>]) fails Refusal | NotStand
   prove are_named(@by_leaf, sets, demands)
   proof naming_keeps_standing(@by_leaf, @standing.known.all, @accepted.all, sets, demands)
   rest = @standing.without(sets) else fail :not_standing
-
-  proof others_are_named(@by_leaf, @standing.known.all, @accepted.all, sets, demands)
+  proof {
+    others_are_named(@by_leaf, @standing.known.all, @accepted.all, sets, demands)
+    arrangement_meets_sets(self)
+  }
 
   // A tree doesn't know which demand settled what, so it's made again from the rest.
   var tree = Tree.meeting(@size(), rest.sets())
-  proof shape.arrangement_is_valid(@tree.shape)
+
+  // So the panic is never reached.
+  prove tree.shape.admits(@tree.shape.arrangement())
   tree.arrange(@tree.leaves()) catch _ { panic("the arrangement meets every standing demand") }
   spec after = Lists<Item> { all: other_sets(@accepted.all, demands) }
   proof rebuilt_is_tree_of(tree.shape, @by_leaf, rest.known.all, after.all)
@@ -589,6 +593,7 @@ fn Order.tree_for(self, items: [Item]) -> Tree? {
 
   leaves = @leaves_of(items) catch _ { return none }
   spec set = leaves
+  proof one_set_can_be_met(@size(), set)
   tree = Tree.meeting(@size(), [leaves])
   proof demand_is_wish(self, items, set, tree.shape)
   tree

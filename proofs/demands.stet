@@ -181,3 +181,32 @@ proof fn ages_are_known<Item: Key + Copy + Owned>(order: Order<Item>) {
 
   naming_keeps_distinct(order.by_leaf, order.standing.known.all, order.accepted.all)
 }
+
+proof fn arrangement_meets_sets<Item: Key + Copy + Owned>(order: Order<Item>) {
+  spec leaves = order.tree.shape.arrangement()
+  claim is_order_of(leaves, order.tree.size) and meets_all(leaves, order.standing.known.all)
+
+  shape.arrangement_is_valid(order.tree.shape)
+  naming_keeps_met(order.by_leaf, order.standing.known.all, order.accepted.all, leaves)
+}
+
+// An order of the leaves below the count, with the set's ahead of the rest.
+spec fn set_first(count: Size, set: [Id]) -> [Id] {
+  claim is_order_of(result, count)
+  claim every j in 0..result.size {
+    every i in 0..j {
+      if set.has(result[j]) { set.has(result[i]) }
+    }
+  }
+
+  if count == 0 { return [] }
+  last = Id(count - 1)
+  if set.has(last) { [last] + set_first(last, set) } else { set_first(last, set) + [last] }
+}
+
+proof fn one_set_can_be_met(size: Size, set: [Id]) {
+  require size <= Size.max_items()
+  claim any order: List<Id> { is_order_of(order, size) and meets_all(order, [set]) }
+
+  prove is_order_of(set_first(size, set), size) and meets_all(set_first(size, set), [set])
+}

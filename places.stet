@@ -96,16 +96,8 @@ internal fn Tree.positions(self, leaf: Id) -> List<Size> {
   claim every position: Size { result.has(position) == @shape.can_be_at(leaf, position) }
   claim every i in 1..result.size { result[i - 1] < result[i] }
 
-  (earliest, steps) = (@earliest(leaf), @steps(leaf))
-  spec unsorted = steps
-  by_size = steps.sorted_by(step => step.size)
-  sizes = by_size.map(step => step.size)
-  proof {
-    steps_give_places(@shape, leaf, unsorted)
-    sizes_stand_for_steps(unsorted, by_size, sizes)
-  }
-
-  sums.totals(sizes).map(total => earliest + total)
+  earliest = @earliest(leaf)
+  sums.totals(@step_sizes(leaf)).map(total => earliest + total)
 }
 
 // Says whether some valid order has the leaf at this position.
@@ -113,10 +105,28 @@ internal fn Tree.can_put(self, leaf: Id, position: Size) -> Bool {
   proved require @is_valid(), leaf < @size
   claim result == @shape.can_be_at(leaf, position)
 
-  proof shape.first_and_last_places(@shape, leaf)
+  sums.makes(@step_sizes(leaf), position - @earliest(leaf))
+}
 
-  // The ends are far quicker to find, and a reason asks this of many trees.
-  @earliest(leaf) <= position <= @latest(leaf) and @positions(leaf).has(position)
+// Lists the sizes of a leaf's steps, in rising order.
+fn Tree.step_sizes(self, leaf: Id) -> List<Size> {
+  proved require @is_valid(), leaf < @size
+  claim every position: Size {
+    @shape.can_be_at(leaf, position)
+      == sums.can_make(result, result.size, position - @shape.reach(leaf, []))
+  }
+
+  steps = @steps(leaf)
+  spec unsorted = steps
+  by_size = steps.sorted_by(step => step.size)
+  sizes = by_size.map(step => step.size)
+  proof {
+    shape.first_and_last_places(@shape, leaf)
+    steps_give_places(@shape, leaf, unsorted)
+    sizes_stand_for_steps(unsorted, by_size, sizes)
+  }
+
+  sizes
 }
 
 internal fn Tree.move_to(edit self, leaf: Id, position: Int) fails Refusal {

@@ -40,6 +40,21 @@ pub fn totals(sizes: [Size]) -> List<Size> {
   all_sums(sizes).map(sum => sum.total)
 }
 
+// Says whether one total can be made. That's quick if it's near either end, since the sizes that
+// aren't picked make the rest, and a size that's more than the total is no use.
+pub fn makes(sizes: [Size], total: Int) -> Bool {
+  claim result == can_make(sizes, sizes.size, total)
+
+  nearer = min(total, sizes.sum() - total)
+  small = sizes.filter(size => size <= nearer)
+  proof {
+    the_rest_is_made(sizes, sizes.size, total)
+    small_sizes_do(sizes, sizes.size, nearer, nearer)
+  }
+
+  totals(small).any(made => made == nearer)
+}
+
 // A total, and how far into the list one has to go to make it.
 type Sum { total: Size, needed: Size }
 

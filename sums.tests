@@ -59,3 +59,9 @@ test "a total needs the shortest prefix that makes it, and the first of equal si
     }
   }
 }
+
+test "one total can be made just if it's among all the totals" (small: List<u8>) {
+  sizes: List<Size> = small.first_items(12).map(size => Size(size % 16))
+  all = totals(sizes)
+  for total in -2..sizes.sum() + 3 { expect makes(sizes, total) == all.any(made => made == total) }
+}

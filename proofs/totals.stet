@@ -166,3 +166,39 @@ proof fn is_merged(
     is_still_made(sizes, count - 1, end - 1, total - sizes[start])
   }
 }
+
+proof fn the_rest_is_made(sizes: [Size], count: Int, total: Int) {
+  require 0 <= count <= sizes.size
+  claim can_make(sizes, count, total) == can_make(sizes, count, sizes[..count].sum() - total)
+
+  if count > 0 {
+    the_rest_is_made(sizes, count - 1, total)
+    the_rest_is_made(sizes, count - 1, total - sizes[count - 1])
+  }
+}
+
+proof fn later_sizes_are_ignored(a: [Size], b: [Size], count: Int, total: Int) {
+  require 0 <= count <= a.size, count <= b.size, every i in 0..count { a[i] == b[i] }
+  claim can_make(a, count, total) == can_make(b, count, total)
+
+  if count > 0 {
+    later_sizes_are_ignored(a, b, count - 1, total)
+    later_sizes_are_ignored(a, b, count - 1, total - a[count - 1])
+  }
+}
+
+proof fn small_sizes_do(sizes: [Size], count: Int, limit: Int, total: Int) {
+  require 0 <= count <= sizes.size, total <= limit
+
+  spec small = sizes[..count].filter(size => size <= limit)
+  claim can_make(sizes, count, total) == can_make(small, small.size, total)
+
+  if count > 0 {
+    (last, fewer) = (sizes[count - 1], sizes[..count - 1].filter(size => size <= limit))
+    prove small == if last <= limit { fewer + [last] } else { fewer }
+    small_sizes_do(sizes, count - 1, limit, total)
+    small_sizes_do(sizes, count - 1, limit, total - last)
+    later_sizes_are_ignored(fewer, small, fewer.size, total)
+    later_sizes_are_ignored(fewer, small, fewer.size, total - last)
+  }
+}

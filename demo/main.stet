@@ -12,6 +12,15 @@ fn add_theme(edit wall: Order<Text>, theme: Str, exhibits: [Text]) {
   Console.print("{theme} leaves {wall.count()} orders: {wall.outline()}")
 }
 
+// Gives a theme priority over those that are in its way.
+fn insist_on(edit wall: Order<Text>, theme: Str, exhibits: [Text]) {
+  reason = wall.why_not_keep_together(exhibits) else panic("the exhibits are on the wall")
+  losses = wall.to_give_up_for(exhibits) else panic("the exhibits are on the wall")
+  Console.print("{theme} clashes with {reason}, and costs {losses}")
+  wall.withdraw(losses)
+  add_theme(edit wall, theme, exhibits)
+}
+
 fn main() {
   var wall = Order<Text>.new(["coin", "harp", "mask", "sword", "urn", "vase"])
   add_theme(edit wall, "Bronze", ["coin", "mask", "sword"])
@@ -26,4 +35,7 @@ fn main() {
 
   wall.move_to("vase", 0)
   Console.print("With the vase by the door: {wall.items().join(", ")}")
+
+  insist_on(edit wall, "Trade", ["coin", "vase"])
+  Console.print("The themes are now {wall.demands()}")
 }

@@ -1,6 +1,6 @@
 import system { FakeLog, FakeStdout }
 
-test "the curator's last theme is refused, and the vase still gets to the door" {
+test "the curator's last theme is refused, the vase gets to the door, and another theme gives way" {
   var stdout = FakeStdout.new()
   code = with Console = edit stdout, Log = FakeLog.new() { main() }
   expect code == 0
@@ -16,5 +16,9 @@ test "the curator's last theme is refused, and the vase still gets to the door" 
     "vase can go at [0, 1, 4, 5]",
     "harp can go at [0, 5]",
     "With the vase by the door: vase, urn, mask, sword, coin, harp",
+    `Trade clashes with [["coin", "mask", "sword"], ["mask", "sword", "urn"], ["urn", "vase"]], `
+      + `and costs [["urn", "vase"]]`,
+    "Trade leaves 8 orders: ([vase coin (mask sword) urn] harp)",
+    `The themes are now [["coin", "mask", "sword"], ["mask", "sword", "urn"], ["coin", "vase"]]`,
   ]
 }

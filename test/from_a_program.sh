@@ -33,7 +33,8 @@ fn main() {
     if is_my_mistake(refusal) { panic("the items are known") }
   }
 
-  wall.withdraw([[c, b]])
+  wall.withdraw(wall.to_give_up_for([a, b]) else [])
+  if wall.why_not_keep_together([a, b])?.size != 0 { panic("nothing is in the way now") }
   wall.move_to(a, 2)
   Console.print("{wall.count()} {wall.items().map(exhibit => exhibit.year)}")
 }

@@ -1,5 +1,5 @@
 # pqtree
-A sequence whose order is only partly settled. You tell it that certain items must sit side by side, and it either narrows the valid orders or refuses. At any time you can read one arrangement by position, rearrange it within the freedom that's left, count the valid orders, and ask where an item can still go. It suits columns, samples, exhibits, and the consecutive-ones problem in general.
+A sequence whose order is only partly settled. You tell it that certain items must sit side by side, and it either narrows the valid orders or refuses. At any time you can read one arrangement by position, rearrange it within the freedom that's left, count the valid orders, and ask where an item can still go. If it refuses, you can ask which demands are in the way, and withdraw them. It suits columns, samples, exhibits, and the consecutive-ones problem in general.
 
 Add it to a Stet project with `stet add PATH/TO/THIS/FOLDER local/pqtree`.
 
@@ -35,6 +35,11 @@ An item can be of any type that can be copied and used as a Map's key. Positions
 | `Order.new(items)` | Makes an order of different items, arranged as they're listed. |
 | `keep_together(items)` | Demands that the items stay side by side. If they are already, nothing moves. |
 | `can_keep_together(items)` | Says whether that demand would be accepted. |
+| `demands()` | Lists the standing demands, oldest first, each with its items as first given, less repeats. |
+| `withdraw(demands)` | Withdraws any number of standing demands. Nothing moves. |
+| `why_not_keep_together(items)`, `why_not_move_to(item, position)` | Give the reason that a demand or a move would be refused. |
+| `why_not_arrange(items)` | Lists every standing demand that a whole arrangement splits. |
+| `to_give_up_for(items)` | Lists the demands to withdraw so that this one is accepted. |
 | `size()`, `has(item)` | Say how many items there are, and whether this is one. |
 | `get(position)`, `position_of(item)`, `items()` | Read the current arrangement. |
 | `groups()`, `outline()` | Give its groups, as a list of `Group { kind, span, parts }` or as text. |
@@ -46,9 +51,44 @@ An item can be of any type that can be copied and used as a Map's key. Positions
 | `move_part(span, from, to)` | Moves a part of a free group from one index among its parts to another. |
 | `arrange(items)`, `allows(items)` | Adopt a whole order, or say whether it's valid. |
 | `shuffle(edit rng)` | Adopts a valid order at random, each as likely as any other. |
-| `a == b` | Says whether two orders have the same arrangement and the same valid orders, however they got them. |
+| `a == b` | Says whether two orders have the same arrangement and the same valid orders, however they got them. **Equal orders can have different demands,** so the same withdrawal or question can go differently for each. |
 
-A question about an item or a position that isn't there returns none, or false. A change that can't be made fails with a `Refusal`. That's `:conflict` if the accepted demands rule it out, and otherwise names what's wrong with the arguments: `:unknown_item`, `:repeated_item`, `:missing_item`, `:no_such_position`, `:no_such_group` or `:no_such_part`.
+A question about an item or a position that isn't there returns none, or false. A change that can't be made fails with a `Refusal`. That's `:conflict` if the standing demands rule it out, and otherwise names what's wrong with the arguments: `:unknown_item`, `:repeated_item`, `:missing_item`, `:no_such_position`, `:no_such_group` or `:no_such_part`. `withdraw` fails with `:unknown_item` if any of its sets has one, and otherwise with `:not_standing` if any isn't standing. That last is of its own type, `NotStanding`, so a match on every `Refusal` needn't mention it.
+
+## From a refusal to acceptance
+An accepted demand *stands* until it's withdrawn, even if others imply it, or it has no items, one or all. It's known by its set, whatever the order or repeats of its items, and demanding a standing set again changes nothing. After a withdrawal, the valid orders are those of the remaining demands alone. Demands that were refused don't come back, and a withdrawn set that's demanded again is the newest.
+
+```stet
+import local/pqtree { Order }
+
+fn main() {
+  var wall = Order<Text>.new(["coin", "harp", "mask", "sword", "urn"])
+  wall.keep_together(["coin", "harp"])
+  wall.keep_together(["harp", "mask"])
+  wall.keep_together(["mask", "sword"])
+  wall.keep_together(["sword", "urn"])
+
+  wanted: List<Text> = ["harp", "sword"]
+  wall.keep_together(wanted) catch :conflict {
+    if wall.why_not_keep_together(wanted) is some(reason) {
+      Console.print("Ruled out by {reason}")  // [["coin", "harp"], ["harp", "mask"]]
+    }
+
+    if wall.to_give_up_for(wanted) is some(losses) {
+      Console.print("Giving up {losses}")  // [["harp", "mask"], ["sword", "urn"]]
+      wall.withdraw(losses)
+    }
+
+    wall.keep_together(wanted)
+  }
+
+  Console.print(wall.outline())  // ([coin harp sword mask] urn)
+}
+```
+
+The four questions change nothing, and each lists standing demands, oldest first. The list is empty just when the change would be accepted. The answer is none if the change would be refused for its arguments.
+- A *reason* is some standing demands that rule the change out by themselves, among the same items, with none to spare. Of several, you get the one whose newest demand is oldest, then whose next newest is oldest, and so on.
+- Withdrawing one demand of a reason often isn't enough, since there may be other reasons. `to_give_up_for` starts from the new demand alone, and goes through the standing ones, oldest first. It keeps each that can be met along with the new one and those kept so far, and lists the rest. So it favors older demands, and may not be the shortest list that would do.
 
 ## What a move disturbs
 A move's *stretch* runs from the first position whose item changes to the last one, inclusive. Of all the valid orders that have the item at the position, `move_to` adopts one whose stretch is shortest. In `((a b) (c d) x (e f) g h i j k)`, moving x one place right brings g forward, and gives `a b c d g x e f h i j k`.
@@ -65,19 +105,30 @@ With n items, a demand takes O(log n) for each of its items and each group that 
 
 A `move_to` that can't slide makes that search, and then another for the shortest stretch. That one can take a pass over the items and O(n) memory even in a settled order, and at most O(n√n) time, however far the stretch reaches. Among 100,000 items, the slowest that was tried took about 0.1 s.
 
-With a million items, a demand for a pair took about 8 µs, a lookup 1 µs and `count` 0.2 s, in under 200 MB. The slowest search took under 2 s, and so did the slowest move. test/large.stet measures those, and peaks under 300 MB, with two such orders at once.
+`withdraw` and `to_give_up_for` make the tree again, so each costs about as much as `Order.new` and all the standing demands did. That's so however many are withdrawn, so withdraw them in one call. `demands` and `why_not_arrange` take a pass over the demands' items, and the latter one over the arrangement too.
+
+With m standing demands, a reason of k of them costs about as much as making them all O(1 + log k) times. It also copies the tree O(k log m) times, and holds up to log₂ m copies at once. A reason against a move makes a search with each copy, which is quicker than that of `positions` if the position is near the item's earliest or latest. If the change would be accepted, asking for a reason or what to give up costs no more than `can_keep_together` or `positions`.
+
+Among 100,000 items with 20,000 demands of up to 30 items, withdrawing or asking what to give up took under 0.5 s, and the slowest reason of five demands about 1.2 s, in under 250 MB. test/many_demands.stet measures those. With ten times the items and the demands, they took up to 8 s and 20 s, in 1.8 GB. Longer reasons take longer: among 100,000 items, one of 20,000 pairs took 10 s.
+
+With a million items, a demand for a pair took about 8 µs, a lookup 1 µs and `count` 0.2 s, in about 200 MB. The slowest search took under 2 s, and so did the slowest move. test/large.stet measures those, and peaks under 350 MB, with two such orders at once. Each standing demand keeps 8 bytes for each of its items, and about 40 more.
 
 ## What's proved
-A *valid order* lists each item once and has every accepted set side by side. The claims in pqtree.stet are in those terms, with no mention of a tree, and are proved of the real code down to its balanced rows, at any size.
+A *valid order* lists each item once and has every standing set side by side. The claims in pqtree.stet are in those terms, with no mention of a tree, and are proved of the real code down to its balanced rows, at any size.
 
 - The arrangement is always a valid order, and `items`, `get` and `position_of` all read that same one. A new order is arranged as it was listed, and `Order.new` refuses just the lists that repeat an item.
 - A demand for known items is accepted exactly when some valid order has them side by side, and is otherwise refused as `:conflict`. It's refused as `:unknown_item` exactly when it names one. `can_keep_together` gives the same answer.
 - A refusal changes nothing, in every call that can be refused.
-- `count` is exactly the number of valid orders. So the same items and accepted demands give the same count, in whatever order they came.
+- `count` is exactly the number of valid orders. So the same items and standing demands give the same count, in whatever order they came.
 - `earliest`, `latest` and `positions` give the first, the last and all of the positions that valid orders give an item.
 - `move_to` succeeds exactly when some valid order has the item at that position, and the item is then there. No valid order that has it there would have changed a shorter stretch, whether it slides or not.
 - `allows` says whether a list is a valid order. `arrange` accepts just those, and adopts the list that it's given, so every valid order can be reached.
-- Only `keep_together` changes which orders are valid, and nothing changes which items there are.
+- `demands` lists the standing demands, with no set twice and no item twice in one. An accepted set joins the end of that list, unless it's there already, and then the list stays as it was.
+- `withdraw` succeeds exactly when its items are known and its sets are standing, and otherwise gives the refusal that's described above. The other demands then stand in the order that they had, the valid orders are exactly those that meet them, and nothing has moved.
+- A reason rules out the demand or the move. Without any one of its demands the rest don't, even with the help of all that are older than that one, which makes it the oldest reason.
+- `why_not_arrange` lists just the demands that the arrangement splits, and `to_give_up_for` just those that its rule gives. If you withdraw the latter, your demand is accepted, and any one of them would then be refused (proved.stet).
+- The four questions list standing demands, oldest first. The list is empty exactly when the change would be accepted, and the answer is none exactly when the arguments are bad.
+- Only `keep_together` and `withdraw` change which demands stand or which orders are valid, and nothing changes which items there are.
 
 The proofs are about calls that return. They don't show that a call ends, or that it never panics: indexes and sums that aren't proved safe are checked at run time. They're checked for items of Int, and for Text in the calls that the demo makes. The same code runs for other types. A program that uses the package doesn't have to prove them again.
 
@@ -85,8 +136,9 @@ shape.stet says which orders a tree allows, and proofs/ has the lemmas. `stet do
 
 ## What's only tested
 - Which valid order a call picks: what `reverse` and `move_part` move and refuse, where a demand gathers its items, that `move_to` slides when it can and otherwise keeps its three limits, that a demand moves nothing when nothing has to, and that `shuffle` is fair.
+- That a listed demand has its items in the order that they were first given, and that demanding a standing set again moves nothing.
 - What `groups` and `outline` show, and which orders `==` calls equal.
 - Which refusal a call gives for bad arguments, apart from those above.
 - That calls return without a panic, and that the rows stay balanced and dissolved groups are reused, which the speed and the memory depend on.
 
-The tests make every demand and every move on every tree of up to seven items, and compare the outcome with a plain list of all valid orders. They also mix random demands with rearrangements, and compare refusals, counts and positions with two more models, one at 14 items and one at 15 to 200. Among 30 items, they check a move's limits, and that no shorter stretch would do. Scripts check the answers and the times for awkward shapes of 100,000 items, and release a program that uses the package with items of its own type.
+The tests make every demand and every move on every tree of up to seven items, and compare the outcome with a plain list of all valid orders. They also mix random demands with rearrangements, and compare refusals, counts and positions with two more models, one at 14 items and one at 15 to 200. Among 30 items, they check a move's limits, and that no shorter stretch would do. They mix withdrawals in too, and compare each reason with a search of every choice of demands, at up to six items. At 40 items, they check that a reason has none to spare and that no older one would do. Scripts check the answers and the times for awkward shapes of 100,000 items, and release a program that uses the package with items of its own type.

@@ -133,13 +133,11 @@ internal fn left_out(take tree: Tree, sets: [List<Id>]) -> List<Size> {
 
   var refused = List<Size>()
   for age, set in sets {
-    invariant tree.is_valid() and tree.size == (old tree).size
     invariant are_left_out(start, sets, refused, age)
     invariant has_added(start, tree.shape, sets, kept(refused, age))
 
     spec (before, earlier) = (tree.shape, refused)
     proof open_after_adding(start, before, none, sets, kept(refused, age), [age])
-    prove is_open(before, none, sets, [age]) == not before.rules_out(set)
     if not tree.impose(set) { refused.push(age) }
     proof deciding_goes_on(earlier, refused, age)
   }
@@ -171,7 +169,6 @@ fn blame(take tree: Tree, spot: Spot?, sets: [List<Id>], suspects: [Size]) -> Li
   proof only_suspect_is_blamed(start, spot, sets, suspects)
   if suspects.size <= 1 { return copy suspects }
   (older, newer) = (suspects[..suspects.size / 2], suspects[suspects.size / 2..])
-  prove are_halves(suspects, older, newer, sets.size)
 
   // allow(repeated-copy): a tree can't take a demand back, and copying one beats making it again.
   with_older = narrowed(tree, spot, sets, older) else {
@@ -181,13 +178,11 @@ fn blame(take tree: Tree, spot: Spot?, sets: [List<Id>], suspects: [Size]) -> Li
   }
 
   spec past_older = with_older.shape
-  proof case_goes_on(start, past_older, spot, sets, older, newer, suspects)
   late = blame(with_older, spot, sets, newer)
   proof newer_are_needed(start, past_older, spot, sets, suspects, older, newer, late)
   with_late = narrowed(tree, spot, sets, late) else return late
 
   spec past_late = with_late.shape
-  proof case_goes_on(start, past_late, spot, sets, late, older, older + late)
   early = blame(with_late, spot, sets, older)
   proof both_are_blamed(start, past_late, spot, sets, suspects, older, newer, early, late)
   early + late
@@ -204,10 +199,9 @@ fn narrowed(take tree: Tree, spot: Spot?, sets: [List<Id>], picked: [Size]) -> T
   }
 
   for done, age in picked {
+    // The tree has just those of its first orders that keep the sets so far.
     invariant is_about(tree, spot, sets) and has_added(start, tree.shape, sets, picked[..done])
 
-    spec before = tree.shape
-    proof adding_goes_on(start, before, spot, sets, picked, done)
     if not tree.impose(sets[age]) { return none }
   }
 

@@ -25,7 +25,6 @@ internal fn Tree.meeting(size: Size, sets: [List<Id>]) -> Tree {
 
   var tree = Tree.new(size)
   for done, set in sets {
-    invariant tree.size == size and tree.is_valid()
     invariant every order: List<Id> {
       tree.shape.admits(order)
         == (is_order_of(order, size) and shape.meets_all(order, sets[..done]))

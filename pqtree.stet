@@ -341,7 +341,6 @@ pub fn Order.withdraw(edit self, demands: [List<Item>]) fails Refusal | NotStand
   claim @arrangement() == (old self).arrangement()
 
   sets = demands.map(items => @leaves_of(items))
-  prove are_named(@by_leaf, sets, demands)
   proof naming_keeps_standing(@by_leaf, @standing.known.all, @accepted.all, sets, demands)
   rest = @standing.without(sets) else fail :not_standing
   proof {

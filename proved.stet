@@ -19,7 +19,6 @@ pub fn giving_up_makes_room(take order: Order<Int>, items: [Int], nth: Int) -> B
   proof pqtree.given_up_can_be_withdrawn(before, given)
   order.withdraw(given) catch _ { return false }
   spec between = order
-  proof pqtree.giving_up_allows(before, between, items, given)
   order.keep_together(items) catch _ { return false }
 
   again = given.get(nth) else return true

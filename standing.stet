@@ -66,7 +66,6 @@ internal fn Standing.without(self, sets: [List<Id>]) -> Standing? {
   var is_kept = List.filled(@ends.size, true)
   for done, set in sets {
     invariant is_kept.size == @known.all.size
-    invariant every other in sets[..done] { has_set(@known.all, other) }
     invariant every age, own in @known.all { is_kept[age] == not has_set(sets[..done], own) }
 
     is_kept[try @age_of(set)] = false
@@ -76,7 +75,6 @@ internal fn Standing.without(self, sets: [List<Id>]) -> Standing? {
   for age in 0..@ends.size {
     invariant rest.known.all == other_sets(@known.all[..age], sets)
 
-    proof keeping_goes_on(@known.all, sets, age)
     if is_kept[age] { rest.add(@set(age)) }
   }
 

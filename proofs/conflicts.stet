@@ -17,49 +17,16 @@ proof fn open_after_adding(
 ) {
   require has_added(before, after, sets, added)
   claim is_open(after, spot, sets, picked) == is_open(before, spot, sets, added + picked)
-
-  prove every order: List<Id> {
-    keeps(order, sets, added + picked) == (keeps(order, sets, added) and keeps(order, sets, picked))
-  }
 }
 
 // Deciding on one more set leaves the earlier decisions as they were.
 proof fn deciding_goes_on(refused: [Size], more_refused: [Size], age: Size) {
   require age < 1 << 56, are_rising(refused, age)
   require more_refused == refused or more_refused == refused + [age]
-  claim every earlier in 0..=age { kept(more_refused, earlier) == kept(refused, earlier) } by {
-    kept_is_unchanged(refused, more_refused, earlier)
-  }
+  claim every earlier in 0..=age { kept(more_refused, earlier) == kept(refused, earlier) }
 
   claim kept(more_refused, age + 1)
     == if more_refused == refused { kept(refused, age) + [age] } else { kept(refused, age) }
-}
-
-proof fn kept_is_unchanged(refused: [Size], more_refused: [Size], count: Int) {
-  require 0 <= count <= 1 << 56, every age in 0..count { more_refused.has(age) == refused.has(age) }
-  claim kept(more_refused, count) == kept(refused, count)
-
-  if count > 0 { kept_is_unchanged(refused, more_refused, count - 1) }
-}
-
-proof fn adding_goes_on(
-  start: Shape,
-  tree: Shape,
-  spot: Spot?,
-  sets: [List<Id>],
-  picked: [Size],
-  done: Int,
-) {
-  require 0 <= done < picked.size,
-    picked[done] < sets.size,
-    has_added(start, tree, sets, picked[..done])
-
-  spec set = sets[picked[done]]
-  claim if tree.rules_out(set) { not is_open(start, spot, sets, picked) }
-  claim every order: List<Id> {
-    keeps(order, sets, picked[..done + 1])
-      == (keeps(order, sets, picked[..done]) and is_together(order, set))
-  }
 }
 
 proof fn adding_ends(start: Shape, tree: Shape, spot: Spot?, sets: [List<Id>], picked: [Size]) {
@@ -84,10 +51,6 @@ proof fn only_suspect_is_blamed(tree: Shape, spot: Spot?, sets: [List<Id>], susp
     is_open(tree, spot, sets, []),
     not is_open(tree, spot, sets, suspects)
   claim if suspects.size <= 1 { are_to_blame(tree, spot, sets, suspects, suspects) }
-
-  if suspects.size == 1 {
-    fewer_leave_open(tree, spot, sets, rivals(suspects, suspects, suspects[0]), [])
-  }
 }
 
 proof fn older_are_blamed(
@@ -116,26 +79,6 @@ proof fn older_are_blamed(
   }
 }
 
-// Once some sets are added and an order is still left, the rest of those that left none are a case.
-proof fn case_goes_on(
-  before: Shape,
-  after: Shape,
-  spot: Spot?,
-  sets: [List<Id>],
-  added: [Size],
-  rest: [Size],
-  closing: [Size],
-) {
-  require has_added(before, after, sets, added), is_open(before, spot, sets, added)
-  require not is_open(before, spot, sets, closing),
-    every age in closing { added.has(age) or rest.has(age) }
-  claim is_open(after, spot, sets, []) and not is_open(after, spot, sets, rest)
-
-  open_after_adding(before, after, spot, sets, added, [])
-  open_after_adding(before, after, spot, sets, added, rest)
-  fewer_leave_open(before, spot, sets, closing, added + rest)
-}
-
 proof fn newer_are_needed(
   tree: Shape,
   with_older: Shape,
@@ -150,7 +93,6 @@ proof fn newer_are_needed(
   require are_to_blame(with_older, spot, sets, newer, late)
   claim not is_open(tree, spot, sets, older + late)
   claim every culprit in late { is_open(tree, spot, sets, rivals(suspects, late, culprit)) } by {
-    open_after_adding(tree, with_older, spot, sets, older, rivals(newer, late, culprit))
     fewer_leave_open(
       tree,
       spot,
@@ -159,8 +101,6 @@ proof fn newer_are_needed(
       older + rivals(newer, late, culprit),
     )
   }
-
-  open_after_adding(tree, with_older, spot, sets, older, late)
 }
 
 proof fn both_are_blamed(

@@ -18,37 +18,14 @@ spec fn all_named<T: Exact>(by_leaf: [T], sets: [List<Id>]) -> [List<T>] {
   sets.map(set => named(by_leaf, set))
 }
 
-proof fn same_set_is_together<T: Exact>(order: [T], a: [T], b: [T]) {
-  claim if is_same_set(a, b) { is_together(order, a) == is_together(order, b) }
-}
-
 proof fn fewer_sets_are_met<T: Exact>(order: [T], fewer: [List<T>], sets: [List<T>]) {
   require every set in fewer { has_set(sets, set) }
   claim if meets_all(order, sets) { meets_all(order, fewer) }
-
-  prove every set in fewer {
-    every other in sets {
-      if is_same_set(other, set) { is_together(order, other) == is_together(order, set) }
-    }
-  } by {
-    same_set_is_together(order, other, set)
-  }
 }
 
 proof fn added_set_is_met<T: Exact>(order: [T], before: [List<T>], after: [List<T>], set: [T]) {
   require adds_set(before, after, set)
   claim meets_all(order, after) == (meets_all(order, before) and is_together(order, set))
-
-  prove every other in after {
-    if is_same_set(other, set) { is_together(order, other) == is_together(order, set) }
-  } by {
-    same_set_is_together(order, other, set)
-  }
-}
-
-proof fn naming_keeps_same<T: Exact>(by_leaf: [T], a: [Id], b: [Id]) {
-  require by_leaf.all_distinct(item => item), are_leaves(by_leaf, a), are_leaves(by_leaf, b)
-  claim is_same_set(named(by_leaf, a), named(by_leaf, b)) == is_same_set(a, b)
 }
 
 proof fn naming_keeps_has<T: Exact>(by_leaf: [T], sets: [List<Id>], demands: [List<T>], set: [Id]) {
@@ -56,12 +33,6 @@ proof fn naming_keeps_has<T: Exact>(by_leaf: [T], sets: [List<Id>], demands: [Li
     are_named(by_leaf, sets, demands),
     are_leaves(by_leaf, set)
   claim has_set(demands, named(by_leaf, set)) == has_set(sets, set)
-
-  prove every age, other in sets {
-    is_same_set(demands[age], named(by_leaf, set)) == is_same_set(other, set)
-  } by {
-    naming_keeps_same(by_leaf, other, set)
-  }
 }
 
 proof fn naming_keeps_distinct<T: Exact>(by_leaf: [T], sets: [List<Id>], demands: [List<T>]) {
@@ -69,12 +40,6 @@ proof fn naming_keeps_distinct<T: Exact>(by_leaf: [T], sets: [List<Id>], demands
     are_named(by_leaf, sets, demands),
     are_distinct_sets(sets)
   claim are_distinct_sets(demands)
-
-  prove every j in 0..sets.size {
-    every i in 0..j { not is_same_set(demands[i], demands[j]) }
-  } by {
-    naming_keeps_same(by_leaf, sets[i], sets[j])
-  }
 }
 
 proof fn demand_stands<T: Exact>(
@@ -93,7 +58,6 @@ proof fn demand_stands<T: Exact>(
   claim adds_set(demands, more_demands, named(by_leaf, set))
 
   naming_keeps_has(by_leaf, sets, demands, set)
-  if not has_set(sets, set) { naming_keeps_same(by_leaf, more_sets[sets.size], set) }
 }
 
 proof fn naming_keeps_standing<T: Exact>(
@@ -105,11 +69,7 @@ proof fn naming_keeps_standing<T: Exact>(
 ) {
   require by_leaf.all_distinct(item => item)
   require are_named(by_leaf, sets, demands), are_named(by_leaf, some_sets, some_demands)
-  claim every nth, set in some_sets {
-    has_set(demands, some_demands[nth]) == has_set(sets, set)
-  } by {
-    naming_keeps_has(by_leaf, sets, demands, set)
-  }
+  claim every nth, set in some_sets { has_set(demands, some_demands[nth]) == has_set(sets, set) }
 }
 
 proof fn others_are_named<T: Exact>(

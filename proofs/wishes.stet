@@ -70,7 +70,6 @@ proof fn open_is_granted<Item: Key + Copy + Owned>(
   } by {
     leaves = numbered(order.by_leaf, items)
     valid_is_admitted(order, leaves)
-    prove tree.admits(leaves) and is_filled(spot, leaves) and keeps(leaves, sets, ages)
   }
 }
 
@@ -124,8 +123,6 @@ proof fn left_out_is_given_up<Item: Key + Copy + Owned>(
     prove every other: List<Item> {
       (meets_all(other, other_sets(all[..age], given)) and is_together(other, all[age]))
         == keeps(other, all, kept(ages, age) + [age])
-    } by {
-      kept_are_others(other, all, given, ages, age)
     }
   }
 }
@@ -175,11 +172,9 @@ proof fn move_is_refused<Item: Key + Copy + Owned>(
 
   claim order.is_refused(wish, tree, spot)
 
-  prove order.is_wish_of(wish, tree, spot)
   swapped =
     ids_below(size).with_item_at(spot.position, spot.leaf).with_item_at(spot.leaf, spot.position)
   filling = if spot.leaf == spot.position { ids_below(size) } else { swapped }
-  prove is_order_of(filling, size) and is_filled(spot, filling)
   prove tree.admits(filling)
   all_are_kept(order)
   open_is_granted(order, wish, tree, spot, ids_below(order.accepted.all.size))
@@ -201,7 +196,6 @@ proof fn rivals_are_met<T: Exact>(
 
   rivals = conflicts.rivals(ids_below(all.size), ages, ages[nth])
   prove every age in 0..ages[nth] { ids_below(all.size)[age] == age and rivals.has(age) }
-  prove every other, age in ages { other == nth or rivals.has(age) }
 }
 
 proof fn blamed_are_reason<Item: Key + Copy + Owned>(
@@ -221,13 +215,10 @@ proof fn blamed_are_reason<Item: Key + Copy + Owned>(
 
   claim order.is_reason(reason, wish) and reason.size > 0
 
-  ages_are_known(order)
   open_is_granted(order, wish, tree, spot, ages)
-  prove every items: List<Item> { meets_all(items, reason) == keeps(items, all, ages) }
   prove every nth in 0..reason.size { order.needs(reason, nth, wish) } by {
     rivals = conflicts.rivals(ids_below(all.size), ages, ages[nth])
     open_is_granted(order, wish, tree, spot, rivals)
-    prove order.could_grant(wish, rivals) and order.age_of(reason[nth]) == ages[nth]
     prove every items: List<Item> {
       if order.grants(items, wish) and keeps(items, all, rivals) { order.needs(reason, nth, wish) }
     } by {
@@ -247,19 +238,6 @@ internal proof fn given_up_can_be_withdrawn<Item: Key + Copy + Owned>(
     age = order.age_of(demand)
     prove 0 <= age < order.accepted.all.size and order.accepted.all[age] == demand
     prove every item in demand { order.by_leaf.has(item) }
-  }
-}
-
-internal proof fn giving_up_allows<Item: Key + Copy + Owned>(
-  before: Order<Item>,
-  after: Order<Item>,
-  items: [Item],
-  given: [List<Item>],
-) {
-  require after.by_leaf == before.by_leaf,
-    after.accepted.all == other_sets(before.accepted.all, given)
-  claim if before.could_keep(items) or before.is_given_up(given, :together(items)) {
-    after.could_keep(items)
   }
 }
 
@@ -286,10 +264,4 @@ internal proof fn given_up_stays_out<Item: Key + Copy + Owned>(
   prove 0 <= age < all.size
     and all[age] == given[nth]
     and not before.can_join(age, given, :together(items))
-  prove every demand in other_sets(all[..age], given) { other_sets(all, given).has(demand) }
-  prove every order: List<Item> {
-    if after.is_valid(order) {
-      before.grants(order, :together(items)) and meets_all(order, other_sets(all[..age], given))
-    }
-  }
 }

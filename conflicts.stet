@@ -1,10 +1,11 @@
 // Finds which of some sets of leaves are in the way of a change. The sets are listed oldest first,
-// and each answer gives ages, which are indexes into that list, in rising order.
+// and each answer gives ages, which are indexes into that list, so 0 is the oldest. They're in
+// rising order.
 
 part proofs/conflicts
 
 import ./ids { Id, are_below, are_rising, ids_below }
-import ./shape { Shape, is_order_of, is_together }
+import ./shape { Shape, is_together }
 import ./tree { Tree }
 
 // A position that a leaf is wanted at.

@@ -10,10 +10,7 @@ part proofs/items, proofs/demands, proofs/wishes
 import big { Nat }
 import random { Rng }
 import ./conflicts { Spot, is_filled, is_open, keeps, kept }
-import ./ids {
-  Id, adds_set, are_below, are_rising, ids_below, are_distinct_sets, has_set, is_same_set,
-  other_sets,
-}
+import ./ids { Id, adds_set, are_distinct_sets, are_rising, has_set, ids_below, other_sets }
 import ./layout
 import ./refusal
 import ./shape { Shape, is_order_of, is_together, meets_all, stretch }

@@ -1,4 +1,5 @@
-// The demands that stand, as sets of leaves, oldest first. A set's *age* is its index among them.
+// The demands that stand, as sets of leaves, oldest first. A set's *age* is its index among them,
+// so the oldest has 0.
 
 part proofs/standing
 

@@ -1,7 +1,11 @@
 # Notes
 
 ## Open questions about the spec
-None.
+- **What should adding an item in the middle of a standing set do?** The ticket on late items takes
+  any position from 0 to the number of items. But among a b c with ab, adding x at 1 would give
+  a x b c, against rule 1. Putting x elsewhere or moving the others would break rule 13, and dropping
+  ab or putting x in it would break rule 14. So for now it's refused as a conflict, and changes
+  nothing. That goes for a demand for all the items too, which leaves a new one just the two ends.
 
 ## Rules that must always hold
 An accepted demand *stands* until I withdraw it.
@@ -23,9 +27,13 @@ An accepted demand *stands* until I withdraw it.
     rest don't.
 12. If I withdraw what I'm told to give up, my demand is accepted, and none of those withdrawn could
     then be accepted again.
+13. An item that's been added is at the position that I gave, and my other items are in the order
+    that they had.
+14. Adding an item leaves my list of standing demands exactly as it was.
 
 ## Other rules
 - A demand for no items, for one or for all of them is accepted and stands, but rules out no order.
+  Once an item is added, a demand that was for all of them keeps the newcomer from between them.
 - A demand is known by its set. Demanding a standing set again changes nothing, not even its age.
 - Standing demands are listed oldest first, each with its items as first given, less repeats.
 - A withdrawal is refused whole: for an unknown item in any of its sets, or else for a set that
@@ -54,5 +62,9 @@ An accepted demand *stands* until I withdraw it.
 - The promise about the count is about the standing demands. Which of two conflicting demands is
   accepted depends on which came first: among a to e, the demands ab, bc, bde leave 12 orders, and
   bde, ab, bc leave 8.
-- The items are fixed when an order is made. To change them, make a new order and repeat the
-  demands.
+- I can add an item at a position from 0 to the number of items, even if there are none. It's in no
+  demand yet, and is otherwise an item like any other. Items can't be removed.
+- An addition is refused for an item that's there already, or else for a position outside that
+  range, or else as a conflict if it would split a standing set. Either end never splits one.
+- Among 100,000 items with 20,000 demands of up to 30 items, adding an item takes a few seconds at
+  most.

@@ -36,9 +36,9 @@ pub spec fn Wish.is_granted_by(self, order: [T]) -> Bool {
   }
 }
 
-// A fixed set of different items, the demands that stand, and one arrangement that meets them all.
-// An item's leaf in the tree is its index in the list that the order was made from. `accepted` has
-// the standing demands as proofs see them, oldest first.
+// A set of different items, the demands that stand, and one arrangement that meets them all. An
+// item's leaf in the tree is its index in the list that the order was made from, followed by those
+// that were added. `accepted` has the standing demands as proofs see them, oldest first.
 pub type Order<Item: Key + Copy + Owned> {
   by_leaf: List<Item>,
   leaves: Map<Item, Size>,
@@ -52,9 +52,9 @@ pub type Order<Item: Key + Copy + Owned> {
   claim are_named(@by_leaf, @standing.known.all, @accepted.all)
   // The tree allows just the orders that meet the standing demands.
   claim is_tree_of(@tree.shape, @by_leaf, @accepted.all)
-  // Nothing changes which items there are, and only a demand or a withdrawal changes which orders
-  // are valid.
-  claim every pub method { @by_leaf == old @by_leaf }
+  // Only an addition changes which items there are, and only a demand or a withdrawal changes which
+  // demands stand.
+  claim every pub method except [add_at] { @by_leaf == old @by_leaf }
   claim every pub method except [keep_together, withdraw] { @accepted.all == old @accepted.all }
 
 // Orders are equal if they have the same arrangement and the same valid orders. The fields can't be
@@ -218,6 +218,27 @@ pub fn Order.items(self) -> List<Item> {
 
   proof arrangement_is_valid(self)
   @tree.leaves().map(leaf => @by_leaf[leaf])
+}
+
+// Adds a new item at this position, which is `size()` for the end. The items from there on each
+// move one place on. The standing demands stay as they are, so the item is in none of them.
+//
+// Fails with `repeated_item` if the order has the item, and otherwise with `no_such_position`, or
+// with `conflict` if the item would come between two of a standing set.
+pub fn Order.add_at(edit self, take item: Item, position: Int) fails Refusal {
+  if @has(item) { fail :repeated_item }
+  if not 0 <= position <= @size() { fail :no_such_position }
+  leaf = @size()
+  var leaves = @tree.leaves()
+  leaves.insert(position, leaf)
+
+  // The tree is made again, since its groups' ids follow the leaves', and it doesn't know whether
+  // the demands hold all the old items together.
+  var tree = Tree.meeting(leaf + 1, @standing.sets())
+  tree.arrange(leaves)
+  @tree = tree
+  @leaves[item] = leaf
+  @by_leaf.push(item)
 }
 
 // Demands that these items stay side by side, in any order among themselves. An item that's listed

@@ -435,3 +435,82 @@ test reason_against_move {
   "ab abcd cd", 'x', 1               => "abcd"
   "ab cd bc", 'b', 0                 => "ab bc"
 }
+
+test "items can be added to an order that has none" {
+  var order = letters("")
+  order.add_at('a', 0)
+  order.add_at('b', 0)
+  order.add_at('c', 2)
+  expect spelled(order) == "bac" and order.count().to_u64() == 6
+}
+
+test "an added item goes where I say, and the count, groups and places take it in" {
+  var order = demanded("abcd", "ab")
+  order.add_at('x', 2)
+  expect order.outline() == "((a b) x c d)" and order.count().to_u64() == 48
+  expect order.earliest('x') == 0 and order.latest('x') == 4
+}
+
+test "an added item can be named in a demand" {
+  var order = demanded("abcde", "ab bc")
+  expect order.latest('b') == 3
+  order.add_at('x', 0)
+  expect order.outline() == "(x [a b c] d e)" and order.count().to_u64() == 48
+  expect order.latest('b') == 4
+  order.keep_together(['x', 'a'])
+  expect order.outline() == "([x a b c] d e)" and order.count().to_u64() == 12
+  expect written(order.demands()) == "ab bc xa"
+}
+
+test "only a new item can be added, and only at a position in range" {
+  var order = demanded("abc", "ab")
+  expect order.add_at('b', each(3, 9, 1)) fails :repeated_item
+  expect order.add_at('x', each(4, -1, Int.min_value(), Int.max_value())) fails :no_such_position
+  expect order.outline() == "((a b) c)" and not order.has('x')
+}
+
+test "adding an item keeps my arrangement and my demands" {
+  var order = demanded("abcde", "cd ab")
+  order.arrange("edcba".char_list())
+  order.add_at('x', 1)
+  expect order.outline() == "(e x (d c) (b a))" and order.count().to_u64() == 96
+  expect written(order.demands()) == "cd ab"
+  order.withdraw(sets("ab"))
+  expect order.outline() == "(e x (d c) b a)" and order.count().to_u64() == 240
+}
+
+test "an order with an added item is like one that always had it" {
+  var order = demanded("abc", "ab bc")
+  order.add_at('x', 3)
+  expect order == demanded("abcx", "ab bc") and order.count().to_u64() == 4
+  expect answer(order.why_not_keep_together(['b', 'x'])) == "ab bc"
+  expect answer(order.to_give_up_for(['b', 'x'])) == "bc"
+}
+
+test "an item can't be added in the middle of a standing set" {
+  (demands, position) = each(("ab", 1), ("ab bc", 2), ("bc bcd", 3), ("abcd", 2))
+  var order = demanded("abcd", demands)
+  expect order.add_at('x', position) fails :conflict
+  expect order == demanded("abcd", demands) and not order.has('x')
+  expect written(order.demands()) == demands
+
+  order.withdraw(order.demands())
+  order.add_at('x', position)
+  expect order.position_of('x') == position
+}
+
+fn outline_after_adding(text: Str, demands: Str, position: Int) -> Text {
+  var order = demanded(text, demands)
+  order.add_at('x', position)
+  order.outline()
+}
+
+// The same tree can come from demands that hold all the items together, or from ones that don't.
+test outline_after_adding {
+  "a", "a", 0        => "(x a)"
+  "ab", "", 1        => "(a x b)"
+  "ab", "ab", 2      => "((a b) x)"
+  "abc", "", 0       => "(x a b c)"
+  "abc", "abc", 0    => "(x (a b c))"
+  "abcd", "ab cd", 2 => "((a b) x (c d))"
+}

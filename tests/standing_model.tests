@@ -1,5 +1,5 @@
-// Compares the standing demands, and what withdrawing them leaves, with a plain list of sets and
-// the list of all orders that meet them.
+// Compares the standing demands, and what withdrawing them or adding an item leaves, with a plain
+// list of sets and the list of all orders that meet them.
 
 import pqtree { Order }
 import random
@@ -23,9 +23,9 @@ fn is_same_set(a: [Int], b: [Int]) -> Bool {
   a.all(item => b.has(item)) and b.all(item => a.has(item))
 }
 
-test "demands, withdrawals and rearrangements agree with the model" (seed: u64) {
+test "demands, withdrawals, additions and rearrangements agree with the model" (seed: u64) {
   var rng = random.new(seed), standing = List<List<Int>>()
-  size = rng.between(0, 6)
+  var size = rng.between(0, 6)
   var order = Order.new(numbers(size)), model = Model.new(size)
   for _ in 0..20 {
     if rng.chance(0.75) {
@@ -56,7 +56,33 @@ test "demands, withdrawals and rearrangements agree with the model" (seed: u64) 
     expect order.demands() == standing
     expect_agreement(order, model)
     rearrange(edit order, edit rng)
+    if size < 6 and rng.chance(0.1) {
+      model = meeting(size + 1, standing) else panic("the new item can go at an end")
+      order = rng.choice(additions(order, model, size)) else panic("an end is never refused")
+      size += 1
+    }
   }
+}
+
+// Tries the item at each position, and returns the orders that took it. The model has it already.
+fn additions(start: Order<Int>, model: Model, item: Int) -> List<Order<Int>> {
+  var accepted = List<Order<Int>>()
+  for position in 0..=start.size() {
+    var order = copy start, wanted = start.items()
+    wanted.insert(position, item)
+    if model.orders.has(wanted) {
+      order.add_at(item, position)
+      expect order.items() == wanted and order.demands() == start.demands()
+      expect_agreement(order, model)
+      expect_as_if_new(order, start.demands())
+      accepted.push(order)
+    } else {
+      expect order.add_at(item, position) fails :conflict
+      expect order == start and order.demands() == start.demands() and not order.has(item)
+    }
+  }
+
+  accepted
 }
 
 // The groups are those of an order that never had the other demands.

@@ -1,10 +1,10 @@
-// Withdraws demands and asks why, among 100,000 items with 20,000 demands of awkward shapes. It
-// checks the answers and the times. Its argument is a number to multiply those sizes by.
+// Withdraws demands, asks why and adds items, among 100,000 items with 20,000 demands of awkward
+// shapes. It checks the answers and the times. Its argument is a number to multiply those sizes by.
 
 import pqtree { Order }
 import random
 
-// The ticket allows "a few seconds", and ten for a short reason.
+// The tickets allow "a few seconds", and ten for a short reason.
 const few_seconds = 5s
 const reason_limit = 10s
 
@@ -31,7 +31,7 @@ fn demanded(size: Int, sets: [List<Int>]) -> Order<Int> {
   order
 }
 
-// The ticket's last two cases.
+// The last two cases of the ticket on withdrawals.
 fn chains(size: Int, scale: Int) {
   pairs = List.filled_by(999, start => span(start, 2))
   short = demanded(1000, pairs)
@@ -113,6 +113,38 @@ fn uneven_groups(size: Int, scale: Int) {
   }
 }
 
+// The last case of the ticket on late items.
+fn add_among_fives(size: Int, scale: Int) {
+  var order = Order.new(span(0, size))
+  for start in 0..size by 5 { order.keep_together(span(start, 5)) }
+  middle = size / 2
+  timed("add an item among fives", few_seconds * scale, () => {
+    order.add_at(size, middle)
+    order.items() == span(0, middle) + [size] + span(middle, size - middle)
+  })
+
+  check(order.earliest(size) == 0 and order.latest(size) == size, "the new item can go at the ends")
+}
+
+// The demands come in random order, and chain all the items together.
+fn add_to_wide_demands(size: Int, scale: Int) {
+  var sets = List.filled_by(size / 5 - 5, nth => span(5 * nth, 30)), rng = random.new(3)
+  rng.shuffle(edit sets)
+  var order = demanded(size, sets)
+  before = order.items()
+  timed("refuse an item among demands of 30", few_seconds * scale, () => {
+    order.add_at(size, size / 2) catch :conflict { return order.items() == before }
+    false
+  })
+
+  timed("add it ahead of them", few_seconds * scale, () => {
+    order.add_at(size, 0)
+    order.items() == [size] + before
+  })
+
+  check(order.demands() == sets, "the demands are as they were")
+}
+
 fn main() {
   scale = match Env.args() {
     [] => 1
@@ -123,4 +155,6 @@ fn main() {
   chains(size, scale)
   wide_demands(size, scale)
   uneven_groups(size, scale)
+  add_among_fives(size, scale)
+  add_to_wide_demands(size, scale)
 }

@@ -137,3 +137,8 @@ pub spec fn adds_set<T: Exact>(before: [List<T>], after: [List<T>], set: [T]) ->
 pub spec fn other_sets<T: Exact>(sets: [List<T>], named: [List<T>]) -> [List<T>] {
   sets.filter(set => not has_set(named, set))
 }
+
+// The list with one more item, at this position if it's in range.
+pub spec fn inserted<T: Exact>(order: [T], position: Int, item: T) -> [T] {
+  if 0 <= position <= order.size { order[..position] + [item] + order[position..] } else { order }
+}

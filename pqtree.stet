@@ -5,12 +5,14 @@
 
 pub module
 
-part proofs/items, proofs/demands, proofs/wishes
+part proofs/items, proofs/demands, proofs/wishes, proofs/additions
 
 import big { Nat }
 import random { Rng }
 import ./conflicts { Spot, is_filled, is_open, keeps, kept }
-import ./ids { Id, adds_set, are_distinct_sets, are_rising, has_set, ids_below, other_sets }
+import ./ids {
+  Id, adds_set, are_below, are_distinct_sets, are_rising, has_set, ids_below, inserted, other_sets,
+}
 import ./layout
 import ./refusal
 import ./shape { Shape, is_order_of, is_together, meets_all, stretch }
@@ -225,16 +227,58 @@ pub fn Order.items(self) -> List<Item> {
 //
 // Fails with `repeated_item` if the order has the item, and otherwise with `no_such_position`, or
 // with `conflict` if the item would come between two of a standing set.
-pub fn Order.add_at(edit self, take item: Item, position: Int) fails Refusal {
+pub fn Order.add_at(edit self, item: Item, position: Int) fails Refusal {
+  spec is_new = not (old self).has(item)
+  spec is_in_range = 0 <= position <= (old self).size()
+  spec wanted = inserted((old self).arrangement(), position, item)
+  claim if fails { identical(self, old self) }
+  claim (fails :repeated_item) == not is_new
+  claim (fails :no_such_position) == (is_new and not is_in_range)
+
+  // A new item is refused just where it would split a standing set, which is never at an end.
+  claim succeeds == (is_new and is_in_range and meets_all(wanted, old @accepted.all))
+  claim (fails :conflict) == (is_new and is_in_range and not meets_all(wanted, old @accepted.all))
+  claim if is_new and (position == 0 or position == (old self).size()) { succeeds }
+
+  // The item is where I said, the others are in their order, and the demands are as they were.
+  claim if succeeds { @arrangement() == wanted }
+  claim if succeeds {
+    @arrangement().get(position) == item
+      and @arrangement().without(position) == (old self).arrangement()
+  }
+
+  claim @demands() == (old self).demands()
+  claim every other: Item {
+    if succeeds { @has(other) == (other == item or (old self).has(other)) }
+  }
+
   if @has(item) { fail :repeated_item }
   if not 0 <= position <= @size() { fail :no_such_position }
   leaf = @size()
   var leaves = @tree.leaves()
   leaves.insert(position, leaf)
+  spec by_leaf = @by_leaf + [item]
+  proof {
+    arrangement_meets_sets(self)
+    new_leaf_can_be_met(@tree.shape.arrangement(), @standing.known.all)
+    new_leaf_is_named(
+      @by_leaf,
+      item,
+      @standing.known.all,
+      @accepted.all,
+      @tree.shape.arrangement(),
+      position,
+    )
+  }
 
   // The tree is made again, since its groups' ids follow the leaves', and it doesn't know whether
   // the demands hold all the old items together.
   var tree = Tree.meeting(leaf + 1, @standing.sets())
+  proof {
+    rebuilt_is_tree_of(tree.shape, by_leaf, @standing.known.all, @accepted.all)
+    naming_keeps_met(by_leaf, @standing.known.all, @accepted.all, leaves)
+  }
+
   tree.arrange(leaves)
   @tree = tree
   @leaves[item] = leaf

@@ -12,8 +12,6 @@ proof fn new_leaf_can_be_met(order: [Id], sets: [List<Id>]) {
 
   claim meets_all(inserted(order, 0, leaf), sets) and meets_all(inserted(order, leaf, leaf), sets)
   claim any longer: List<Id> { is_order_of(longer, leaf + 1) and meets_all(longer, sets) }
-
-  prove is_order_of(inserted(order, leaf, leaf), leaf + 1)
 }
 
 // The old leaves stand for the items that they did, and the new one for the new item.

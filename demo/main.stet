@@ -38,4 +38,9 @@ fn main() {
 
   insist_on(edit wall, "Trade", ["coin", "vase"])
   Console.print("The themes are now {wall.demands()}")
+
+  // A loan arrives. It can't go inside a theme's stretch, but it can go beside one.
+  wall.add_at("drum", 1) catch refusal { Console.print("The drum at 1 is refused: {refusal}") }
+  wall.add_at("drum", 5)
+  Console.print("The drum at 5 leaves {wall.count()} orders: {wall.outline()}")
 }

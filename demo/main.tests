@@ -1,6 +1,6 @@
 import system { FakeLog, FakeStdout }
 
-test "the curator's last theme is refused, the vase gets to the door, and another theme gives way" {
+test "a theme is refused, the vase gets to the door, another theme gives way, and a loan comes" {
   var stdout = FakeStdout.new()
   code = with Console = edit stdout, Log = FakeLog.new() { main() }
   expect code == 0
@@ -20,5 +20,7 @@ test "the curator's last theme is refused, the vase gets to the door, and anothe
       + `and costs [["urn", "vase"]]`,
     "Trade leaves 8 orders: ([vase coin (mask sword) urn] harp)",
     `The themes are now [["coin", "mask", "sword"], ["mask", "sword", "urn"], ["coin", "vase"]]`,
+    "The drum at 1 is refused: no order could do that and meet the accepted demands",
+    "The drum at 5 leaves 24 orders: ([vase coin (mask sword) urn] drum harp)",
   ]
 }

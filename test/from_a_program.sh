@@ -37,9 +37,12 @@ fn main() {
   if wall.why_not_keep_together([a, b])?.size != 0 { panic("nothing is in the way now") }
   wall.move_to(a, 2)
   Console.print("{wall.count()} {wall.items().map(exhibit => exhibit.year)}")
+  wall.add_at(Exhibit { year: 4 }, 0)
+  Console.print("{wall.count()} {wall.items().map(exhibit => exhibit.year)}")
 }
 END
 
 stet release > report.txt 2>&1 || { cat report.txt; exit 1; }
 if grep '^Proved' report.txt; then exit 1; fi
-test "$(out/main)" = "4 [2, 3, 1]"
+test "$(out/main)" = "4 [2, 3, 1]
+12 [4, 2, 3, 1]"

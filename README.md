@@ -1,5 +1,5 @@
 # pqtree
-A sequence whose order is only partly settled. You tell it that certain items must sit side by side, and it either narrows the valid orders or refuses. At any time you can read one arrangement by position, rearrange it within the freedom that's left, count the valid orders, and ask where an item can still go. If it refuses, you can ask which demands are in the way, and withdraw them. It suits columns, samples, exhibits, and the consecutive-ones problem in general.
+A sequence whose order is only partly settled. You tell it that certain items must sit side by side, and it either narrows the valid orders or refuses. At any time you can read one arrangement by position, rearrange it within the freedom that's left, count the valid orders, and ask where an item can still go. If it refuses, you can ask which demands are in the way, and withdraw them. You can also add an item that arrives late. It suits columns, samples, exhibits, and the consecutive-ones problem in general.
 
 Add it to a Stet project with `stet add PATH/TO/THIS/FOLDER local/pqtree`.
 
@@ -33,6 +33,7 @@ An item can be of any type that can be copied and used as a Map's key. Positions
 | Call | What it does |
 |-|-|
 | `Order.new(items)` | Makes an order of different items, arranged as they're listed. |
+| `add_at(item, position)` | Adds a new item at a position from 0 to `size()`, unless that would split a standing set. |
 | `keep_together(items)` | Demands that the items stay side by side. If they are already, nothing moves. |
 | `can_keep_together(items)` | Says whether that demand would be accepted. |
 | `demands()` | Lists the standing demands, oldest first, each with its items as first given, less repeats. |
@@ -51,7 +52,7 @@ An item can be of any type that can be copied and used as a Map's key. Positions
 | `move_part(span, from, to)` | Moves a part of a free group from one index among its parts to another. |
 | `arrange(items)`, `allows(items)` | Adopt a whole order, or say whether it's valid. |
 | `shuffle(edit rng)` | Adopts a valid order at random, each as likely as any other. |
-| `a == b` | Says whether two orders have the same arrangement and the same valid orders, however they got them. **Equal orders can have different demands,** so the same withdrawal or question can go differently for each. |
+| `a == b` | Says whether two orders have the same arrangement and the same valid orders, however they got them. **Equal orders can have different demands,** so the same withdrawal, addition or question can go differently for each. |
 
 A question about an item or a position that isn't there returns none, or false. A change that can't be made fails with a `Refusal`. That's `:conflict` if the standing demands rule it out, and otherwise names what's wrong with the arguments: `:unknown_item`, `:repeated_item`, `:missing_item`, `:no_such_position`, `:no_such_group` or `:no_such_part`. `withdraw` fails with `:unknown_item` if any of its sets has one, and otherwise with `:not_standing` if any isn't standing. That last is of its own type, `NotStanding`, so a match on every `Refusal` needn't mention it.
 
@@ -90,6 +91,26 @@ The four questions change nothing, and each lists standing demands, oldest first
 - A *reason* is some standing demands that rule the change out by themselves, among the same items, with none to spare. Of several, you get the one whose newest demand is oldest, then whose next newest is oldest, and so on.
 - Withdrawing one demand of a reason often isn't enough, since there may be other reasons. `to_give_up_for` starts from the new demand alone, and goes through the standing ones, oldest first. It keeps each that can be met along with the new one and those kept so far, and lists the rest. So it favors older demands, and may not be the shortest list that would do.
 
+## Adding a late item
+`add_at` puts a new item at the position that you give, where `size()` means the end. The items ahead of it stay where they are, and the rest each move one place on. The standing demands keep their items and their ages, so the new item is in none of them. From then on it's an item like any other. Items can't be removed.
+
+```stet
+import local/pqtree { Order }
+
+fn main() {
+  var wall = Order<Text>.new(["coin", "harp", "mask", "sword"])
+  wall.keep_together(["coin", "harp"])
+
+  // This would come between the coin and the harp.
+  wall.add_at("loan", 1) catch refusal { Console.print("Refused: {refusal}") }
+
+  wall.add_at("loan", 2)
+  Console.print(wall.outline())  // ((coin harp) loan mask sword)
+}
+```
+
+It fails with `:repeated_item` if the order has the item already, and otherwise with `:no_such_position` if the position is out of range. **It fails with `:conflict` if the item would come between two items of a standing set,** even a set of all the items so far. Either end is always open. To put the item inside a set, withdraw that demand, add the item, and demand the set again with the item in it.
+
 ## What a move disturbs
 A move's *stretch* runs from the first position whose item changes to the last one, inclusive. Of all the valid orders that have the item at the position, `move_to` adopts one whose stretch is shortest. In `((a b) (c d) x (e f) g h i j k)`, moving x one place right brings g forward, and gives `a b c d g x e f h i j k`.
 
@@ -106,6 +127,8 @@ With n items, a demand takes O(log n) for each of its items and each group that 
 A `move_to` that can't slide makes that search, and then another for the shortest stretch. That one can take a pass over the items and O(n) memory even in a settled order, and at most O(n√n) time, however far the stretch reaches. Among 100,000 items, the slowest that was tried took about 0.1 s.
 
 `withdraw` and `to_give_up_for` make the tree again, so each costs about as much as `Order.new` and all the standing demands did. That's so however many are withdrawn, so withdraw them in one call. `demands` and `why_not_arrange` take a pass over the demands' items, and the latter one over the arrangement too.
+
+`add_at` makes the tree again too, so it costs about as much as a withdrawal for each item that's added, or that's refused as a conflict. So give `Order.new` all the items that you know of. Among 100,000 items with 20,000 demands of up to 30 items, it took under 0.5 s, and with ten times the items and the demands, up to 8 s. test/many_demands.stet measures that.
 
 With m standing demands, a reason of k of them costs about as much as making them all O(1 + log k) times. It also copies the tree O(k log m) times, and holds up to log₂ m copies at once. A reason against a move makes a search with each copy, which is quicker than that of `positions` if the position is near the item's earliest or latest. If the change would be accepted, asking for a reason or what to give up costs no more than `can_keep_together` or `positions`.
 
@@ -128,7 +151,8 @@ A *valid order* lists each item once and has every standing set side by side. Th
 - A reason rules out the demand or the move. Without any one of its demands the rest don't, even with the help of all that are older than that one, which makes it the oldest reason.
 - `why_not_arrange` lists just the demands that the arrangement splits, and `to_give_up_for` just those that its rule gives. If you withdraw the latter, your demand is accepted, and any one of them would then be refused (proved.stet).
 - The four questions list standing demands, oldest first. The list is empty exactly when the change would be accepted, and the answer is none exactly when the arguments are bad.
-- Only `keep_together` and `withdraw` change which demands stand or which orders are valid, and nothing changes which items there are.
+- `add_at` succeeds exactly when the item is new, the position is in range and no standing set would be split, which none is at either end. Otherwise it gives the refusal that's described above. The item is then at that position, the others are in the order that they had, and `demands` gives the same list as before.
+- Only `keep_together` and `withdraw` change which demands stand, and only `add_at` changes which items there are. So no other call changes which orders are valid.
 
 The proofs are about calls that return. They don't show that a call ends, or that it never panics: indexes and sums that aren't proved safe are checked at run time. They're checked for items of Int, and for Text in the calls that the demo makes. The same code runs for other types. A program that uses the package doesn't have to prove them again.
 
@@ -141,4 +165,4 @@ shape.stet says which orders a tree allows, and proofs/ has the lemmas. `stet do
 - Which refusal a call gives for bad arguments, apart from those above.
 - That calls return without a panic, and that the rows stay balanced and dissolved groups are reused, which the speed and the memory depend on.
 
-The tests make every demand and every move on every tree of up to seven items, and compare the outcome with a plain list of all valid orders. They also mix random demands with rearrangements, and compare refusals, counts and positions with two more models, one at 14 items and one at 15 to 200. Among 30 items, they check a move's limits, and that no shorter stretch would do. They mix withdrawals in too, and compare each reason with a search of every choice of demands, at up to six items. At 40 items, they check that a reason has none to spare and that no older one would do. Scripts check the answers and the times for awkward shapes of 100,000 items, and release a program that uses the package with items of its own type.
+The tests make every demand and every move on every tree of up to seven items, and compare the outcome with a plain list of all valid orders. They also mix random demands with rearrangements, and compare refusals, counts and positions with two more models, one at 14 items and one at 15 to 200. Among 30 items, they check a move's limits, and that no shorter stretch would do. They mix withdrawals and additions in too, and compare each reason with a search of every choice of demands, at up to six items. At 40 items, they check that a reason has none to spare and that no older one would do. Scripts check the answers and the times for awkward shapes of 100,000 items, and release a program that uses the package with items of its own type.

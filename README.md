@@ -137,26 +137,30 @@ Among 100,000 items with 20,000 demands of up to 30 items, withdrawing or asking
 With a million items, a demand for a pair took about 8 µs, a lookup 1 µs and `count` 0.2 s, in about 200 MB. The slowest search took under 2 s, and so did the slowest move. test/large.stet measures those, and peaks under 350 MB, with two such orders at once. Each standing demand keeps 8 bytes for each of its items, and about 40 more.
 
 ## What's proved
-A *valid order* lists each item once and has every standing set side by side. The claims in pqtree.stet are in those terms, with no mention of a tree, and are proved of the real code down to its balanced rows, at any size.
+A *valid order* lists each item once and has every standing set side by side. The rules below are proved of the real code, at any size.
 
 - The arrangement is always a valid order, and `items`, `get` and `position_of` all read that same one. A new order is arranged as it was listed, and `Order.new` refuses just the lists that repeat an item.
-- A demand for known items is accepted exactly when some valid order has them side by side, and is otherwise refused as `:conflict`. It's refused as `:unknown_item` exactly when it names one. `can_keep_together` gives the same answer.
+- A demand that names an unknown item is refused as `:unknown_item`. Any other is accepted if some valid order has its items side by side, and is refused as `:conflict` if none does. `can_keep_together` gives the same answer.
 - A refusal changes nothing, in every call that can be refused.
 - `count` is exactly the number of valid orders. So the same items and standing demands give the same count, in whatever order they came.
 - `earliest`, `latest` and `positions` give the first, the last and all of the positions that valid orders give an item.
-- `move_to` succeeds exactly when some valid order has the item at that position, and the item is then there. No valid order that has it there would have changed a shorter stretch, whether it slides or not.
+- `move_to` succeeds exactly when some valid order has the item at that position, and the item is then there. No valid order that has it there would have changed a shorter stretch.
 - `allows` says whether a list is a valid order. `arrange` accepts just those, and adopts the list that it's given, so every valid order can be reached.
-- `demands` lists the standing demands, with no set twice and no item twice in one. An accepted set joins the end of that list, unless it's there already, and then the list stays as it was.
-- `withdraw` succeeds exactly when its items are known and its sets are standing, and otherwise gives the refusal that's described above. The other demands then stand in the order that they had, the valid orders are exactly those that meet them, and nothing has moved.
-- A reason rules out the demand or the move. Without any one of its demands the rest don't, even with the help of all that are older than that one, which makes it the oldest reason.
-- `why_not_arrange` lists just the demands that the arrangement splits, and `to_give_up_for` just those that its rule gives. If you withdraw the latter, your demand is accepted, and any one of them would then be refused (proved.stet).
-- The four questions list standing demands, oldest first. The list is empty exactly when the change would be accepted, and the answer is none exactly when the arguments are bad.
-- `add_at` succeeds exactly when the item is new, the position is in range and no standing set would be split, which none is at either end. Otherwise it gives the refusal that's described above. The item is then at that position, the others are in the order that they had, and `demands` gives the same list as before.
+- `demands` lists the standing demands, with no set twice and no item twice in one. An accepted set joins the end of that list. If it's there already, the list stays as it was.
+- `withdraw` succeeds exactly when its items are known and its sets are standing. Otherwise it fails with `:unknown_item` or else `:not_standing`. After it succeeds, the other demands stand in the order that they had, the valid orders are exactly those that meet them, and nothing has moved.
+- The three `why_not` calls and `to_give_up_for` list standing demands, oldest first. The list is empty exactly when the change would be accepted, and the answer is none exactly when the arguments are bad.
+- The demands in a reason rule out your demand or move, and without any one of them the rest don't. Of several reasons, you get the oldest, as described above.
+- `why_not_arrange` lists just the demands that the arrangement splits.
+- `to_give_up_for` lists just the demands that can't be met along with yours and the older ones that it keeps. If you withdraw them, your demand is accepted, and any one of them would then be refused.
+- `add_at` succeeds exactly when the item is new, the position is in range and no standing set would be split. Otherwise it fails for the first of those that isn't so. Adding at either end never splits a set.
+- An added item is at the position that you gave, the other items are in the order that they had, and `demands` gives the same list as before.
 - Only `keep_together` and `withdraw` change which demands stand, and only `add_at` changes which items there are. So no other call changes which orders are valid.
 
-The proofs are about calls that return. They don't show that a call ends, or that it never panics: indexes and sums that aren't proved safe are checked at run time. They're checked for items of Int, and for Text in the calls that the demo makes. The same code runs for other types. A program that uses the package doesn't have to prove them again.
+The proofs have two limits.
+- They're about calls that return. They don't show that a call ends, or that it never panics. An index or a sum that isn't proved safe is checked at run time.
+- They cover items of Int, and items of Text in the calls that the demo makes. Other types run the same code, but have no proof of their own.
 
-shape.stet says which orders a tree allows, and proofs/ has the lemmas. `stet doc FILE --code` prints a file without its proofs.
+A program that uses the package doesn't have to prove it again. The claims are in pqtree.stet and proved.stet. shape.stet says which orders a tree allows, and proofs/ has the lemmas. `stet doc FILE --code` prints a file without its proofs.
 
 ## What's only tested
 - Which valid order a call picks: what `reverse` and `move_part` move and refuse, where a demand gathers its items, that `move_to` slides when it can and otherwise keeps its three limits, that a demand moves nothing when nothing has to, and that `shuffle` is fair.

@@ -6,6 +6,11 @@
   a x b c, against rule 1. Putting x elsewhere or moving the others would break rule 13, and dropping
   ab or putting x in it would break rule 14. So for now it's refused as a conflict, and changes
   nothing. That goes for a demand for all the items too, which leaves a new one just the two ends.
+- **Is it all right that an order with many demands can't be a `const`?** The ticket on copies wants
+  them cheap with any demands, and wants today's programs to go on compiling. Cheap copies have to
+  share their demands, and Stet's constants can't hold what's shared. So for now the first 64
+  demands aren't shared, if they have at most 512 items in all, and a constant with more doesn't
+  compile. Raising those limits would make every copy of a large order cost more.
 
 ## Rules that must always hold
 An accepted demand *stands* until I withdraw it.
@@ -30,6 +35,7 @@ An accepted demand *stands* until I withdraw it.
 13. An item that's been added is at the position that I gave, and my other items are in the order
     that they had.
 14. Adding an item leaves my list of standing demands exactly as it was.
+15. Changing an order never changes its copy, nor the other way around.
 
 ## Other rules
 - A demand for no items, for one or for all of them is accepted and stands, but rules out no order.

@@ -111,6 +111,13 @@ fn main() {
 
 It fails with `:repeated_item` if the order has the item already, and otherwise with `:no_such_position` if the position is out of range. **It fails with `:conflict` if the item would come between two items of a standing set,** even a set of all the items so far. Either end is always open. To put the item inside a set, withdraw that demand, add the item, and demand the set again with the item in it.
 
+## Copies
+`copy order` makes an order of its own, which you can use to preview a change or to undo one. Changing either never changes the other.
+
+**A copy takes O(n) time and memory with n items, however many and wide the demands are.** That's 100 to 200 bytes for each item, plus any memory that the items own, and up to 6 KB more. It took about 15 µs among 2,000 items, and 1 ms among 100,000. Copies share their demands, and a demand that's made afterward duplicates only a few KB. A withdrawal leaves the demands' items shared, but takes about 80 bytes of its own for each demand that's left.
+
+Stet's constants can't hold shared values. So an order in a `const` can have up to 64 standing demands, with 512 items in all, counting an item once for each demand that has it. Make one that has more when the program runs.
+
 ## What a move disturbs
 A move's *stretch* runs from the first position whose item changes to the last one, inclusive. Of all the valid orders that have the item at the position, `move_to` adopts one whose stretch is shortest. In `((a b) (c d) x (e f) g h i j k)`, moving x one place right brings g forward, and gives `a b c d g x e f h i j k`.
 
@@ -134,7 +141,7 @@ With m standing demands, a reason of k of them costs about as much as making the
 
 Among 100,000 items with 20,000 demands of up to 30 items, withdrawing or asking what to give up took under 0.5 s, and the slowest reason of five demands about 1.2 s, in under 250 MB. test/many_demands.stet measures those. With ten times the items and the demands, they took up to 8 s and 20 s, in 1.8 GB. Longer reasons take longer: among 100,000 items, one of 20,000 pairs took 10 s.
 
-With a million items, a demand for a pair took about 8 µs, a lookup 1 µs and `count` 0.2 s, in about 200 MB. The slowest search took under 2 s, and so did the slowest move. test/large.stet measures those, and peaks under 350 MB, with two such orders at once. Each standing demand keeps 8 bytes for each of its items, and about 40 more.
+With a million items, a demand for a pair took about 10 µs, a lookup 1 µs and `count` 0.2 s, in about 250 MB. The slowest search took under 2 s, and so did the slowest move. test/large.stet measures those, and peaks under 350 MB, with two such orders at once. Each standing demand keeps 8 bytes for each of its items, and about 100 more.
 
 ## What's proved
 A *valid order* lists each item once and has every standing set side by side. The rules below are proved of the real code, at any size.
@@ -167,6 +174,7 @@ A program that uses the package doesn't have to prove it again. The claims are i
 - That a listed demand has its items in the order that they were first given, and that demanding a standing set again moves nothing.
 - What `groups` and `outline` show, and which orders `==` calls equal.
 - Which refusal a call gives for bad arguments, apart from those above.
+- What a copy costs, and that changing it or its original leaves the other alone, which Stet itself promises of any copy.
 - That calls return without a panic, and that the rows stay balanced and dissolved groups are reused, which the speed and the memory depend on.
 
-The tests make every demand and every move on every tree of up to seven items, and compare the outcome with a plain list of all valid orders. They also mix random demands with rearrangements, and compare refusals, counts and positions with two more models, one at 14 items and one at 15 to 200. Among 30 items, they check a move's limits, and that no shorter stretch would do. They mix withdrawals and additions in too, and compare each reason with a search of every choice of demands, at up to six items. At 40 items, they check that a reason has none to spare and that no older one would do. Scripts check the answers and the times for awkward shapes of 100,000 items, and release a program that uses the package with items of its own type.
+The tests make every demand and every move on every tree of up to seven items, and compare the outcome with a plain list of all valid orders. They also mix random demands with rearrangements, and compare refusals, counts and positions with two more models, one at 14 items and one at 15 to 200. Among 30 items, they check a move's limits, and that no shorter stretch would do. They mix withdrawals and additions in too, and compare each reason with a search of every choice of demands, at up to six items. At 40 items, they check that a reason has none to spare and that no older one would do. They count the bytes that a copy takes, with up to thousands of demands. Scripts check the answers and the times for awkward shapes of 100,000 items and for 20,000 copies, and release a program that uses the package with items of its own type.

@@ -310,6 +310,19 @@ test "withdrawing leaves the valid orders of the other demands, even those that 
   expect order.count().to_u64() == 36 and order.outline() == "((a b c) d e)"
 }
 
+test "an order and its copy each keep their own demands" {
+  var order = demanded("abcde", "ab bc")
+  var other = copy order
+  order.keep_together(['c', 'd'])
+  other.keep_together(['d', 'e'])
+  expect written(order.demands()) == "ab bc cd" and written(other.demands()) == "ab bc de"
+
+  other.withdraw(sets("ab"))
+  expect other.count().to_u64() == 24
+  expect written(order.demands()) == "ab bc cd" and order.count().to_u64() == 4
+  expect order.withdraw(sets("de")) fails :not_standing
+}
+
 test "a withdrawal is refused whole, and an unknown item comes first" {
   var order = demanded("abcde", "caca d abcde ac de")
   before = copy order

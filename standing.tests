@@ -1,13 +1,29 @@
+import sim
+
 // Real sets with the same hash are hard to find, so this points their hashes at another set.
 test "sets with the same hash are told apart" {
   var standing = Standing.new()
+  older = each(0, max_own_sets - 1, max_own_sets)
+  for leaf in 0..older { standing.add([Id(leaf)]) }
   standing.add([0, 1])
   standing.add([1, 2])
-  standing.ages_by_hash[hash_of([0, 1])] = 1
-  standing.ages_by_hash[hash_of([2, 3])] = 1
-  expect standing.age_of([1, 0]) == 0 and standing.age_of([2, 3]) is none
+  for hash in [hash_of([0, 1]), hash_of([2, 3])] {
+    if older < max_own_sets { standing.own_ages_by_hash[hash] = older + 1 }
+    standing.shared_ages_by_hash.put(hash, older + 1)
+  }
+
+  expect standing.age_of([1, 0]) == older and standing.age_of([2, 3]) is none
 
   standing.add([1, 0])
   standing.add([3, 2])
-  expect standing.sets() == [[0, 1], [1, 2], [3, 2]]
+  expect standing.sets()[older..] == [[0, 1], [1, 2], [3, 2]]
+}
+
+test "a withdrawal doesn't copy the sets that are left, which would take 4 MB" {
+  var standing = Standing.new(), rest: Standing? = none
+  sets = List.filled_by(500, start => List.filled_by(1000, offset => Id(start + offset)))
+  for set in sets { standing.add(set) }
+  standing.add([0, 1])
+  expect sim.bytes_allocated(() => rest = standing.without([[0, 1]])) < 200_000
+  expect rest?.sets() == sets
 }

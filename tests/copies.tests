@@ -1,5 +1,6 @@
 // What a copy of an order costs, and that it goes its own way.
 
+import cores
 import pqtree { Order }
 import random
 import sim
@@ -97,4 +98,37 @@ test "changing an order never changes its copy, nor the other way around" (
     seen[changed].0 = orders[changed].outline()
     expect orders.map(order => (order.outline(), order.demands())) == seen
   }
+}
+
+test "copies can be changed on several cores at once" {
+  var start = Order.new(numbers(300))
+  for first in 0..200 { start.keep_together(run(first, 20)) }
+  before = start.demands()
+  listed = cores.map(numbers(8), nth => {
+    var order = copy start
+    for first in 0..100 { order.keep_together(run(first, 2 + nth)) }
+    order.withdraw([before[nth]])
+    order.demands()
+  })
+
+  expect start.demands() == before
+  for nth, demands in listed {
+    added = List.filled_by(100, first => run(first, 2 + nth))
+    expect demands == before[..nth] + before[nth + 1..] + added
+  }
+}
+
+fn with_eights(count: Int) -> Order<Int> {
+  var order = Order.new(numbers(100))
+  for first in 0..count { order.keep_together(run(first, 8)) }
+  order
+}
+
+// This is as many demands, and as many items in them, as the README allows a constant.
+const built_in: Order<Int> = with_eights(64)
+
+test "an order with a few demands can be a constant" {
+  var order = copy built_in
+  order.keep_together(run(64, 8))
+  expect order.demands() == with_eights(65).demands() and built_in.demands().size == 64
 }

@@ -527,3 +527,21 @@ test outline_after_adding {
   "abc", "abc", 0    => "(x (a b c))"
   "abcd", "ab cd", 2 => "((a b) x (c d))"
 }
+
+// No question is about an addition, so this asks about the arrangement that it would give.
+fn split_by_adding(order: Order<Char>, item: Char, position: Int) -> Text? {
+  var wanted = order.items()
+  wanted.insert(position, item)
+  answer(order.why_not_arrange(wanted))
+}
+
+test "after withdrawing the demands that an addition would split, it's accepted" {
+  var order = demanded("abc", "ab bc abc")
+  expect order.add_at('x', 1) fails :conflict
+  expect split_by_adding(order, 'x', 1) == "ab abc"
+  order.withdraw(sets("ab"))
+  expect order.add_at('x', 1) fails :conflict
+  order.withdraw(sets("abc"))
+  order.add_at('x', 1)
+  expect order.outline() == "(a x (b c))" and order.count().to_u64() == 12
+}

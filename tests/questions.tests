@@ -1,7 +1,7 @@
 // Compares the answers to why a change would be refused with the ticket's words, on the list of all
 // orders.
 
-import pqtree { Order }
+import pqtree { Order, Span }
 import random
 import ./against_model { rearrange }
 import ./model { all_orders, is_together, numbers, subset }
@@ -94,6 +94,79 @@ test "the reason against a move is the oldest of all its reasons" (seed: u64) {
       expect order.why_not_move_to(item, position) == expected
       expect expected.is_empty() == places.has(position)
     }
+  }
+}
+
+// Every call that can be refused as a conflict.
+type Change =
+  | keep_together(List<Int>)
+  | move_to(Int, Int)
+  | move_part(Span, List<Span>, Int, Int)
+  | arrange(List<Int>)
+  | add_at(Int, Int)
+
+// Makes a change of each kind, with good arguments.
+fn some_changes(order: Order<Int>, edit rng: random.Rng) -> List<Change> {
+  var shuffled = order.items()
+  rng.shuffle(edit shuffled)
+  size = order.size()
+  var changes: List<Change> = [
+    :keep_together(some_items(size, edit rng)),
+    :arrange(shuffled),
+    :add_at(size, rng.between(0, size)),
+  ]
+
+  if size > 0 { changes.push(:move_to(rng.below(size), rng.below(size))) }
+  if rng.choice(order.groups()) is some(group) {
+    count = group.parts.size
+    changes.push(:move_part(group.span, group.parts, rng.below(count), rng.below(count)))
+  }
+
+  changes
+}
+
+fn is_accepted(take order: Order<Int>, change: Change) -> Bool {
+  {
+    match change {
+      :keep_together(items) => order.keep_together(items)
+      :move_to(item, position) => order.move_to(item, position)
+      :move_part(group, _, from, to) => order.move_part(group, from, to)
+      :arrange(items) => order.arrange(items)
+      :add_at(item, position) => order.add_at(item, position)
+    }
+  } catch :conflict {
+    return false
+  }
+
+  true
+}
+
+fn in_the_way(order: Order<Int>, change: Change) -> List<List<Int>>? {
+  var items = order.items()
+  match change {
+    :keep_together(set) => order.why_not_keep_together(set)
+    :move_to(item, position) => order.why_not_move_to(item, position)
+    :move_part(group, parts, from, to) => {
+      var pieces = parts.map(part => copy items[part.start..part.end])
+      moved = pieces.remove(from)
+      pieces.insert(to, moved)
+      order.why_not_arrange(items[..group.start] + pieces.flat_map(p => p) + items[group.end..])
+    }
+    :arrange(wanted) => order.why_not_arrange(wanted)
+    :add_at(item, position) => {
+      items.insert(position, item)
+      order.why_not_arrange(items)
+    }
+  }
+}
+
+test "whatever is refused as a conflict, I can ask which demands are in the way" (seed: u64) {
+  var rng = random.new(seed)
+  order = some_order(edit rng)
+  for change in some_changes(order, edit rng) {
+    answer = in_the_way(order, change)
+    expect answer is not none
+    expect answer?.is_empty() == is_accepted(order, change)
   }
 }
 

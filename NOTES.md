@@ -1,11 +1,6 @@
 # Notes
 
 ## Open questions about the spec
-- **What should adding an item in the middle of a standing set do?** The ticket on late items takes
-  any position from 0 to the number of items. But among a b c with ab, adding x at 1 would give
-  a x b c, against rule 1. Putting x elsewhere or moving the others would break rule 13, and dropping
-  ab or putting x in it would break rule 14. So for now it's refused as a conflict, and changes
-  nothing. That goes for a demand for all the items too, which leaves a new one just the two ends.
 - **Is it all right that an order with many demands can't be a `const`?** The ticket on copies wants
   them cheap with any demands, and wants today's programs to go on compiling. Cheap copies have to
   share their demands, and Stet's constants can't hold what's shared. So for now the first 64
@@ -36,6 +31,8 @@ An accepted demand *stands* until I withdraw it.
     that they had.
 14. Adding an item leaves my list of standing demands exactly as it was.
 15. Changing an order never changes its copy, nor the other way around.
+16. If I withdraw the demands that I'm told an addition would split, it's accepted. If any one of
+    them still stands, it's refused.
 
 ## Other rules
 - A demand for no items, for one or for all of them is accepted and stands, but rules out no order.
@@ -51,7 +48,8 @@ An accepted demand *stands* until I withdraw it.
 - A question about why changes nothing, and gives standing demands, oldest first. The list is empty
   just when the change would be accepted, and the answer is none for bad arguments.
 - Of several reasons against a demand or a move, I get the one whose newest demand is oldest, then
-  whose next newest is oldest, and so on. Against an arrangement, I get every demand that it splits.
+  whose next newest is oldest, and so on. Against an arrangement or an addition, I get every demand
+  that it would split.
 - What to give up for a demand is each standing one that can't be met along with the new one and the
   older ones that are kept.
 - Among 100,000 items with 20,000 demands of up to 30 items, a withdrawal or asking what to give up
@@ -71,6 +69,7 @@ An accepted demand *stands* until I withdraw it.
 - I can add an item at a position from 0 to the number of items, even if there are none. It's in no
   demand yet, and is otherwise an item like any other. Items can't be removed.
 - An addition is refused for an item that's there already, or else for a position outside that
-  range, or else as a conflict if it would split a standing set. Either end never splits one.
+  range, or else as a conflict if it would split a standing set, even a set of all the items. Either
+  end never splits one.
 - Among 100,000 items with 20,000 demands of up to 30 items, adding an item takes a few seconds at
-  most.
+  most, and asking what it would split under one.

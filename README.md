@@ -40,6 +40,7 @@ An item can be of any type that can be copied and used as a Map's key. Positions
 | `withdraw(demands)` | Withdraws any number of standing demands. Nothing moves. |
 | `why_not_keep_together(items)`, `why_not_move_to(item, position)` | Give the reason that a demand or a move would be refused. |
 | `why_not_arrange(items)` | Lists every standing demand that a whole arrangement splits. |
+| `why_not_add_at(item, position)` | Lists every standing demand that an addition would split. |
 | `to_give_up_for(items)` | Lists the demands to withdraw so that this one is accepted. |
 | `size()`, `has(item)` | Say how many items there are, and whether this is one. |
 | `get(position)`, `position_of(item)`, `items()` | Read the current arrangement. |
@@ -87,9 +88,10 @@ fn main() {
 }
 ```
 
-The four questions change nothing, and each lists standing demands, oldest first. The list is empty just when the change would be accepted. The answer is none if the change would be refused for its arguments.
+The five questions change nothing, and each lists standing demands, oldest first. The list is empty just when the change would be accepted. The answer is none if the change would be refused for its arguments.
 - A *reason* is some standing demands that rule the change out by themselves, among the same items, with none to spare. Of several, you get the one whose newest demand is oldest, then whose next newest is oldest, and so on.
 - Withdrawing one demand of a reason often isn't enough, since there may be other reasons. `to_give_up_for` starts from the new demand alone, and goes through the standing ones, oldest first. It keeps each that can be met along with the new one and those kept so far, and lists the rest. So it favors older demands, and may not be the shortest list that would do.
+- To see why a `move_part` is refused, ask `why_not_arrange` of the arrangement that it would give.
 
 ## Adding a late item
 `add_at` puts a new item at the position that you give, where `size()` means the end. The items ahead of it stay where they are, and the rest each move one place on. The standing demands keep their items and their ages, so the new item is in none of them. From then on it's an item like any other. Items can't be removed.
@@ -102,14 +104,20 @@ fn main() {
   wall.keep_together(["coin", "harp"])
 
   // This would come between the coin and the harp.
-  wall.add_at("loan", 1) catch refusal { Console.print("Refused: {refusal}") }
+  wall.add_at("loan", 1) catch :conflict {
+    if wall.why_not_add_at("loan", 1) is some(split) {
+      Console.print("It would split {split}")  // [["coin", "harp"]]
+    }
+  }
 
   wall.add_at("loan", 2)
   Console.print(wall.outline())  // ((coin harp) loan mask sword)
 }
 ```
 
-It fails with `:repeated_item` if the order has the item already, and otherwise with `:no_such_position` if the position is out of range. **It fails with `:conflict` if the item would come between two items of a standing set,** even a set of all the items so far. Either end is always open. To put the item inside a set, withdraw that demand, add the item, and demand the set again with the item in it.
+It fails with `:repeated_item` if the order has the item already, and otherwise with `:no_such_position` if the position is out of range. **It fails with `:conflict` if the item would come between two items of a standing set,** even a set of all the items so far. Either end is always open.
+
+`why_not_add_at` lists every standing demand that the item would split, and there may be several. The addition is refused while any one of them stands. To put the item there anyway, withdraw them all, and add it. You can then demand each set again with the item in it, which makes those the newest demands.
 
 ## Copies
 `copy order` makes an order of its own, which you can use to preview a change or to undo one. Changing either never changes the other.
@@ -133,7 +141,7 @@ With n items, a demand takes O(log n) for each of its items and each group that 
 
 A `move_to` that can't slide makes that search, and then another for the shortest stretch. That one can take a pass over the items and O(n) memory even in a settled order, and at most O(n√n) time, however far the stretch reaches. Among 100,000 items, the slowest that was tried took about 0.1 s.
 
-`withdraw` and `to_give_up_for` make the tree again, so each costs about as much as `Order.new` and all the standing demands did. That's so however many are withdrawn, so withdraw them in one call. `demands` and `why_not_arrange` take a pass over the demands' items, and the latter one over the arrangement too.
+`withdraw` and `to_give_up_for` make the tree again, so each costs about as much as `Order.new` and all the standing demands did. That's so however many are withdrawn, so withdraw them in one call. `demands`, `why_not_add_at` and `why_not_arrange` take a pass over the demands' items, and the last one over the arrangement too.
 
 `add_at` makes the tree again too, so it costs about as much as a withdrawal for each item that's added, or that's refused as a conflict. So give `Order.new` all the items that you know of. Among 100,000 items with 20,000 demands of up to 30 items, it took under 0.5 s, and with ten times the items and the demands, up to 8 s. test/many_demands.stet measures that.
 
@@ -155,9 +163,10 @@ A *valid order* lists each item once and has every standing set side by side. Th
 - `allows` says whether a list is a valid order. `arrange` accepts just those, and adopts the list that it's given, so every valid order can be reached.
 - `demands` lists the standing demands, with no set twice and no item twice in one. An accepted set joins the end of that list. If it's there already, the list stays as it was.
 - `withdraw` succeeds exactly when its items are known and its sets are standing. Otherwise it fails with `:unknown_item` or else `:not_standing`. After it succeeds, the other demands stand in the order that they had, the valid orders are exactly those that meet them, and nothing has moved.
-- The three `why_not` calls and `to_give_up_for` list standing demands, oldest first. The list is empty exactly when the change would be accepted, and the answer is none exactly when the arguments are bad.
+- The four `why_not` calls and `to_give_up_for` list standing demands, oldest first. The list is empty exactly when the change would be accepted, and the answer is none exactly when the arguments are bad.
 - The demands in a reason rule out your demand or move, and without any one of them the rest don't. Of several reasons, you get the oldest, as described above.
 - `why_not_arrange` lists just the demands that the arrangement splits.
+- `why_not_add_at` lists just the demands that the addition would split. If you withdraw them, it's accepted. While any one of them stands and nothing has moved, it's refused.
 - `to_give_up_for` lists just the demands that can't be met along with yours and the older ones that it keeps. If you withdraw them, your demand is accepted, and any one of them would then be refused.
 - `add_at` succeeds exactly when the item is new, the position is in range and no standing set would be split. Otherwise it fails for the first of those that isn't so. Adding at either end never splits a set.
 - An added item is at the position that you gave, the other items are in the order that they had, and `demands` gives the same list as before.

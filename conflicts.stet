@@ -109,6 +109,14 @@ internal fn split_by(order: [Id], positions: [Size], sets: [List<Id>]) -> List<S
   ages(sets.size).filter(age => not is_run(order, positions, sets[age]))
 }
 
+// Lists the sets that have both of these leaves.
+internal fn with_both(first: Id, second: Id, sets: [List<Id>]) -> List<Size> {
+  claim are_rising(result, sets.size)
+  claim every age, set in sets { result.has(age) == (set.has(first) and set.has(second)) }
+
+  ages(sets.size).filter(age => sets[age].has(first) and sets[age].has(second))
+}
+
 fn ages(count: Size) -> List<Size> {
   claim result == ids_below(count)
 

@@ -285,6 +285,27 @@ pub fn Order.add_at(edit self, item: Item, position: Int) fails Refusal {
   @by_leaf.push(item)
 }
 
+// Lists every standing demand that `add_at` would split, oldest first. The list is empty if the
+// addition would be accepted. Returns none if the order has the item, or the position is out of
+// range.
+pub fn Order.why_not_add_at(self, item: Item, position: Int) -> List<List<Item>>? {
+  spec wanted = inserted(@arrangement(), position, item)
+  claim (result is not none) == (not @has(item) and 0 <= position <= @size())
+  claim if result is some(split) {
+    @has_in_order(split)
+      and split.is_empty() == meets_all(wanted, @accepted.all)
+      and every set in @accepted.all { split.has(set) == not is_together(wanted, set) }
+  }
+
+  if @has(item) or not 0 <= position <= @size() { return none }
+  proof split_has_neighbors(self, item, position)
+  if position == 0 or position == @size() { return [] }
+
+  // A standing set is side by side, so it's split just if it has both of the new item's neighbors.
+  (left, right) = (@tree.leaf_at(position - 1), @tree.leaf_at(position))
+  @demands_at(conflicts.with_both(left, right, @standing.sets()))
+}
+
 // Demands that these items stay side by side, in any order among themselves. An item that's listed
 // twice counts once. If they're side by side already, nothing moves. The demand then stands, and
 // keeps its age if it's made again.

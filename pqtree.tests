@@ -528,17 +528,35 @@ test outline_after_adding {
   "abcd", "ab cd", 2 => "((a b) x (c d))"
 }
 
-// No question is about an addition, so this asks about the arrangement that it would give.
-fn split_by_adding(order: Order<Char>, item: Char, position: Int) -> Text? {
-  var wanted = order.items()
-  wanted.insert(position, item)
-  answer(order.why_not_arrange(wanted))
+fn split_by_adding(item: Char, position: Int) -> Text? {
+  answer(demanded("abc", "ab bc abc").why_not_add_at(item, position))
+}
+
+test split_by_adding {
+  'x', 0               => ""
+  'x', 1               => "ab abc"
+  'x', 2               => "bc abc"
+  'x', 3               => ""
+  'x', 4               => none
+  'x', -1              => none
+  'x', Int.min_value() => none
+  'x', Int.max_value() => none
+  'b', 0               => none
+}
+
+expect answer(letters("").why_not_add_at('x', 0)) == ""
+
+test "what an addition would split depends on the current arrangement" {
+  var order = demanded("abcde", "cd abcd ab")
+  order.arrange("edcba".char_list())
+  (position, split) = each((1, ""), (2, "cd abcd"), (3, "abcd"), (4, "abcd ab"))
+  expect answer(order.why_not_add_at('x', position)) == split
 }
 
 test "after withdrawing the demands that an addition would split, it's accepted" {
   var order = demanded("abc", "ab bc abc")
   expect order.add_at('x', 1) fails :conflict
-  expect split_by_adding(order, 'x', 1) == "ab abc"
+  expect answer(order.why_not_add_at('x', 1)) == "ab abc"
   order.withdraw(sets("ab"))
   expect order.add_at('x', 1) fails :conflict
   order.withdraw(sets("abc"))

@@ -16,7 +16,7 @@ pub fn giving_up_makes_room(take order: Order<Int>, items: [Int], nth: Int) -> B
   }
 
   spec before = order
-  proof pqtree.given_up_can_be_withdrawn(before, given)
+  proof pqtree.listed_can_be_withdrawn(before, given)
   order.withdraw(given) catch _ { return false }
   spec between = order
   order.keep_together(items) catch _ { return false }
@@ -24,5 +24,36 @@ pub fn giving_up_makes_room(take order: Order<Int>, items: [Int], nth: Int) -> B
   again = given.get(nth) else return true
   proof pqtree.given_up_stays_out(before, between, order, items, given, nth)
   order.keep_together(again) catch _ { return true }
+  false
+}
+
+// If I withdraw the demands that I'm told an addition would split, it's accepted.
+pub fn withdrawing_makes_room(take order: Order<Int>, item: Int, position: Int) -> Bool {
+  claim result
+
+  split = order.why_not_add_at(item, position) else return true
+  spec before = order
+  proof pqtree.listed_can_be_withdrawn(before, split)
+  order.withdraw(split) catch _ { return false }
+  prove every set in order.accepted.all { before.accepted.all.has(set) and not split.has(set) }
+  prove order.size() == before.size() and order.has(item) == before.has(item)
+  order.add_at(item, position) catch _ { return false }
+  true
+}
+
+// If any one of them still stands, it's refused, whatever else I've withdrawn.
+pub fn one_split_is_enough(
+  take order: Order<Int>,
+  item: Int,
+  position: Int,
+  withdrawn: [List<Int>],
+) -> Bool {
+  claim result
+
+  split = order.why_not_add_at(item, position) else return true
+  order.withdraw(withdrawn) catch _ { return true }
+  standing = order.demands()
+  if not split.any(set => standing.has(set)) { return true }
+  order.add_at(item, position) catch refusal { return refusal == :conflict }
   false
 }

@@ -34,3 +34,41 @@ proof fn new_leaf_is_named<T: Exact>(
   claim named(more, inserted(order, position, leaf))
     == inserted(named(by_leaf, order), position, item)
 }
+
+// A new item splits a set that was side by side just if it comes between two of the set's own.
+proof fn split_is_between<T: Exact>(order: [T], position: Int, item: T, set: [T]) {
+  require is_together(order, set), not set.has(item), 0 <= position <= order.size
+  claim is_together(inserted(order, position, item), set)
+    != (0 < position < order.size and set.has(order[position - 1]) and set.has(order[position]))
+}
+
+proof fn split_has_neighbors<Item: Key + Copy + Owned>(
+  order: Order<Item>,
+  item: Item,
+  position: Int,
+) {
+  require not order.has(item), 0 <= position <= order.size()
+
+  spec leaves = order.tree.shape.arrangement()
+  spec wanted = inserted(order.arrangement(), position, item)
+  claim leaves.size == order.size()
+  claim every age, set in order.standing.known.all {
+    is_together(wanted, order.accepted.all[age])
+      != (0 < position < leaves.size
+        and set.has(leaves[position - 1])
+        and set.has(leaves[position]))
+  } by {
+    prove not order.by_leaf.has(item)
+    prove not order.accepted.all[age].has(item)
+    prove order.accepted.all.has(order.accepted.all[age])
+    prove is_together(order.arrangement(), order.accepted.all[age])
+    prove order.arrangement().size == order.size()
+    prove every at, leaf in leaves {
+      order.accepted.all[age].has(order.arrangement()[at]) == set.has(leaf)
+    }
+
+    split_is_between(order.arrangement(), position, item, order.accepted.all[age])
+  }
+
+  arrangement_is_valid(order)
+}

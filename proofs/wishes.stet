@@ -227,7 +227,7 @@ proof fn blamed_are_reason<Item: Key + Copy + Owned>(
   }
 }
 
-internal proof fn given_up_can_be_withdrawn<Item: Key + Copy + Owned>(
+internal proof fn listed_can_be_withdrawn<Item: Key + Copy + Owned>(
   order: Order<Item>,
   given: [List<Item>],
 ) {

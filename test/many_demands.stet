@@ -113,11 +113,15 @@ fn uneven_groups(size: Int, scale: Int) {
   }
 }
 
-// The last case of the ticket on late items.
+// The last case of the ticket on late items, and case 7 of the ticket on copies.
 fn add_among_fives(size: Int, scale: Int) {
   var order = Order.new(span(0, size))
   for start in 0..size by 5 { order.keep_together(span(start, 5)) }
   middle = size / 2
+  timed("why not add an item inside a five", 1s * scale, () => {
+    order.why_not_add_at(size, middle + 1) == [span(middle, 5)]
+  })
+
   timed("add an item among fives", few_seconds * scale, () => {
     order.add_at(size, middle)
     order.items() == span(0, middle) + [size] + span(middle, size - middle)

@@ -32,6 +32,29 @@ test "an arrangement is refused for just the demands that it splits" (seed: u64)
   }
 }
 
+test "an addition is refused until every demand that it would split is withdrawn" (seed: u64) {
+  var rng = random.new(seed)
+  start = some_order(edit rng)
+  item = start.size()
+  for position in 0..=start.size() {
+    var wanted = start.items()
+    wanted.insert(position, item)
+    split = start.demands().filter(set => not is_together(wanted, set))
+    expect start.why_not_add_at(item, position) == split
+
+    for kept in split {
+      var order = copy start
+      order.withdraw(start.demands().filter(set => set != kept))
+      expect order.add_at(item, position) fails :conflict
+    }
+
+    var order = copy start
+    order.withdraw(split)
+    order.add_at(item, position)
+    expect order.items() == wanted
+  }
+}
+
 test "what to give up is each demand that can't join the new one and those kept" (seed: u64) {
   var rng = random.new(seed)
   start = some_order(edit rng)
@@ -142,7 +165,7 @@ fn is_accepted(take order: Order<Int>, change: Change) -> Bool {
 }
 
 fn in_the_way(order: Order<Int>, change: Change) -> List<List<Int>>? {
-  var items = order.items()
+  items = order.items()
   match change {
     :keep_together(set) => order.why_not_keep_together(set)
     :move_to(item, position) => order.why_not_move_to(item, position)
@@ -153,10 +176,7 @@ fn in_the_way(order: Order<Int>, change: Change) -> List<List<Int>>? {
       order.why_not_arrange(items[..group.start] + pieces.flat_map(p => p) + items[group.end..])
     }
     :arrange(wanted) => order.why_not_arrange(wanted)
-    :add_at(item, position) => {
-      items.insert(position, item)
-      order.why_not_arrange(items)
-    }
+    :add_at(item, position) => order.why_not_add_at(item, position)
   }
 }
 

@@ -28,8 +28,8 @@ An accepted demand *stands* until I withdraw it.
 12. If I withdraw what I'm told to give up, my demand is accepted, and none of those withdrawn could
     then be accepted again.
 13. An item that's been added is at the position that I gave, and my other items are in the order
-    that they had.
-14. Adding an item leaves my list of standing demands exactly as it was.
+    that they had. The items of a list follow on from that position, as they were listed.
+14. Adding items leaves my list of standing demands exactly as it was.
 15. Changing an order never changes its copy, nor the other way around.
 16. If I withdraw the demands that I'm told an addition would split, it's accepted. If any one of
     them still stands, it's refused.
@@ -73,3 +73,6 @@ An accepted demand *stands* until I withdraw it.
   end never splits one.
 - Among 100,000 items with 20,000 demands of up to 30 items, adding an item takes a few seconds at
   most, and asking what it would split under one.
+- A list of items is added or refused whole, for the same reasons in the same order, where one
+  that's listed twice is a repeat too. An empty list splits nothing, but needs a position in range.
+- Adding a list costs about as much as adding one item, so 100,000 take a few seconds at most.

@@ -1,5 +1,5 @@
 # pqtree
-A sequence whose order is only partly settled. You tell it that certain items must sit side by side, and it either narrows the valid orders or refuses. At any time you can read one arrangement by position, rearrange it within the freedom that's left, count the valid orders, and ask where an item can still go. If it refuses, you can ask which demands are in the way, and withdraw them. You can also add an item that arrives late. It suits columns, samples, exhibits, and the consecutive-ones problem in general.
+A sequence whose order is only partly settled. You tell it that certain items must sit side by side, and it either narrows the valid orders or refuses. At any time you can read one arrangement by position, rearrange it within the freedom that's left, count the valid orders, and ask where an item can still go. If it refuses, you can ask which demands are in the way, and withdraw them. You can also add items that arrive late. It suits columns, samples, exhibits, and the consecutive-ones problem in general.
 
 Add it to a Stet project with `stet add PATH/TO/THIS/FOLDER local/pqtree`.
 
@@ -34,6 +34,7 @@ An item can be of any type that can be copied and used as a Map's key. Positions
 |-|-|
 | `Order.new(items)` | Makes an order of different items, arranged as they're listed. |
 | `add_at(item, position)` | Adds a new item at a position from 0 to `size()`, unless that would split a standing set. |
+| `add_all_at(items, position)` | Adds a list of new items side by side, at about the cost of adding one. |
 | `keep_together(items)` | Demands that the items stay side by side. If they are already, nothing moves. |
 | `can_keep_together(items)` | Says whether that demand would be accepted. |
 | `demands()` | Lists the standing demands, oldest first, each with its items as first given, less repeats. |
@@ -93,7 +94,7 @@ The five questions change nothing, and each lists standing demands, oldest first
 - Withdrawing one demand of a reason often isn't enough, since there may be other reasons. `to_give_up_for` starts from the new demand alone, and goes through the standing ones, oldest first. It keeps each that can be met along with the new one and those kept so far, and lists the rest. So it favors older demands, and may not be the shortest list that would do.
 - To see why a `move_part` is refused, ask `why_not_arrange` of the arrangement that it would give.
 
-## Adding a late item
+## Adding late items
 `add_at` puts a new item at the position that you give, where `size()` means the end. The items ahead of it stay where they are, and the rest each move one place on. The standing demands keep their items and their ages, so the new item is in none of them. From then on it's an item like any other. Items can't be removed.
 
 ```stet
@@ -112,12 +113,17 @@ fn main() {
 
   wall.add_at("loan", 2)
   Console.print(wall.outline())  // ((coin harp) loan mask sword)
+
+  wall.add_all_at(["urn", "vase"], wall.size())
+  Console.print(wall.outline())  // ((coin harp) loan mask sword urn vase)
 }
 ```
 
-It fails with `:repeated_item` if the order has the item already, and otherwise with `:no_such_position` if the position is out of range. **It fails with `:conflict` if the item would come between two items of a standing set,** even a set of all the items so far. Either end is always open.
+`add_at` fails with `:repeated_item` if the order has the item already, and otherwise with `:no_such_position` if the position is out of range. **It fails with `:conflict` if the item would come between two items of a standing set,** even a set of all the items so far. Either end is always open.
 
 `why_not_add_at` lists every standing demand that the item would split, and there may be several. The addition is refused while any one of them stands. To put the item there anyway, withdraw them all, and add it. You can then demand each set again with the item in it, which makes those the newest demands.
+
+**To add many items, give them to `add_all_at` in one call,** since each addition makes the tree again. They go in side by side from the position on, as they're listed, and are in no demand. The list is refused whole: as `:repeated_item` if the order has any of them or one is listed twice, or else as `:no_such_position`, or else as `:conflict`. An empty list splits nothing, and any other splits the demands that `why_not_add_at` gives for its first item. If the items belong in different places, add them all at the end, and then call `arrange`.
 
 ## Copies
 `copy order` makes an order of its own, which you can use to preview a change or to undo one. Changing either never changes the other.
@@ -143,7 +149,7 @@ A `move_to` that can't slide makes that search, and then another for the shortes
 
 `withdraw` and `to_give_up_for` make the tree again, so each costs about as much as `Order.new` and all the standing demands did. That's so however many are withdrawn, so withdraw them in one call. `demands`, `why_not_add_at` and `why_not_arrange` take a pass over the demands' items, and the last one over the arrangement too.
 
-`add_at` makes the tree again too, so it costs about as much as a withdrawal for each item that's added, or that's refused as a conflict. So give `Order.new` all the items that you know of. Among 100,000 items with 20,000 demands of up to 30 items, it took under 0.5 s, and with ten times the items and the demands, up to 8 s. test/many_demands.stet measures that.
+`add_at` and `add_all_at` make the tree again too, so each call costs about as much as a withdrawal, even if it's refused as a conflict. Among 100,000 items with 20,000 demands of up to 30 items, one took under 0.5 s, and with ten times the items and the demands, up to 8 s. test/many_demands.stet measures that. So a loop of `add_at` takes quadratic time, and over 10 s for 20,000 items. One `add_all_at` took 0.03 s for 100,000 items, and 0.2 s for 10,000 more among 20,000 demands of five. test/many_items.stet measures those.
 
 With m standing demands, a reason of k of them costs about as much as making them all O(1 + log k) times. It also copies the tree O(k log m) times, and holds up to log₂ m copies at once. A reason against a move makes a search with each copy, which is quicker than that of `positions` if the position is near the item's earliest or latest. If the change would be accepted, asking for a reason or what to give up costs no more than `can_keep_together` or `positions`.
 
@@ -170,7 +176,8 @@ A *valid order* lists each item once and has every standing set side by side. Th
 - `to_give_up_for` lists just the demands that can't be met along with yours and the older ones that it keeps. If you withdraw them, your demand is accepted, and any one of them would then be refused.
 - `add_at` succeeds exactly when the item is new, the position is in range and no standing set would be split. Otherwise it fails for the first of those that isn't so. Adding at either end never splits a set.
 - An added item is at the position that you gave, the other items are in the order that they had, and `demands` gives the same list as before.
-- Only `keep_together` and `withdraw` change which demands stand, and only `add_at` changes which items there are. So no other call changes which orders are valid.
+- The same goes for `add_all_at`, whose items have to be new and all different, and go in side by side as they're listed. An empty list is accepted at any position in range.
+- Only `keep_together` and `withdraw` change which demands stand, and only `add_at` and `add_all_at` change which items there are. So no other call changes which orders are valid.
 
 The proofs have two limits.
 - They're about calls that return. They don't show that a call ends, or that it never panics. An index or a sum that isn't proved safe is checked at run time.
@@ -181,6 +188,7 @@ A program that uses the package doesn't have to prove it again. The claims are i
 ## What's only tested
 - Which valid order a call picks: what `reverse` and `move_part` move and refuse, where a demand gathers its items, that `move_to` slides when it can and otherwise keeps its three limits, that a demand moves nothing when nothing has to, and that `shuffle` is fair.
 - That a listed demand has its items in the order that they were first given, and that demanding a standing set again moves nothing.
+- That a list of new items is refused just where its first item would be.
 - What `groups` and `outline` show, and which orders `==` calls equal.
 - Which refusal a call gives for bad arguments, apart from those above.
 - What a copy costs, and that changing it or its original leaves the other alone, which Stet itself promises of any copy.

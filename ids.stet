@@ -138,7 +138,7 @@ pub spec fn other_sets<T: Exact>(sets: [List<T>], named: [List<T>]) -> [List<T>]
   sets.filter(set => not has_set(named, set))
 }
 
-// The list with one more item, at this position if it's in range.
-pub spec fn inserted<T: Exact>(order: [T], position: Int, item: T) -> [T] {
-  if 0 <= position <= order.size { order[..position] + [item] + order[position..] } else { order }
+// The list with more items, from this position on if it's in range.
+pub spec fn inserted<T: Exact>(order: [T], position: Int, items: [T]) -> [T] {
+  if 0 <= position <= order.size { order[..position] + items + order[position..] } else { order }
 }

@@ -56,7 +56,7 @@ pub type Order<Item: Key + Copy + Owned> {
   claim is_tree_of(@tree.shape, @by_leaf, @accepted.all)
   // Only an addition changes which items there are, and only a demand or a withdrawal changes which
   // demands stand.
-  claim every pub method except [add_at] { @by_leaf == old @by_leaf }
+  claim every pub method except [add_at, add_all_at] { @by_leaf == old @by_leaf }
   claim every pub method except [keep_together, withdraw] { @accepted.all == old @accepted.all }
 
 // Orders are equal if they have the same arrangement and the same valid orders. The fields can't be
@@ -230,7 +230,7 @@ pub fn Order.items(self) -> List<Item> {
 pub fn Order.add_at(edit self, item: Item, position: Int) fails Refusal {
   spec is_new = not (old self).has(item)
   spec is_in_range = 0 <= position <= (old self).size()
-  spec wanted = inserted((old self).arrangement(), position, item)
+  spec wanted = inserted((old self).arrangement(), position, [item])
   claim if fails { identical(self, old self) }
   claim (fails :repeated_item) == not is_new
   claim (fails :no_such_position) == (is_new and not is_in_range)
@@ -252,28 +252,53 @@ pub fn Order.add_at(edit self, item: Item, position: Int) fails Refusal {
     if succeeds { @has(other) == (other == item or (old self).has(other)) }
   }
 
-  if @has(item) { fail :repeated_item }
+  @add_all_at([item], position)
+}
+
+// Adds new items side by side from this position on, as they're listed, at about the cost of one
+// `add_at`. They're in no demand.
+//
+// Fails with `repeated_item` if the order has any of them or one is listed twice, and otherwise
+// with `no_such_position`, or with `conflict` if they would come between two of a standing set.
+pub fn Order.add_all_at(edit self, items: [Item], position: Int) fails Refusal {
+  spec are_new = items.all_distinct(item => item) and items.all(item => not (old self).has(item))
+  spec is_in_range = 0 <= position <= (old self).size()
+  spec wanted = inserted((old self).arrangement(), position, items)
+  claim if fails { identical(self, old self) }
+  claim (fails :repeated_item) == not are_new
+  claim (fails :no_such_position) == (are_new and not is_in_range)
+
+  // New items are refused just where they would split a standing set. That's never at an end, and
+  // an empty list splits nothing.
+  claim succeeds == (are_new and is_in_range and meets_all(wanted, old @accepted.all))
+  claim (fails :conflict) == (are_new and is_in_range and not meets_all(wanted, old @accepted.all))
+  claim if are_new and (position == 0 or position == (old self).size()) { succeeds }
+  claim if items.size == 0 and is_in_range { succeeds }
+
+  // The items are where I said, the others are in their order, and the demands are as they were.
+  claim if succeeds { @arrangement() == wanted }
+  claim @demands() == (old self).demands()
+  claim every item: Item {
+    if succeeds { @has(item) == (items.has(item) or (old self).has(item)) }
+  }
+
+  if items.any(item => @has(item)) or Set.of(items).size < items.size { fail :repeated_item }
   if not 0 <= position <= @size() { fail :no_such_position }
-  leaf = @size()
-  var leaves = @tree.leaves()
-  leaves.insert(position, leaf)
-  spec by_leaf = @by_leaf + [item]
+  (before, new) = (@tree.leaves(), List.filled_by(items.size, nth => Id(@size() + nth)))
+  leaves = before[..position] + new + before[position..]
+  spec by_leaf = @by_leaf + items
   proof {
     arrangement_meets_sets(self)
-    new_leaf_can_be_met(@tree.shape.arrangement(), @standing.known.all)
-    new_leaf_is_named(
-      @by_leaf,
-      item,
-      @standing.known.all,
-      @accepted.all,
-      @tree.shape.arrangement(),
-      position,
-    )
+    new_leaves_make_order(before, new, position)
+    new_leaves_can_be_met(before, new, @standing.known.all)
+    new_leaves_are_named(@by_leaf, items, @standing.known.all, @accepted.all, before, new, position)
+    prove leaves == inserted(before, position, new)
+    prove by_leaf.all_distinct(item => item)
   }
 
   // The tree is made again, since its groups' ids follow the leaves', and it doesn't know whether
   // the demands hold all the old items together.
-  var tree = Tree.meeting(leaf + 1, @standing.sets())
+  var tree = Tree.meeting(leaves.size, @standing.sets())
   proof {
     rebuilt_is_tree_of(tree.shape, by_leaf, @standing.known.all, @accepted.all)
     naming_keeps_met(by_leaf, @standing.known.all, @accepted.all, leaves)
@@ -281,15 +306,21 @@ pub fn Order.add_at(edit self, item: Item, position: Int) fails Refusal {
 
   tree.arrange(leaves)
   @tree = tree
-  @leaves[item] = leaf
-  @by_leaf.push(item)
+  for nth, item in items {
+    invariant every known, leaf in @leaves { leaf < @by_leaf.size + nth and by_leaf[leaf] == known }
+    invariant every leaf in 0..@by_leaf.size + nth { @leaves.get(by_leaf[leaf]) == leaf }
+
+    @leaves[item] = new[nth]
+  }
+
+  @by_leaf.extend(items)
 }
 
 // Lists every standing demand that `add_at` would split, oldest first. The list is empty if the
 // addition would be accepted. Returns none if the order has the item, or the position is out of
 // range.
 pub fn Order.why_not_add_at(self, item: Item, position: Int) -> List<List<Item>>? {
-  spec wanted = inserted(@arrangement(), position, item)
+  spec wanted = inserted(@arrangement(), position, [item])
   claim (result is not none) == (not @has(item) and 0 <= position <= @size())
   claim if result is some(split) {
     @has_in_order(split)

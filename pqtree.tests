@@ -563,3 +563,28 @@ test "after withdrawing the demands that an addition would split, it's accepted"
   order.add_at('x', 1)
   expect order.outline() == "(a x (b c))" and order.count().to_u64() == 12
 }
+
+fn outline_after_adding_all(text: Str, demands: Str, items: Str, position: Int) -> Text {
+  var order = demanded(text, demands)
+  order.add_all_at(items.char_list(), position)
+  expect written(order.demands()) == demands
+  order.outline()
+}
+
+test outline_after_adding_all {
+  "", "", "", 0             => ""
+  "", "", "zyx", 0          => "(z y x)"
+  "abcd", "ab cd", "zxy", 2 => "((a b) z x y (c d))"
+  "abc", "abc", "xy", 0     => "(x y (a b c))"
+  "abc", "ab bc", "xy", 3   => "([a b c] x y)"
+  "abc", "ab bc", "", 1     => "[a b c]"
+}
+
+test "a list is refused whole, for a repeat, or else its position, or else a conflict" {
+  var order = demanded("abc", "ab")
+  expect order.add_all_at(each("xb", "xyx").char_list(), each(0, 1, 4)) fails :repeated_item
+  outside = each(4, -1, Int.min_value(), Int.max_value())
+  expect order.add_all_at(each("xy", "").char_list(), outside) fails :no_such_position
+  expect order.add_all_at(['x', 'y'], 1) fails :conflict
+  expect order == demanded("abc", "ab") and not order.has('x') and not order.has('y')
+}

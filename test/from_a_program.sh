@@ -39,10 +39,14 @@ fn main() {
   Console.print("{wall.count()} {wall.items().map(exhibit => exhibit.year)}")
   wall.add_at(Exhibit { year: 4 }, 0)
   Console.print("{wall.count()} {wall.items().map(exhibit => exhibit.year)}")
+  if wall.why_not_add_at(Exhibit { year: 5 }, 1)?.size != 0 { panic("no set has the newcomer") }
+  wall.add_all_at([Exhibit { year: 5 }, Exhibit { year: 6 }], 1)
+  Console.print("{wall.count()} {wall.items().map(exhibit => exhibit.year)}")
 }
 END
 
 stet release > report.txt 2>&1 || { cat report.txt; exit 1; }
 if grep '^Proved' report.txt; then exit 1; fi
 test "$(out/main)" = "4 [2, 3, 1]
-12 [4, 2, 3, 1]"
+12 [4, 2, 3, 1]
+240 [4, 5, 6, 2, 3, 1]"

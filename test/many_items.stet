@@ -10,12 +10,10 @@ fn check(is_right: Bool, what: Str) {
 
 fn timed_addition(what: Str, edit order: Order<Int>, items: [Int], position: Int) {
   start = Clock.monotonic()
-  for nth, item in items {
-    order.add_at(item, position + nth)
-    if Clock.monotonic() - start > 10s { panic("too slow: {what}") }
-  }
-
-  Console.print("{(Clock.monotonic() - start).ms().with_commas().pad_start(7)} ms  {what}")
+  order.add_all_at(items, position)
+  took = Clock.monotonic() - start
+  Console.print("{took.ms().with_commas().pad_start(7)} ms  {what}")
+  if took > 10s { panic("too slow: {what}") }
 }
 
 // Case 6 of the ticket on copies.

@@ -1,13 +1,9 @@
-// What it costs to add many items, in the way that the README gives.
+// What it costs to add many items.
 
 import pqtree { Order }
 import random
 import sim
 import ./model { numbers }
-
-fn add_many(edit order: Order<Int>, items: [Int], position: Int) {
-  for nth, item in items { order.add_at(item, position + nth) }
-}
 
 // Making the tree is most of the work, and allocates as it goes, so bytes stand in for time.
 test "adding many items costs about as much as adding one more after them" (seed: u64) {
@@ -20,7 +16,7 @@ test "adding many items costs about as much as adding one more after them" (seed
 
   items = List.filled_by(rng.below(300), nth => size + nth)
   position = 2 * rng.between(0, size / 2)
-  for_many = sim.bytes_allocated(() => add_many(edit order, items, position))
+  for_many = sim.bytes_allocated(() => order.add_all_at(items, position))
   for_one = sim.bytes_allocated(() => order.add_at(-1, position))
   expect for_many <= 2 * for_one
 }

@@ -127,6 +127,7 @@ type Change =
   | move_part(Span, List<Span>, Int, Int)
   | arrange(List<Int>)
   | add_at(Int, Int)
+  | add_all_at(List<Int>, Int)
 
 // Makes a change of each kind, with good arguments.
 fn some_changes(order: Order<Int>, edit rng: random.Rng) -> List<Change> {
@@ -137,6 +138,7 @@ fn some_changes(order: Order<Int>, edit rng: random.Rng) -> List<Change> {
     :keep_together(some_items(size, edit rng)),
     :arrange(shuffled),
     :add_at(size, rng.between(0, size)),
+    :add_all_at([size, size + 1], rng.between(0, size)),
   ]
 
   if size > 0 { changes.push(:move_to(rng.below(size), rng.below(size))) }
@@ -156,6 +158,7 @@ fn is_accepted(take order: Order<Int>, change: Change) -> Bool {
       :move_part(group, _, from, to) => order.move_part(group, from, to)
       :arrange(items) => order.arrange(items)
       :add_at(item, position) => order.add_at(item, position)
+      :add_all_at(items, position) => order.add_all_at(items, position)
     }
   } catch :conflict {
     return false
@@ -177,6 +180,7 @@ fn in_the_way(order: Order<Int>, change: Change) -> List<List<Int>>? {
     }
     :arrange(wanted) => order.why_not_arrange(wanted)
     :add_at(item, position) => order.why_not_add_at(item, position)
+    :add_all_at(added, position) => order.why_not_add_at(added[0], position)
   }
 }
 

@@ -1,4 +1,4 @@
-// Compares the standing demands, and what withdrawing them or adding an item leaves, with a plain
+// Compares the standing demands, and what withdrawing them or adding items leaves, with a plain
 // list of sets and the list of all orders that meet them.
 
 import pqtree { Order }
@@ -56,29 +56,41 @@ test "demands, withdrawals, additions and rearrangements agree with the model" (
     expect order.demands() == standing
     expect_agreement(order, model)
     rearrange(edit order, edit rng)
-    if size < 6 and rng.chance(0.1) {
-      model = meeting(size + 1, standing) else panic("the new item can go at an end")
-      order = rng.choice(additions(order, model, size)) else panic("an end is never refused")
-      size += 1
+    if size < 6 and rng.chance(0.2) {
+      is_list = rng.chance(0.5)
+      var added =
+        List.filled_by(if is_list { rng.between(0, 6 - size) } else { 1 }, nth => size + nth)
+      rng.shuffle(edit added)
+      size += added.size
+      model = meeting(size, standing) else panic("the new items can go at an end")
+      accepted = additions(order, model, added, is_list)
+      order = rng.choice(accepted) else panic("an end is never refused")
     }
   }
 }
 
-// Tries the item at each position, and returns the orders that took it. The model has it already.
-fn additions(start: Order<Int>, model: Model, item: Int) -> List<Order<Int>> {
+fn add(edit order: Order<Int>, items: [Int], position: Int, is_list: Bool) {
+  if is_list { order.add_all_at(items, position) } else { order.add_at(items[0], position) }
+}
+
+// Tries the items at each position, and returns the orders that took them. The model has them
+// already.
+fn additions(start: Order<Int>, model: Model, items: [Int], is_list: Bool) -> List<Order<Int>> {
   var accepted = List<Order<Int>>()
+  before = start.items()
   for position in 0..=start.size() {
-    var order = copy start, wanted = start.items()
-    wanted.insert(position, item)
+    var order = copy start
+    wanted = before[..position] + items + before[position..]
     if model.orders.has(wanted) {
-      order.add_at(item, position)
+      add(edit order, items, position, is_list)
       expect order.items() == wanted and order.demands() == start.demands()
       expect_agreement(order, model)
       expect_as_if_new(order, start.demands())
       accepted.push(order)
     } else {
-      expect order.add_at(item, position) fails :conflict
-      expect order == start and order.demands() == start.demands() and not order.has(item)
+      expect add(edit order, items, position, is_list) fails :conflict
+      expect order == start and order.demands() == start.demands()
+      expect not items.any(item => order.has(item))
     }
   }
 

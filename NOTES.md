@@ -53,7 +53,8 @@ An accepted demand *stands* until I withdraw it.
 - What to give up for a demand is each standing one that can't be met along with the new one and the
   older ones that are kept.
 - Among 100,000 items with 20,000 demands of up to 30 items, a withdrawal or asking what to give up
-  takes a few seconds at most, and a reason of up to five demands under ten.
+  takes a few seconds at most, and a reason of up to five demands under ten. A longer reason may
+  take longer, even minutes, and is still exact.
 - Equality ignores which demands stand, and compares only the arrangement and the valid orders.
 - A demand gathers the parts of a free group where the first of them is. The group's other parts
   keep their order.

@@ -89,7 +89,7 @@ fn main() {
 }
 ```
 
-The five questions change nothing, and each lists standing demands, oldest first. The list is empty just when the change would be accepted. The answer is none if the change would be refused for its arguments.
+The five questions change nothing, and each lists standing demands, oldest first. The list is empty just when the change would be accepted. The answer is none if the change would be refused for its arguments. In a large order, a reason against a move can take minutes, so see Speed before you ask for one.
 - A *reason* is some standing demands that rule the change out by themselves, among the same items, with none to spare. Of several, you get the one whose newest demand is oldest, then whose next newest is oldest, and so on.
 - Withdrawing one demand of a reason often isn't enough, since there may be other reasons. `to_give_up_for` starts from the new demand alone, and goes through the standing ones, oldest first. It keeps each that can be met along with the new one and those kept so far, and lists the rest. So it favors older demands, and may not be the shortest list that would do.
 - To see why a `move_part` is refused, ask `why_not_arrange` of the arrangement that it would give.
@@ -153,7 +153,18 @@ A `move_to` that can't slide makes that search, and then another for the shortes
 
 With m standing demands, a reason of k of them costs about as much as making them all O(1 + log k) times. It also copies the tree O(k log m) times, and holds up to log₂ m copies at once. A reason against a move makes a search with each copy, which is quicker than that of `positions` if the position is near the item's earliest or latest. If the change would be accepted, asking for a reason or what to give up costs no more than `can_keep_together` or `positions`.
 
-Among 100,000 items with 20,000 demands of up to 30 items, withdrawing or asking what to give up took under 0.5 s, and the slowest reason of five demands about 1.2 s, in under 250 MB. test/many_demands.stet measures those. With ten times the items and the demands, they took up to 8 s and 20 s, in 1.8 GB. Longer reasons take longer: among 100,000 items, one of 20,000 pairs took 10 s.
+Among 100,000 items with 20,000 demands of up to 30 items, withdrawing or asking what to give up took under 0.5 s, and the slowest reason of five demands about 1.2 s, in under 250 MB. test/many_demands.stet measures those. With ten times the items and the demands, they took up to 8 s and 20 s, in 1.8 GB.
+
+**A long reason against a move can take minutes,** even though the move itself is refused at once. Each demand in it costs a copy of the tree and a search, or several. A reason is long when the item is in a free group with thousands of separate sets, and no choice of them adds up to the room ahead of the position, so that every one is needed. It's slower still if the sets have many different sizes, and the position is far from both ends. You can't tell a reason's length before you ask. slow/long_reasons.stet measures these, among 100,000 items:
+
+| The demands | The question | Demands in the reason | Time |
+|-|-|-:|-:|
+| A chain of 20,000 pairs | Why its ends can't be side by side | 20,000 | 10 s |
+| 20,000 separate fives | Why one more item can't move to 1 | 20,000 | 25 s |
+| The same | Why it can't move to 50,001 | 20,000 | 40 to 55 s |
+| 250 separate sets of each even size from 4 to 30, and 20,250 pairs | Why one more item can't move to 50,001 | 23,750 | 190 to 210 s |
+
+**To learn just whether a move would be refused,** don't ask why. Try `move_to` on a copy, or see whether `positions` lists the position. Either took about 2 ms or less for the moves above, and about 0.1 s for the slowest order of that size that was tried. For a demand, ask `can_keep_together`.
 
 With a million items, a demand for a pair took about 10 µs, a lookup 1 µs and `count` 0.2 s, in about 250 MB. The slowest search took under 2 s, and so did the slowest move. test/large.stet measures those, and peaks under 350 MB, with two such orders at once. Each standing demand keeps 8 bytes for each of its items, and about 100 more.
 

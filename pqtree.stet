@@ -578,6 +578,9 @@ pub fn Order.move_to(edit self, item: Item, position: Int) fails Refusal {
 
 // Gives the reason that a move would be refused, as `why_not_keep_together` does for a demand.
 // Returns none if the item is unknown, or the position is out of range.
+//
+// Careful: a reason of thousands of demands can take minutes. To learn just whether the move would
+// be refused, try it on a copy, or ask `positions`.
 pub fn Order.why_not_move_to(self, item: Item, position: Int) -> List<List<Item>>? {
   claim (result is not none) == (@has(item) and 0 <= position < @size())
   claim if result is some(reason) {

@@ -128,6 +128,13 @@ fn add_among_fives(size: Int, scale: Int) {
   })
 
   check(order.earliest(size) == 0 and order.latest(size) == size, "the new item can go at the ends")
+
+  // The reason against this move is every demand. slow/long_reasons.stet times asking for it.
+  timed("learn just that it can't move one place on", 1s * scale, () => {
+    var preview = copy order
+    preview.move_to(size, middle + 1) catch :conflict { return true }
+    false
+  })
 }
 
 // The demands come in random order, and chain all the items together.

@@ -588,3 +588,15 @@ test "a list is refused whole, for a repeat, or else its position, or else a con
   expect order.add_all_at(['x', 'y'], 1) fails :conflict
   expect order == demanded("abc", "ab") and not order.has('x') and not order.has('y')
 }
+
+// What a call's refusal prints.
+fn said(call: fn() fails Refusal) -> Text? {
+  call() catch refusal { return "{refusal}" }
+  none
+}
+
+test "adding an item that's there already doesn't say that I listed it twice" {
+  var order = letters("abc")
+  expect said(() => order.add_at('b', 0)) == "an item would be in the order twice"
+  expect said(() => _ = letters("aba")) == "an item would be in the order twice"
+}

@@ -600,3 +600,43 @@ test "adding an item that's there already doesn't say that I listed it twice" {
   expect said(() => order.add_at('b', 0)) == "an item would be in the order twice"
   expect said(() => _ = letters("aba")) == "an item would be in the order twice"
 }
+
+// Calls share a refusal's text, so each is listed with the calls that it has to be true of.
+test "each refusal reads as what's wrong, whichever call it comes from" {
+  var order = demanded("abcd", "ab bc")
+  expect each(
+    said(() => order.keep_together(['a', 'c'])),
+    said(() => order.move_to('b', 0)),
+    said(() => order.move_part(span(0, 3), 0, 1)),
+    said(() => order.arrange("bacd".char_list())),
+    said(() => order.add_at('x', 1)),
+    said(() => order.add_all_at(['x', 'y'], 1)),
+  ) == "no order could do that and meet the accepted demands"
+
+  expect each(
+    said(() => order.keep_together(['z'])),
+    said(() => order.move_to('z', 0)),
+    said(() => order.arrange("abcz".char_list())),
+    said(() => order.withdraw([['z']]) catch :not_standing {}),
+  ) == "an item isn't in this order"
+
+  expect each(
+    said(() => _ = letters("aba")),
+    said(() => order.arrange("abcc".char_list())),
+    said(() => order.add_at('b', 0)),
+    said(() => order.add_all_at(['x', 'b'], 0)),
+    said(() => order.add_all_at(['x', 'x'], 0)),
+  ) == "an item would be in the order twice"
+
+  expect each(
+    said(() => order.move_to('a', 4)),
+    said(() => order.add_at('x', 5)),
+    said(() => order.add_all_at([], 5)),
+  ) == "that position is outside the order"
+
+  expect each(said(() => order.reverse(span(0, 2))), said(() => order.move_part(span(0, 2), 0, 1)))
+    == "no group covers exactly those positions"
+
+  expect said(() => order.arrange("abc".char_list())) == "an item is left out"
+  expect said(() => order.move_part(span(0, 4), 0, 2)) == "the group has no part with that index"
+}

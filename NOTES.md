@@ -43,6 +43,7 @@ An accepted demand *stands* until I withdraw it.
   isn't standing. A set that it names twice counts once, and it may name none.
 - The refusal for a set that isn't standing is no case of `Refusal`, since a program that matches on
   all of those has to go on compiling.
+- A repeated item's refusal reads "an item would be in the order twice", whichever call gives it.
 - Refused demands don't come back after a withdrawal. A withdrawn set that's demanded again is the
   newest.
 - A question about why changes nothing, and gives standing demands, oldest first. The list is empty

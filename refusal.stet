@@ -13,7 +13,7 @@ Refusal is Shown {
     match self {
       :conflict => "no order could do that and meet the accepted demands"
       :unknown_item => "an item isn't in this order"
-      :repeated_item => "an item is listed twice"
+      :repeated_item => "an item would be in the order twice"
       :missing_item => "an item is left out"
       :no_such_position => "that position is outside the order"
       :no_such_group => "no group covers exactly those positions"

@@ -138,6 +138,10 @@ pub spec fn other_sets<T: Exact>(sets: [List<T>], named: [List<T>]) -> [List<T>]
   sets.filter(set => not has_set(named, set))
 }
 
+pub proof fn others_are_unnamed<T: Exact>(sets: [List<T>], named: [List<T>]) {
+  claim every set in other_sets(sets, named) { sets.has(set) and not named.has(set) }
+}
+
 // The list with more items, from this position on if it's in range.
 pub spec fn inserted<T: Exact>(order: [T], position: Int, items: [T]) -> [T] {
   if 0 <= position <= order.size { order[..position] + items + order[position..] } else { order }

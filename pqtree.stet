@@ -293,20 +293,16 @@ pub fn Order.add_all_at(edit self, items: [Item], position: Int) fails Refusal {
     new_leaves_can_be_met(before, new, @standing.known.all)
     new_leaves_are_named(@by_leaf, items, @standing.known.all, @accepted.all, before, new, position)
     prove leaves == inserted(before, position, new)
-    prove by_leaf.all_distinct(item => item)
   }
 
   // The tree is made again, since its groups' ids follow the leaves', and it doesn't know whether
   // the demands hold all the old items together.
   var tree = Tree.meeting(leaves.size, @standing.sets())
-  proof {
-    rebuilt_is_tree_of(tree.shape, by_leaf, @standing.known.all, @accepted.all)
-    naming_keeps_met(by_leaf, @standing.known.all, @accepted.all, leaves)
-  }
-
+  proof rebuilt_is_tree_of(tree.shape, by_leaf, @standing.known.all, @accepted.all)
   tree.arrange(leaves)
   @tree = tree
   for nth, item in items {
+    // The map has just the old items and the new ones so far, each with its leaf.
     invariant every known, leaf in @leaves { leaf < @by_leaf.size + nth and by_leaf[leaf] == known }
     invariant every leaf in 0..@by_leaf.size + nth { @leaves.get(by_leaf[leaf]) == leaf }
 

@@ -1,6 +1,7 @@
 // Rules about several calls, as functions that make them. This file is only here for its proofs,
 // and the package's users can't import it.
 
+import ./ids { others_are_unnamed }
 import ./pqtree { Order }
 
 // If I withdraw what I'm told to give up, my demand is accepted, and none of those withdrawn could
@@ -35,7 +36,7 @@ pub fn withdrawing_makes_room(take order: Order<Int>, item: Int, position: Int) 
   spec before = order
   proof pqtree.listed_can_be_withdrawn(before, split)
   order.withdraw(split) catch _ { return false }
-  prove every set in order.accepted.all { before.accepted.all.has(set) and not split.has(set) }
+  proof others_are_unnamed(before.accepted.all, split)
   prove order.size() == before.size() and order.has(item) == before.has(item)
   order.add_at(item, position) catch _ { return false }
   true

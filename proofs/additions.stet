@@ -26,8 +26,6 @@ proof fn new_leaves_can_be_met(order: [Id], new: [Id], sets: [List<Id>]) {
 
   claim meets_all(inserted(order, 0, new), sets) and meets_all(inserted(order, size, new), sets)
   claim any longer: List<Id> { is_order_of(longer, total) and meets_all(longer, sets) }
-
-  new_leaves_make_order(order, new, 0)
 }
 
 // The old leaves stand for the items that they did, and the new ones for the new items.
@@ -74,9 +72,6 @@ proof fn split_has_neighbors<Item: Key + Copy + Owned>(
         and set.has(leaves[position]))
   } by {
     prove not order.by_leaf.has(item)
-    prove not order.accepted.all[age].has(item)
-    prove order.accepted.all.has(order.accepted.all[age])
-    prove is_together(order.arrangement(), order.accepted.all[age])
     prove order.arrangement().size == order.size()
     prove every at, leaf in leaves {
       order.accepted.all[age].has(order.arrangement()[at]) == set.has(leaf)

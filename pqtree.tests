@@ -640,3 +640,101 @@ test "each refusal reads as what's wrong, whichever call it comes from" {
   expect said(() => order.arrange("abc".char_list())) == "an item is left out"
   expect said(() => order.move_part(span(0, 4), 0, 2)) == "the group has no part with that index"
 }
+
+test "giving up favors older demands, where withdrawing one early mistake would do" {
+  var order = demanded("abcdef", "ab bc bcd bcde")
+  expect answer(order.why_not_keep_together(['b', 'f'])) == "ab bc"
+  expect answer(order.to_give_up_for(['b', 'f'])) == "bc bcd bcde"
+  order.withdraw(sets("ab"))
+  order.keep_together(['b', 'f'])
+  expect order.count().to_u64() == 4
+}
+
+test "the sets that an item would split can be withdrawn, and demanded again with it" {
+  var order = demanded("abc", "ab bc abc")
+  order.withdraw(sets("ab abc"))
+  order.add_at('x', 1)
+  for set in sets("axb axbc") { order.keep_together(set) }
+  expect order.outline() == "[(a x) b c]" and order.count().to_u64() == 4
+  expect written(order.demands()) == "bc axb axbc"
+}
+
+test "a list that's added at the end can then be arranged into different places" {
+  var order = demanded("abcd", "ab cd")
+  order.add_all_at(['x', 'y'], order.size())
+  order.arrange("xabycd".char_list())
+  expect order.outline() == "(x (a b) y (c d))" and order.count().to_u64() == 96
+  expect order.arrange("axbcyd".char_list()) fails :conflict
+  expect answer(order.why_not_arrange("axbcyd".char_list())) == "ab cd"
+}
+
+test "an addition can't split a demand for no items or for one, and both still stand" {
+  var order = letters("abc")
+  order.keep_together([])
+  order.keep_together(['b'])
+  expect order.why_not_add_at('x', each(1, 2))?.size == 0
+  order.add_at('x', 1)
+  expect order.count().to_u64() == 24 and order.demands() == [[], ['b']]
+  order.withdraw([[]])
+  expect order.demands() == [['b']]
+}
+
+test "a rearrangement that's wrong in two ways is refused for the first of them" {
+  var order = demanded("abcd", "ab bc")
+  expect order.arrange("aaz".char_list()) fails :unknown_item
+  expect order.arrange("aa".char_list()) fails :repeated_item
+  expect order.arrange("acb".char_list()) fails :missing_item
+  expect order.move_to('z', 9) fails :unknown_item
+  expect order.move_part(span(0, 3), 0, 3) fails :no_such_part
+  expect order.outline() == "([a b c] d)"
+}
+
+test "the oldest demands and the later ones are withdrawn and found alike, apart from a copy's" {
+  var order = Order.new(List.filled_by(71, number => number))
+  for number in 0..70 { order.keep_together([number, number + 1]) }
+  kept = copy order
+  order.withdraw([[0, 1], [65, 66]])
+  left = order.demands()
+  expect left.size == 68 and order.count().to_u64() == 24
+
+  order.keep_together([65, 64])
+  expect order.demands() == left and left.has([64, 65])
+  order.keep_together([1, 0])
+  expect order.demands() == left + [[1, 0]] and order.count().to_u64() == 8
+  expect kept.demands().size == 70 and kept.count().to_u64() == 2
+}
+
+test "narrow demands that follow a very wide one keep their ages" {
+  var order = Order.new(List.filled_by(600, number => number))
+  wide = List.filled_by(513, number => number)
+  demands: List<List<Int>> = [wide, [1, 0], [598, 599]]
+  for set in demands { order.keep_together(set) }
+  expect order.demands() == demands and order.why_not_add_at(600, 1) == demands[..2]
+
+  order.withdraw([wide])
+  expect order.demands() == demands[1..] and order.why_not_add_at(600, 1) == [[1, 0]]
+  expect order.why_not_add_at(600, 2)?.size == 0
+}
+
+test "equal orders can differ after the same addition" {
+  var loose = letters("abc"), held = demanded("abc", "abc")
+  expect loose == held
+  loose.add_at('x', 0)
+  held.add_at('x', 0)
+  expect loose != held
+  expect loose.outline() == "(x a b c)" and loose.count().to_u64() == 24
+  expect held.outline() == "(x (a b c))" and held.count().to_u64() == 12
+}
+
+test "a match tells the refusals of a withdrawal apart" {
+  var order = demanded("abc", "ab"), why = ""
+  (set, expected) = each(("az", "unknown"), ("bc", "not standing"))
+  order.withdraw(sets(set)) catch refusal {
+    why = match refusal {
+      Refusal(_) => "unknown"
+      NotStanding(_) => "not standing"
+    }
+  }
+
+  expect why == expected
+}

@@ -1,7 +1,8 @@
 #!/bin/sh
 # Releases a program that uses the package, with items of its own type. That has to work, and
 # mustn't make the program prove the package again, which would take minutes. The program
-# matches on every case of Refusal, so it would notice a new one.
+# matches on every case of Refusal, so it would notice a new one. Then it checks that a program's own
+# proofs can use the names that the package gives them.
 set -eu
 
 package=$PWD
@@ -50,3 +51,22 @@ if grep '^Proved' report.txt; then exit 1; fi
 test "$(out/main)" = "4 [2, 3, 1]
 12 [4, 2, 3, 1]
 240 [4, 5, 6, 2, 3, 1]"
+
+cat > src/main.stet <<'END'
+import local/pqtree { Lists, Order }
+
+spec fn has_no_demands(order: Order<Int>) -> Bool { order.accepted.all == no_lists().all }
+
+spec fn no_lists() -> Lists<Int> { Lists { all: [] } }
+
+pub proof fn same_count(a: Order<Int>, b: Order<Int>) {
+  require a.is_listed_by(b.arrangement()), has_no_demands(a), has_no_demands(b)
+  claim a.count().value() == b.count().value()
+
+  pqtree.count_ignores_history(a, b)
+}
+
+fn main() { Console.print("{Order<Int>.new([1]).count()}") }
+END
+
+stet check > report.txt 2>&1 || { cat report.txt; exit 1; }

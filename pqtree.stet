@@ -85,6 +85,111 @@ pub fn Order.new(items: [Item]) -> Order<Item> fails Refusal {
   }
 }
 
+// ## Demands
+
+// Demands that these items stay side by side, in any order among themselves. An item that's listed
+// twice counts once. If they're side by side already, nothing moves. The demand then stands, and
+// keeps its age if it's made again.
+//
+// Fails with `conflict` if no order could meet this demand along with the standing ones.
+pub fn Order.keep_together(edit self, items: [Item]) fails Refusal {
+  spec are_known = items.all(item => (old self).has(item))
+  claim if fails { identical(self, old self) }
+  claim succeeds == (old self).can_keep_together(items)
+  claim (fails :unknown_item) == not are_known
+
+  // A demand is refused just if no order could meet it along with the standing ones.
+  claim succeeds == (are_known and (old self).could_keep(items))
+  claim (fails :conflict) == (are_known and not (old self).could_keep(items))
+  claim if succeeds { adds_set(old @accepted.all, @accepted.all, items) }
+  claim every order: List<Item> {
+    if succeeds {
+      @is_valid(order) == ((old self).is_valid(order) and is_together(order, items))
+    }
+  } by {
+    if succeeds {
+      added_set_is_met(order, old @accepted.all, @accepted.all, items)
+    }
+  }
+
+  leaves = @leaves_of(items)
+  proof demand_is_possible(self, leaves)
+  spec before = @tree.shape
+  if not @tree.impose(leaves) { fail :conflict }
+  @standing.add(leaves)
+  spec after = Lists<Item> { all: all_named(@by_leaf, @standing.known.all) }
+  proof demand_stands(
+    @by_leaf,
+    old @standing.known.all,
+    @standing.known.all,
+    @accepted.all,
+    after.all,
+    leaves,
+  )
+  proof demand_is_accepted(before, @tree.shape, @by_leaf, @accepted.all, after.all, leaves)
+  @accepted = proof_only(after)
+}
+
+// Says whether `keep_together` would accept these items.
+pub fn Order.can_keep_together(self, items: [Item]) -> Bool {
+  // The claims of `keep_together` show that it only says yes to those.
+  claim if items.all(item => @has(item)) and @could_keep(items) { result }
+  claim if result { items.all(item => @has(item)) }
+
+  leaves = @leaves_of(items) catch _ { return false }
+  proof demand_is_possible(self, leaves)
+  @tree.plan(leaves) is not none
+}
+
+// Lists the standing demands, oldest first. Each has its items as they were first given, less
+// repeats.
+pub fn Order.demands(self) -> List<List<Item>> {
+  claim result == @accepted.all and are_distinct_sets(result)
+
+  proof naming_keeps_distinct(@by_leaf, @standing.known.all, @accepted.all)
+  @standing.sets().map(set => @items_of(set))
+}
+
+// Withdraws these demands, which leaves the valid orders of the others alone. Nothing moves. A set
+// that's named twice counts once.
+//
+// Fails with `unknown_item` if any set has one, and otherwise with `not_standing` if any set isn't
+// a standing demand.
+pub fn Order.withdraw(edit self, demands: [List<Item>]) fails Refusal | NotStanding {
+  spec are_known = every items in demands { items.all(item => (old self).has(item)) }
+  spec are_standing = every items in demands { has_set(old @accepted.all, items) }
+  claim if fails { identical(self, old self) }
+  claim succeeds == (are_known and are_standing)
+  claim (fails :unknown_item) == not are_known
+  claim (fails :not_standing) == (are_known and not are_standing)
+
+  // The valid orders are those that meet the demands that still stand, and nothing has moved.
+  claim if succeeds { @accepted.all == other_sets(old @accepted.all, demands) }
+  claim @arrangement() == (old self).arrangement()
+
+  sets = demands.map(items => @leaves_of(items))
+  proof naming_keeps_standing(@by_leaf, @standing.known.all, @accepted.all, sets, demands)
+  rest = @standing.without(sets) else fail :not_standing
+  proof {
+    others_are_named(@by_leaf, @standing.known.all, @accepted.all, sets, demands)
+    arrangement_meets_sets(self)
+  }
+
+  // A tree doesn't know which demand settled what, so it's made again from the rest.
+  var tree = Tree.meeting(@size(), rest.sets())
+
+  // So the panic is never reached.
+  prove tree.shape.admits(@tree.shape.arrangement())
+  tree.arrange(@tree.leaves()) catch _ { panic("the arrangement meets every standing demand") }
+  spec after = Lists<Item> { all: other_sets(@accepted.all, demands) }
+  proof rebuilt_is_tree_of(tree.shape, @by_leaf, rest.known.all, after.all)
+  @tree = tree
+  @standing = rest
+  @accepted = proof_only(after)
+}
+
+// ## Reading the arrangement
+
 pub fn Order.size(self) -> Size { @tree.size }
 
 pub fn Order.has(self, item: Item) -> Bool { @leaves.has(item) }
@@ -116,6 +221,156 @@ pub fn Order.items(self) -> List<Item> {
   proof arrangement_is_valid(self)
   @tree.leaves().map(leaf => @by_leaf[leaf])
 }
+
+// Lists the groups of the current arrangement from left to right, with each ahead of those inside
+// it. The first covers all the items, unless there are fewer than two, which make no group.
+pub fn Order.groups(self) -> List<Group> { @tree.layout() }
+
+// Shows the arrangement to a person, with ( ) around each free group and [ ] around each reversible
+// one, as in "([a (b c) d] e)".
+pub fn Order.outline<Item: Key + Copy + Owned + Shown>(self) -> Text {
+  layout.outline(@items().map(item => "{item}"), @groups())
+}
+
+// ## The orders that are left
+
+// Counts the valid orders. An order and its mirror image count as two.
+pub fn Order.count(self) -> Nat {
+  claim @has_count(result.value())
+
+  count = @tree.order_count()
+  proof count_is_known(self, count.value())
+  count
+}
+
+// The count depends only on which items there are and which sets stand, and not on the
+// order that either came in.
+pub proof fn count_ignores_history<Item: Key + Copy + Owned>(a: Order<Item>, b: Order<Item>) {
+  require a.is_listed_by(b.arrangement())
+  require (every set in a.accepted.all { has_set(b.accepted.all, set) }),
+    every set in b.accepted.all { has_set(a.accepted.all, set) }
+  claim a.count().value() == b.count().value()
+
+  counts_agree(a, b, a.count().value(), b.count().value())
+}
+
+// Returns the first position that any valid order gives an item, or none if it isn't one of the
+// items.
+pub fn Order.earliest(self, item: Item) -> Size? {
+  claim (result is not none) == @has(item)
+  claim if result is some(first) {
+    @can_be_at(item, first) and every position: Int {
+      if @can_be_at(item, position) { first <= position }
+    }
+  }
+
+  leaf = try @leaves.get(item)
+  proof places_are_known(self, leaf)
+  @tree.earliest(leaf)
+}
+
+// Returns the last such position.
+pub fn Order.latest(self, item: Item) -> Size? {
+  claim (result is not none) == @has(item)
+  claim if result is some(last) {
+    @can_be_at(item, last) and every position: Int {
+      if @can_be_at(item, position) { position <= last }
+    }
+  }
+
+  leaf = try @leaves.get(item)
+  proof places_are_known(self, leaf)
+  @tree.latest(leaf)
+}
+
+// Lists every position that some valid order gives an item, in rising order. There may be gaps
+// between its earliest and its latest.
+pub fn Order.positions(self, item: Item) -> List<Size>? {
+  claim (result is not none) == @has(item)
+  claim if result is some(positions) {
+    (every position: Size { positions.has(position) == @can_be_at(item, position) })
+      and every i in 1..positions.size { positions[i - 1] < positions[i] }
+  }
+
+  leaf = try @leaves.get(item)
+  proof places_are_known(self, leaf)
+  @tree.positions(leaf)
+}
+
+// Says whether this is a valid order, which `arrange` would accept.
+pub fn Order.allows(self, items: [Item]) -> Bool {
+  claim result == @is_valid(items)
+
+  leaves = @leaves_of(items) catch _ { return false }
+  _ = @tree.starts_in(leaves) catch _ { return false }
+  true
+}
+
+// ## Rearranging
+
+// Adopts a valid order that has the item at this position, and fails with `conflict` if there's
+// none. Of those orders, it adopts one that changes the shortest stretch of the arrangement, from
+// the first position whose item changes to the last. So if the item is there already, nothing
+// moves.
+pub fn Order.move_to(edit self, item: Item, position: Int) fails Refusal {
+  claim if fails { identical(self, old self) }
+  claim succeeds == (old self).can_be_at(item, position)
+  claim if succeeds { @arrangement().get(position) == item }
+  claim (fails :conflict)
+    == (@has(item) and 0 <= position < @size() and not (old self).can_be_at(item, position))
+
+  // No valid order that has the item there would have changed a shorter stretch.
+  claim every other: List<Item> {
+    before = (old self).arrangement()
+    if succeeds and (old self).is_valid(other) and other.get(position) == item {
+      stretch(before, @arrangement()) <= stretch(before, other)
+    }
+  }
+
+  leaf = @leaves.get(item) else fail :unknown_item
+  proof places_are_known(self, leaf)
+  @tree.move_to(leaf, position)
+  proof {
+    arrangement_is_valid(self)
+    nearest_is_named(old self, @tree.shape, leaf)
+  }
+}
+
+// Reverses the parts of the group that covers this span. Each part keeps its own order.
+pub fn Order.reverse(edit self, group: Span) fails Refusal {
+  claim if fails { identical(self, old self) }
+
+  @tree.reverse(group)
+}
+
+// Moves a part of the group that covers this span from one index among its parts to another. The
+// other parts keep their order. Fails with `conflict` if the group can only be reversed.
+pub fn Order.move_part(edit self, group: Span, from: Int, to: Int) fails Refusal {
+  claim if fails { identical(self, old self) }
+
+  @tree.move_part(group, from, to)
+}
+
+// Adopts this arrangement, which has to list each item once. Fails with `conflict` if it would
+// split a standing set.
+pub fn Order.arrange(edit self, items: [Item]) fails Refusal {
+  claim if fails { identical(self, old self) }
+  claim succeeds == (old self).allows(items)
+
+  // Every valid order can be reached, and no other.
+  claim succeeds == (old self).is_valid(items)
+  claim if succeeds { @arrangement() == items }
+  claim (fails :conflict) == ((old self).is_listed_by(items) and not (old self).is_valid(items))
+
+  leaves = @leaves_of(items)
+  proof valid_is_admitted(self, leaves)
+  @tree.arrange(leaves)
+}
+
+// Adopts a valid order at random. Each is equally likely.
+pub fn Order.shuffle(edit self, edit rng: Rng) { @tree.shuffle(edit rng) }
+
+// ## Adding items
 
 // Adds a new item at this position, which is `size()` for the end. The items from there on each
 // move one place on. The standing demands stay as they are, so the item is in none of them.
@@ -207,80 +462,7 @@ pub fn Order.add_all_at(edit self, items: [Item], position: Int) fails Refusal {
   @by_leaf.extend(items)
 }
 
-// Lists every standing demand that `add_at` would split, oldest first. The list is empty if the
-// addition would be accepted. Returns none if the order has the item, or the position is out of
-// range.
-pub fn Order.why_not_add_at(self, item: Item, position: Int) -> List<List<Item>>? {
-  spec wanted = inserted(@arrangement(), position, [item])
-  claim (result is not none) == (not @has(item) and 0 <= position <= @size())
-  claim if result is some(split) {
-    @has_in_order(split)
-      and split.is_empty() == meets_all(wanted, @accepted.all)
-      and every set in @accepted.all { split.has(set) == not is_together(wanted, set) }
-  }
-
-  if @has(item) or not 0 <= position <= @size() { return none }
-  proof split_has_neighbors(self, item, position)
-  if position == 0 or position == @size() { return [] }
-
-  // A standing set is side by side, so it's split just if it has both of the new item's neighbors.
-  (left, right) = (@tree.leaf_at(position - 1), @tree.leaf_at(position))
-  @demands_at(conflicts.with_both(left, right, @standing.sets()))
-}
-
-// Demands that these items stay side by side, in any order among themselves. An item that's listed
-// twice counts once. If they're side by side already, nothing moves. The demand then stands, and
-// keeps its age if it's made again.
-//
-// Fails with `conflict` if no order could meet this demand along with the earlier ones.
-pub fn Order.keep_together(edit self, items: [Item]) fails Refusal {
-  spec are_known = items.all(item => (old self).has(item))
-  claim if fails { identical(self, old self) }
-  claim succeeds == (old self).can_keep_together(items)
-  claim (fails :unknown_item) == not are_known
-
-  // A demand is refused just if no order could meet it along with the earlier ones.
-  claim succeeds == (are_known and (old self).could_keep(items))
-  claim (fails :conflict) == (are_known and not (old self).could_keep(items))
-  claim if succeeds { adds_set(old @accepted.all, @accepted.all, items) }
-  claim every order: List<Item> {
-    if succeeds {
-      @is_valid(order) == ((old self).is_valid(order) and is_together(order, items))
-    }
-  } by {
-    if succeeds {
-      added_set_is_met(order, old @accepted.all, @accepted.all, items)
-    }
-  }
-
-  leaves = @leaves_of(items)
-  proof demand_is_possible(self, leaves)
-  spec before = @tree.shape
-  if not @tree.impose(leaves) { fail :conflict }
-  @standing.add(leaves)
-  spec after = Lists<Item> { all: all_named(@by_leaf, @standing.known.all) }
-  proof demand_stands(
-    @by_leaf,
-    old @standing.known.all,
-    @standing.known.all,
-    @accepted.all,
-    after.all,
-    leaves,
-  )
-  proof demand_is_accepted(before, @tree.shape, @by_leaf, @accepted.all, after.all, leaves)
-  @accepted = proof_only(after)
-}
-
-// Says whether `keep_together` would accept these items.
-pub fn Order.can_keep_together(self, items: [Item]) -> Bool {
-  // The claims of `keep_together` show that it only says yes to those.
-  claim if items.all(item => @has(item)) and @could_keep(items) { result }
-  claim if result { items.all(item => @has(item)) }
-
-  leaves = @leaves_of(items) catch _ { return false }
-  proof demand_is_possible(self, leaves)
-  @tree.plan(leaves) is not none
-}
+// ## The five questions about a refusal
 
 // Gives the reason that a demand would be refused: some standing demands that rule it out by
 // themselves, with none to spare, oldest first. Of several reasons, it gives the one whose newest
@@ -319,154 +501,6 @@ pub fn Order.to_give_up_for(self, items: [Item]) -> List<List<Item>>? {
   given
 }
 
-// Lists the standing demands, oldest first. Each has its items as they were first given, less
-// repeats.
-pub fn Order.demands(self) -> List<List<Item>> {
-  claim result == @accepted.all and are_distinct_sets(result)
-
-  proof naming_keeps_distinct(@by_leaf, @standing.known.all, @accepted.all)
-  @standing.sets().map(set => @items_of(set))
-}
-
-// Withdraws these demands, which leaves the valid orders of the others alone. Nothing moves. A set
-// that's named twice counts once.
-//
-// Fails with `unknown_item` if any set has one, and otherwise with `not_standing` if any set isn't
-// a standing demand.
-pub fn Order.withdraw(edit self, demands: [List<Item>]) fails Refusal | NotStanding {
-  spec are_known = every items in demands { items.all(item => (old self).has(item)) }
-  spec are_standing = every items in demands { has_set(old @accepted.all, items) }
-  claim if fails { identical(self, old self) }
-  claim succeeds == (are_known and are_standing)
-  claim (fails :unknown_item) == not are_known
-  claim (fails :not_standing) == (are_known and not are_standing)
-
-  // The valid orders are those that meet the demands that still stand, and nothing has moved.
-  claim if succeeds { @accepted.all == other_sets(old @accepted.all, demands) }
-  claim @arrangement() == (old self).arrangement()
-
-  sets = demands.map(items => @leaves_of(items))
-  proof naming_keeps_standing(@by_leaf, @standing.known.all, @accepted.all, sets, demands)
-  rest = @standing.without(sets) else fail :not_standing
-  proof {
-    others_are_named(@by_leaf, @standing.known.all, @accepted.all, sets, demands)
-    arrangement_meets_sets(self)
-  }
-
-  // A tree doesn't know which demand settled what, so it's made again from the rest.
-  var tree = Tree.meeting(@size(), rest.sets())
-
-  // So the panic is never reached.
-  prove tree.shape.admits(@tree.shape.arrangement())
-  tree.arrange(@tree.leaves()) catch _ { panic("the arrangement meets every standing demand") }
-  spec after = Lists<Item> { all: other_sets(@accepted.all, demands) }
-  proof rebuilt_is_tree_of(tree.shape, @by_leaf, rest.known.all, after.all)
-  @tree = tree
-  @standing = rest
-  @accepted = proof_only(after)
-}
-
-// Counts the valid orders. An order and its mirror image count as two.
-pub fn Order.count(self) -> Nat {
-  claim @has_count(result.value())
-
-  count = @tree.order_count()
-  proof count_is_known(self, count.value())
-  count
-}
-
-// The count depends only on which items there are and which sets stand, and not on the
-// order that either came in.
-pub proof fn count_ignores_history<Item: Key + Copy + Owned>(a: Order<Item>, b: Order<Item>) {
-  require a.is_listed_by(b.arrangement())
-  require (every set in a.accepted.all { has_set(b.accepted.all, set) }),
-    every set in b.accepted.all { has_set(a.accepted.all, set) }
-  claim a.count().value() == b.count().value()
-
-  counts_agree(a, b, a.count().value(), b.count().value())
-}
-
-// Lists the groups of the current arrangement from left to right, with each ahead of those inside
-// it. The first covers all the items, unless there are fewer than two, which make no group.
-pub fn Order.groups(self) -> List<Group> { @tree.layout() }
-
-// Shows the arrangement to a person, with ( ) around each free group and [ ] around each reversible
-// one, as in "([a (b c) d] e)".
-pub fn Order.outline<Item: Key + Copy + Owned + Shown>(self) -> Text {
-  layout.outline(@items().map(item => "{item}"), @groups())
-}
-
-// Returns the first position that any valid order gives an item, or none if it isn't one of the
-// items.
-pub fn Order.earliest(self, item: Item) -> Size? {
-  claim (result is not none) == @has(item)
-  claim if result is some(first) {
-    @can_be_at(item, first) and every position: Int {
-      if @can_be_at(item, position) { first <= position }
-    }
-  }
-
-  leaf = try @leaves.get(item)
-  proof places_are_known(self, leaf)
-  @tree.earliest(leaf)
-}
-
-// Returns the last such position.
-pub fn Order.latest(self, item: Item) -> Size? {
-  claim (result is not none) == @has(item)
-  claim if result is some(last) {
-    @can_be_at(item, last) and every position: Int {
-      if @can_be_at(item, position) { position <= last }
-    }
-  }
-
-  leaf = try @leaves.get(item)
-  proof places_are_known(self, leaf)
-  @tree.latest(leaf)
-}
-
-// Lists every position that some valid order gives an item, in rising order. There may be gaps
-// between its earliest and its latest.
-pub fn Order.positions(self, item: Item) -> List<Size>? {
-  claim (result is not none) == @has(item)
-  claim if result is some(positions) {
-    (every position: Size { positions.has(position) == @can_be_at(item, position) })
-      and every i in 1..positions.size { positions[i - 1] < positions[i] }
-  }
-
-  leaf = try @leaves.get(item)
-  proof places_are_known(self, leaf)
-  @tree.positions(leaf)
-}
-
-// Adopts a valid order that has the item at this position, and fails with `conflict` if there's
-// none. Of those orders, it adopts one that changes the shortest stretch of the arrangement, from
-// the first position whose item changes to the last. So if the item is there already, nothing
-// moves.
-pub fn Order.move_to(edit self, item: Item, position: Int) fails Refusal {
-  claim if fails { identical(self, old self) }
-  claim succeeds == (old self).can_be_at(item, position)
-  claim if succeeds { @arrangement().get(position) == item }
-  claim (fails :conflict)
-    == (@has(item) and 0 <= position < @size() and not (old self).can_be_at(item, position))
-
-  // No valid order that has the item there would have changed a shorter stretch.
-  claim every other: List<Item> {
-    before = (old self).arrangement()
-    if succeeds and (old self).is_valid(other) and other.get(position) == item {
-      stretch(before, @arrangement()) <= stretch(before, other)
-    }
-  }
-
-  leaf = @leaves.get(item) else fail :unknown_item
-  proof places_are_known(self, leaf)
-  @tree.move_to(leaf, position)
-  proof {
-    arrangement_is_valid(self)
-    nearest_is_named(old self, @tree.shape, leaf)
-  }
-}
-
 // Gives the reason that a move would be refused, as `why_not_keep_together` does for a demand.
 // Returns none if the item is unknown, or the position is out of range.
 //
@@ -486,46 +520,6 @@ pub fn Order.why_not_move_to(self, item: Item, position: Int) -> List<List<Item>
   (free, spot) = (Tree.new(@size()), Spot { leaf, position })
   proof move_is_refused(self, item, spot, free.shape)
   @reason(free, spot, proof_only(:at(item, position)))
-}
-
-// Reverses the parts of the group that covers this span. Each part keeps its own order.
-pub fn Order.reverse(edit self, group: Span) fails Refusal {
-  claim if fails { identical(self, old self) }
-
-  @tree.reverse(group)
-}
-
-// Moves a part of the group that covers this span from one index among its parts to another. The
-// other parts keep their order. Fails with `conflict` if the group can only be reversed.
-pub fn Order.move_part(edit self, group: Span, from: Int, to: Int) fails Refusal {
-  claim if fails { identical(self, old self) }
-
-  @tree.move_part(group, from, to)
-}
-
-// Adopts this arrangement, which has to list each item once. Fails with `conflict` if it would
-// split a standing set.
-pub fn Order.arrange(edit self, items: [Item]) fails Refusal {
-  claim if fails { identical(self, old self) }
-  claim succeeds == (old self).allows(items)
-
-  // Every valid order can be reached, and no other.
-  claim succeeds == (old self).is_valid(items)
-  claim if succeeds { @arrangement() == items }
-  claim (fails :conflict) == ((old self).is_listed_by(items) and not (old self).is_valid(items))
-
-  leaves = @leaves_of(items)
-  proof valid_is_admitted(self, leaves)
-  @tree.arrange(leaves)
-}
-
-// Says whether this is a valid order, which `arrange` would accept.
-pub fn Order.allows(self, items: [Item]) -> Bool {
-  claim result == @is_valid(items)
-
-  leaves = @leaves_of(items) catch _ { return false }
-  _ = @tree.starts_in(leaves) catch _ { return false }
-  true
 }
 
 // Lists every standing demand that this arrangement splits, oldest first. Returns none unless it
@@ -554,21 +548,25 @@ pub fn Order.why_not_arrange(self, items: [Item]) -> List<List<Item>>? {
   @demands_at(ages)
 }
 
-// Adopts a valid order at random. Each is equally likely.
-pub fn Order.shuffle(edit self, edit rng: Rng) { @tree.shuffle(edit rng) }
-
-fn Order.leaves_of(self, items: [Item]) -> List<Size> fails Refusal {
-  claim if succeeds {
-    are_leaves(@by_leaf, result) and named(@by_leaf, result) == items
+// Lists every standing demand that `add_at` would split, oldest first. The list is empty if the
+// addition would be accepted. Returns none if the order has the item, or the position is out of
+// range.
+pub fn Order.why_not_add_at(self, item: Item, position: Int) -> List<List<Item>>? {
+  spec wanted = inserted(@arrangement(), position, [item])
+  claim (result is not none) == (not @has(item) and 0 <= position <= @size())
+  claim if result is some(split) {
+    @has_in_order(split)
+      and split.is_empty() == meets_all(wanted, @accepted.all)
+      and every set in @accepted.all { split.has(set) == not is_together(wanted, set) }
   }
 
-  claim succeeds == items.all(item => @has(item))
-  claim if fails { fails :unknown_item }
-  claim if succeeds {
-    every leaf in result { leaf < @tree.size }
-  }
+  if @has(item) or not 0 <= position <= @size() { return none }
+  proof split_has_neighbors(self, item, position)
+  if position == 0 or position == @size() { return [] }
 
-  items.map(item => @leaves.get(item) else fail Refusal.unknown_item)
+  // A standing set is side by side, so it's split just if it has both of the new item's neighbors.
+  (left, right) = (@tree.leaf_at(position - 1), @tree.leaf_at(position))
+  @demands_at(conflicts.with_both(left, right, @standing.sets()))
 }
 
 // The tree has none of the standing demands. With the spot, it says what's wished for.
@@ -606,12 +604,6 @@ fn Order.tree_for(self, items: [Item]) -> Tree? {
   tree
 }
 
-fn Order.items_of(self, leaves: [Id]) -> List<Item> {
-  claim result == named(@by_leaf, leaves)
-
-  leaves.map(leaf => @by_leaf[leaf])
-}
-
 fn Order.demands_at(self, ages: [Size]) -> List<List<Item>> {
   proved require are_rising(ages, @accepted.all.size)
   claim is_picked(@accepted.all, ages, result) and @has_in_order(result)
@@ -619,4 +611,26 @@ fn Order.demands_at(self, ages: [Size]) -> List<List<Item>> {
 
   proof ages_are_known(self)
   ages.map(age => @items_of(@standing.set(age)))
+}
+
+// ## Between items and leaves
+
+fn Order.leaves_of(self, items: [Item]) -> List<Size> fails Refusal {
+  claim if succeeds {
+    are_leaves(@by_leaf, result) and named(@by_leaf, result) == items
+  }
+
+  claim succeeds == items.all(item => @has(item))
+  claim if fails { fails :unknown_item }
+  claim if succeeds {
+    every leaf in result { leaf < @tree.size }
+  }
+
+  items.map(item => @leaves.get(item) else fail Refusal.unknown_item)
+}
+
+fn Order.items_of(self, leaves: [Id]) -> List<Item> {
+  claim result == named(@by_leaf, leaves)
+
+  leaves.map(leaf => @by_leaf[leaf])
 }

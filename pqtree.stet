@@ -175,12 +175,14 @@ pub fn Order.withdraw(edit self, demands: [List<Item>]) fails Refusal | NotStand
     arrangement_meets_sets(self)
   }
 
-  // A tree doesn't know which demand settled what, so it's made again from the rest.
-  var tree = Tree.meeting(@size(), rest.sets())
-
   // So the panic is never reached.
-  prove tree.shape.admits(@tree.shape.arrangement())
-  tree.arrange(@tree.leaves()) catch _ { panic("the arrangement meets every standing demand") }
+  prove meets_all(@tree.shape.arrangement(), rest.known.all)
+
+  // A tree doesn't know which demand settled what, so it's made again from the rest.
+  tree = rebuilt(rest, @tree.leaves()) catch _ {
+    panic("the arrangement meets every standing demand")
+  }
+
   spec after = Lists<Item> { all: other_sets(@accepted.all, demands) }
   proof rebuilt_is_tree_of(tree.shape, @by_leaf, rest.known.all, after.all)
   @tree = tree
@@ -432,34 +434,77 @@ pub fn Order.add_all_at(edit self, items: [Item], position: Int) fails Refusal {
     if succeeds { @has(item) == (items.has(item) or (old self).has(item)) }
   }
 
-  if items.any(item => @has(item)) or Set.of(items).size < items.size { fail :repeated_item }
+  if not @are_new(items) { fail :repeated_item }
   if not 0 <= position <= @size() { fail :no_such_position }
-  (before, new) = (@tree.leaves(), List.filled_by(items.size, nth => Id(@size() + nth)))
-  leaves = before[..position] + new + before[position..]
-  spec by_leaf = @by_leaf + items
-  proof {
-    arrangement_meets_sets(self)
-    new_leaves_make_order(before, new, position)
-    new_leaves_can_be_met(before, new, @standing.known.all)
-    new_leaves_are_named(@by_leaf, items, @standing.known.all, @accepted.all, before, new, position)
-    prove leaves == inserted(before, position, new)
-  }
+  leaves = @leaves_after_adding(items, position)
 
   // The tree is made again, since its groups' ids follow the leaves', and it doesn't know whether
   // the demands hold all the old items together.
-  var tree = Tree.meeting(leaves.size, @standing.sets())
-  proof rebuilt_is_tree_of(tree.shape, by_leaf, @standing.known.all, @accepted.all)
-  tree.arrange(leaves)
+  tree = rebuilt(@standing, leaves)
+  proof rebuilt_is_tree_of(tree.shape, @by_leaf + items, @standing.known.all, @accepted.all)
   @tree = tree
-  for nth, item in items {
-    // The map has just the old items and the new ones so far, each with its leaf.
-    invariant every known, leaf in @leaves { leaf < @by_leaf.size + nth and by_leaf[leaf] == known }
-    invariant every leaf in 0..@by_leaf.size + nth { @leaves.get(by_leaf[leaf]) == leaf }
+  number(items, edit @by_leaf, edit @leaves)
+}
 
-    @leaves[item] = new[nth]
+fn Order.are_new(self, items: [Item]) -> Bool {
+  claim result == (items.all_distinct(item => item) and items.all(item => not @has(item)))
+
+  not items.any(item => @has(item)) and Set.of(items).size == items.size
+}
+
+// Returns the arrangement's leaves with new ones for these items, from this position on.
+fn Order.leaves_after_adding(self, items: [Item], position: Int) -> List<Id> {
+  proved require 0 <= position <= @size()
+  spec by_leaf = @by_leaf + items
+  spec sets = @standing.known.all
+  spec wanted = inserted(@arrangement(), position, items)
+  proved require by_leaf.all_distinct(item => item)
+  claim result.size == by_leaf.size and can_rebuild(sets, result)
+  claim named(by_leaf, result) == wanted and are_named(by_leaf, sets, @accepted.all)
+  claim meets_all(result, sets) == meets_all(wanted, @accepted.all)
+  claim if position == 0 or position == @size() or items.size == 0 { meets_all(result, sets) }
+
+  (before, new) = (@tree.leaves(), List.filled_by(items.size, nth => Id(@size() + nth)))
+  spec added = new
+  leaves = before[..position] + new + before[position..]
+  proof {
+    arrangement_meets_sets(self)
+    new_leaves_make_order(before, added, position)
+    new_leaves_can_be_met(before, added, sets)
+    new_leaves_are_named(@by_leaf, items, sets, @accepted.all, before, added, position)
+    prove leaves == inserted(before, position, added)
+    naming_keeps_met(by_leaf, sets, @accepted.all, leaves)
   }
 
-  @by_leaf.extend(items)
+  leaves
+}
+
+// Gives each new item the next leaf.
+fn number<Item: Key + Copy + Owned>(
+  items: [Item],
+  edit by_leaf: List<Item>,
+  edit leaves: Map<Item, Size>,
+) {
+  spec all = old by_leaf + items
+  proved require all.all_distinct(item => item)
+  proved require every item, leaf in leaves { leaf < by_leaf.size and by_leaf[leaf] == item }
+  proved require every leaf, item in by_leaf { leaves.get(item) == leaf }
+  claim by_leaf == all
+  claim every item, leaf in leaves { leaf < by_leaf.size and by_leaf[leaf] == item }
+  claim every leaf, item in by_leaf { leaves.get(item) == leaf }
+  claim every item: Item {
+    leaves.has(item) == (items.has(item) or (old leaves).has(item))
+  }
+
+  for nth, item in items {
+    // The map has just the old items and the new ones so far, each with its leaf.
+    invariant every other, leaf in leaves { leaf < by_leaf.size + nth and all[leaf] == other }
+    invariant every leaf in 0..by_leaf.size + nth { leaves.get(all[leaf]) == leaf }
+
+    leaves[item] = by_leaf.size + nth
+  }
+
+  by_leaf.extend(items)
 }
 
 // ## The five questions about a refusal
@@ -633,4 +678,28 @@ fn Order.items_of(self, leaves: [Id]) -> List<Item> {
   claim result == named(@by_leaf, leaves)
 
   leaves.map(leaf => @by_leaf[leaf])
+}
+
+// ## Making the tree again
+
+// Makes a tree that has just these demands, arranged as the leaves are listed. Fails with
+// `conflict` if that would split one.
+fn rebuilt(standing: Standing, leaves: [Id]) -> Tree fails Refusal {
+  spec sets = standing.known.all
+  proved require can_rebuild(sets, leaves)
+  claim succeeds == meets_all(leaves, sets)
+  claim if fails { fails :conflict }
+  claim if succeeds {
+    result.is_valid() and result.size == leaves.size and result.shape.arrangement() == leaves
+  }
+
+  claim every order: List<Id> {
+    if succeeds {
+      result.shape.admits(order) == (is_order_of(order, result.size) and meets_all(order, sets))
+    }
+  }
+
+  var tree = Tree.meeting(leaves.size, standing.sets())
+  tree.arrange(leaves)
+  tree
 }

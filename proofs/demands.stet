@@ -107,6 +107,14 @@ proof fn naming_keeps_met<T: Exact>(
   }
 }
 
+// The list has each leaf once, and some order of those leaves meets the sets.
+spec fn can_rebuild(sets: [List<Id>], leaves: [Id]) -> Bool {
+  size = Size.of(leaves.size) else return false
+  is_order_of(leaves, size)
+    and are_below(sets, size)
+    and any order: List<Id> { is_order_of(order, size) and meets_all(order, sets) }
+}
+
 proof fn rebuilt_is_tree_of<T: Exact>(
   tree: Shape,
   by_leaf: [T],

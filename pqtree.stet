@@ -39,7 +39,7 @@ pub type Order<Item: Key + Copy + Owned> {
   claim @tree.is_valid() and @by_leaf.size == @tree.size
   claim every item, leaf in @leaves { leaf < @by_leaf.size and @by_leaf[leaf] == item }
   claim every leaf, item in @by_leaf { @leaves.get(item) == leaf }
-  claim are_named(@by_leaf, @standing.known.all, @accepted.all)
+  claim are_named(@by_leaf, @standing.all(), @accepted.all)
   // The tree allows just the orders that meet the standing demands.
   claim is_tree_of(@tree.shape, @by_leaf, @accepted.all)
   // Only an addition changes which items there are, and only a demand or a withdrawal changes which
@@ -117,11 +117,11 @@ pub fn Order.keep_together(edit self, items: [Item]) fails Refusal {
   spec before = @tree.shape
   if not @tree.impose(leaves) { fail :conflict }
   @standing.add(leaves)
-  spec after = Lists<Item> { all: all_named(@by_leaf, @standing.known.all) }
+  spec after = Lists<Item> { all: all_named(@by_leaf, @standing.all()) }
   proof demand_stands(
     @by_leaf,
-    old @standing.known.all,
-    @standing.known.all,
+    old @standing.all(),
+    @standing.all(),
     @accepted.all,
     after.all,
     leaves,
@@ -146,7 +146,7 @@ pub fn Order.can_keep_together(self, items: [Item]) -> Bool {
 pub fn Order.demands(self) -> List<List<Item>> {
   claim result == @accepted.all and are_distinct_sets(result)
 
-  proof naming_keeps_distinct(@by_leaf, @standing.known.all, @accepted.all)
+  proof naming_keeps_distinct(@by_leaf, @standing.all(), @accepted.all)
   @standing.sets().map(set => @items_of(set))
 }
 
@@ -168,15 +168,15 @@ pub fn Order.withdraw(edit self, demands: [List<Item>]) fails Refusal | NotStand
   claim @arrangement() == (old self).arrangement()
 
   sets = demands.map(items => @leaves_of(items))
-  proof naming_keeps_standing(@by_leaf, @standing.known.all, @accepted.all, sets, demands)
+  proof naming_keeps_standing(@by_leaf, @standing.all(), @accepted.all, sets, demands)
   rest = @standing.without(sets) else fail :not_standing
   proof {
-    others_are_named(@by_leaf, @standing.known.all, @accepted.all, sets, demands)
+    others_are_named(@by_leaf, @standing.all(), @accepted.all, sets, demands)
     arrangement_meets_sets(self)
   }
 
   // So the panic is never reached.
-  prove meets_all(@tree.shape.arrangement(), rest.known.all)
+  prove meets_all(@tree.shape.arrangement(), rest.all())
 
   // A tree doesn't know which demand settled what, so it's made again from the rest.
   tree = rebuilt(rest, @tree.leaves()) catch _ {
@@ -184,7 +184,7 @@ pub fn Order.withdraw(edit self, demands: [List<Item>]) fails Refusal | NotStand
   }
 
   spec after = Lists<Item> { all: other_sets(@accepted.all, demands) }
-  proof rebuilt_is_tree_of(tree.shape, @by_leaf, rest.known.all, after.all)
+  proof rebuilt_is_tree_of(tree.shape, @by_leaf, rest.all(), after.all)
   @tree = tree
   @standing = rest
   @accepted = proof_only(after)
@@ -441,7 +441,7 @@ pub fn Order.add_all_at(edit self, items: [Item], position: Int) fails Refusal {
   // The tree is made again, since its groups' ids follow the leaves', and it doesn't know whether
   // the demands hold all the old items together.
   tree = rebuilt(@standing, leaves)
-  proof rebuilt_is_tree_of(tree.shape, @by_leaf + items, @standing.known.all, @accepted.all)
+  proof rebuilt_is_tree_of(tree.shape, @by_leaf + items, @standing.all(), @accepted.all)
   @tree = tree
   number(items, edit @by_leaf, edit @leaves)
 }
@@ -456,7 +456,7 @@ fn Order.are_new(self, items: [Item]) -> Bool {
 fn Order.leaves_after_adding(self, items: [Item], position: Int) -> List<Id> {
   proved require 0 <= position <= @size()
   spec by_leaf = @by_leaf + items
-  spec sets = @standing.known.all
+  spec sets = @standing.all()
   spec wanted = inserted(@arrangement(), position, items)
   proved require by_leaf.all_distinct(item => item)
   claim result.size == by_leaf.size and can_rebuild(sets, result)
@@ -582,7 +582,7 @@ pub fn Order.why_not_arrange(self, items: [Item]) -> List<List<Item>>? {
   positions = @tree.leaf_starts(leaves) catch _ { return none }
   proof {
     shape.order_has_every_leaf(leaves, @size())
-    naming_keeps_met(@by_leaf, @standing.known.all, @accepted.all, leaves)
+    naming_keeps_met(@by_leaf, @standing.all(), @accepted.all, leaves)
   }
 
   ages = conflicts.split_by(leaves, positions, @standing.sets())
@@ -685,7 +685,7 @@ fn Order.items_of(self, leaves: [Id]) -> List<Item> {
 // Makes a tree that has just these demands, arranged as the leaves are listed. Fails with
 // `conflict` if that would split one.
 fn rebuilt(standing: Standing, leaves: [Id]) -> Tree fails Refusal {
-  spec sets = standing.known.all
+  spec sets = standing.all()
   proved require can_rebuild(sets, leaves)
   claim succeeds == meets_all(leaves, sets)
   claim if fails { fails :conflict }

@@ -3,120 +3,71 @@
 
 part proofs/standing
 
-import ./ids { Id, IdLists, adds_set, are_distinct_sets, has_set, is_same_set, other_sets }
-import ./shared_map { SharedMap }
+import ./ids { Id, adds_set, are_distinct_sets, has_set, is_same_set, other_sets }
+import ./set_store { SetStore }
 
-// An order that's a constant can't hold anything shared, so a few sets are kept unshared. Each copy
-// pays for those, up to about 6 KB.
-const max_own_sets = 64
-const max_own_leaves = 512
+// Each set has its leaves as they were first given, less repeats, and can be found by its hash.
+pub type Standing { store: SetStore = SetStore.new() }
+  claim are_distinct_sets(@store.sets.all)
+  claim every set in @store.sets.all { @store.has_hash(exact_hash(set)) }
 
-// Each set has its leaves as they were first given, less repeats. The oldest sets are a copy's own,
-// and lie end to end in one list. The rest, however many and wide, are shared between copies.
-// `known` has all the sets as proofs see them.
-pub type Standing {
-  count: Size = 0,
-  own_leaves: List<Id> = [],
-  own_ends: List<Size> = [],
-  own_ages_by_hash: Map<u64, Size> = Map(),
-  shared_sets: SharedMap<Frozen<List<Id>>> = SharedMap.new(),
-  shared_ages_by_hash: SharedMap<Size> = SharedMap.new(),
-  pub readonly known: ProofOnly<IdLists> = proof_only(IdLists { all: [] }),
-}
-  claim @own_ends.size <= @count and @count == @known.all.size
-  claim @own_leaves.size == start_of(@own_ends, @own_ends.size)
-  claim every age, end in @own_ends {
-    start_of(@own_ends, age) <= end <= @own_leaves.size
-      and @own_leaves[start_of(@own_ends, age)..end] == @known.all[age]
-  }
-  claim every age in @own_ends.size..@count {
-    @shared_sets.get(u64(age)) is some(set) and set.value == @known.all[age]
-  }
-  claim are_distinct_sets(@known.all)
-  claim every set in @known.all {
-    @own_ages_by_hash.has(exact_hash(set)) or @shared_ages_by_hash.get(exact_hash(set)) is not none
-  }
-
-spec fn start_of(ends: [Size], age: Int) -> Size {
-  if 0 < age <= ends.size { ends[age - 1] } else { 0 }
-}
+// The sets as proofs see them.
+pub spec fn Standing.all(self) -> [List<Id>] { @store.sets.all }
 
 internal fn Standing.new() -> Standing {
-  claim result.known.all.size == 0
+  claim result.all().size == 0
 
   Standing {}
 }
 
 internal fn Standing.sets(self) -> List<List<Id>> {
-  claim result == @known.all
+  claim result == @all()
 
-  List.filled_by(@count, age => copy @set(age))
+  List.filled_by(@store.count, age => copy @set(age))
 }
 
 internal fn Standing.set(self, age: Size) -> [Id] {
-  require age < @count
-  claim age < @known.all.size and result == @known.all[age]
+  require age < @store.count
+  claim age < @all().size and result == @all()[age]
 
-  if age >= @own_ends.size { return @shared_set(age).value }
-  @own_leaves[(if age == 0 { 0 } else { @own_ends[age - 1] })..@own_ends[age]]
-}
-
-fn Standing.shared_set(self, age: Size) -> read Frozen<List<Id>> {
-  proved require @own_ends.size <= age < @count
-  claim result.value == @known.all[age]
-
-  @shared_sets.get(u64(age)) else panic("a set that isn't a copy's own is shared")
+  @store.get(age)
 }
 
 // Makes this the newest set, unless it stands already.
 internal fn Standing.add(edit self, leaves: [Id]) {
-  claim adds_set(old @known.all, @known.all, leaves)
-  claim if leaves.all_distinct(leaf => leaf) and not has_set(old @known.all, leaves) {
-    @known.all == old @known.all + [leaves]
+  claim adds_set(old @all(), @all(), leaves)
+  claim if leaves.all_distinct(leaf => leaf) and not has_set(old @all(), leaves) {
+    @all() == old @all() + [leaves]
   }
 
   if @age_of(leaves) is none { @push(Frozen.of(without_repeats(leaves))) }
 }
 
 fn Standing.push(edit self, set: Frozen<List<Id>>) {
-  proved require set.all_distinct(leaf => leaf), not has_set(@known.all, set.value)
-  claim @known.all == old @known.all + [set.value]
+  proved require set.all_distinct(leaf => leaf), not has_set(@all(), set.value)
+  claim @all() == old @all() + [set.value]
 
-  has_room = @count < max_own_sets and @own_leaves.size + set.size <= max_own_leaves
-  if has_room and @count == @own_ends.size {
-    @own_ages_by_hash[hash_of(set.value)] = @count
-    @own_leaves.extend(set.value)
-    @own_ends.push(@own_leaves.size)
-  } else {
-    @shared_ages_by_hash.put(hash_of(set.value), @count)
-    @shared_sets.put(u64(@count), set)
-  }
-
-  @count += 1
-  @known = proof_only(IdLists { all: @known.all + [set.value] })
+  @store.push(set, hash_of(set.value))
 }
 
 // Returns the other sets, or none if one of these isn't standing.
 internal fn Standing.without(self, sets: [List<Id>]) -> Standing? {
-  claim (result is not none) == every set in sets { has_set(@known.all, set) }
-  claim if result is some(rest) { rest.known.all == other_sets(@known.all, sets) }
+  claim (result is not none) == every set in sets { has_set(@all(), set) }
+  claim if result is some(rest) { rest.all() == other_sets(@all(), sets) }
 
-  var is_kept = List.filled(@count, true)
+  var is_kept = List.filled(@store.count, true)
   for done, set in sets {
-    invariant is_kept.size == @known.all.size
-    invariant every age, own in @known.all { is_kept[age] == not has_set(sets[..done], own) }
+    invariant is_kept.size == @all().size
+    invariant every age, other in @all() { is_kept[age] == not has_set(sets[..done], other) }
 
     is_kept[try @age_of(set)] = false
   }
 
   var rest = Standing.new()
-  for age in 0..@count {
-    invariant rest.known.all == other_sets(@known.all[..age], sets)
+  for age in 0..@store.count {
+    invariant rest.all() == other_sets(@all()[..age], sets)
 
-    if not is_kept[age] { continue }
-
-    // A set that's shared with a copy stays so.
-    rest.push(if age < @own_ends.size { Frozen.of(copy @set(age)) } else { @shared_set(age) })
+    if is_kept[age] { rest.push(@store.share(age)) }
   }
 
   rest
@@ -124,26 +75,22 @@ internal fn Standing.without(self, sets: [List<Id>]) -> Standing? {
 
 // Returns none if the set isn't standing.
 fn Standing.age_of(self, leaves: [Id]) -> Size? {
-  claim if result is some(age) {
-    age < @known.all.size and is_same_set(@known.all[age], leaves)
-  }
-
-  claim if result is none { not has_set(@known.all, leaves) }
+  claim if result is some(age) { age < @all().size and is_same_set(@all()[age], leaves) }
+  claim if result is none { not has_set(@all(), leaves) }
 
   set = without_repeats(leaves)
-  prove every own in @known.all {
-    if is_same_set(own, leaves) { exact_hash(own) == exact_hash(set) }
+  prove every other in @all() {
+    if is_same_set(other, leaves) { exact_hash(other) == exact_hash(set) }
   } by {
-    same_sets_hash_alike(own, set)
+    same_sets_hash_alike(other, set)
   }
 
-  hash = hash_of(set)
-  likely = @own_ages_by_hash.get(hash) else try @shared_ages_by_hash.get(hash)
+  likely = try @store.find(hash_of(set))
   wanted = Set.of(leaves)
   if Set.of(@set(likely)) == wanted { return likely }
 
   // Another set has the same hash, which hardly ever happens.
-  for age in 0..@count {
+  for age in 0..@store.count {
     if Set.of(@set(age)) == wanted { return age }
   }
 

@@ -1,15 +1,15 @@
 import sim
+import ./set_store { own_set_limit, point_hash }
 
 // Real sets with the same hash are hard to find, so this points their hashes at another set.
 test "sets with the same hash are told apart" {
   var standing = Standing.new()
-  older = each(0, max_own_sets - 1, max_own_sets)
+  older = each(0, own_set_limit - 1, own_set_limit)
   for leaf in 0..older { standing.add([Id(leaf)]) }
   standing.add([0, 1])
   standing.add([1, 2])
   for hash in [hash_of([0, 1]), hash_of([2, 3])] {
-    if older < max_own_sets { standing.own_ages_by_hash[hash] = older + 1 }
-    standing.shared_ages_by_hash.put(hash, older + 1)
+    point_hash(edit standing.store, hash, older + 1)
   }
 
   expect standing.age_of([1, 0]) == older and standing.age_of([2, 3]) is none

@@ -65,7 +65,7 @@ proof fn split_has_neighbors<Item: Key + Copy + Owned>(
   spec leaves = order.tree.shape.arrangement()
   spec wanted = inserted(order.arrangement(), position, [item])
   claim leaves.size == order.size()
-  claim every age, set in order.standing.known.all {
+  claim every age, set in order.standing.all() {
     is_together(wanted, order.accepted.all[age])
       != (0 < position < leaves.size
         and set.has(leaves[position - 1])

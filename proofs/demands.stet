@@ -147,15 +147,15 @@ spec fn is_picked<T: Exact>(demands: [List<T>], ages: [Size], picked: [List<T>])
 proof fn ages_are_known<Item: Key + Copy + Owned>(order: Order<Item>) {
   claim every age, demand in order.accepted.all { order.age_of(demand) == age }
 
-  naming_keeps_distinct(order.by_leaf, order.standing.known.all, order.accepted.all)
+  naming_keeps_distinct(order.by_leaf, order.standing.all(), order.accepted.all)
 }
 
 proof fn arrangement_meets_sets<Item: Key + Copy + Owned>(order: Order<Item>) {
   spec leaves = order.tree.shape.arrangement()
-  claim is_order_of(leaves, order.tree.size) and meets_all(leaves, order.standing.known.all)
+  claim is_order_of(leaves, order.tree.size) and meets_all(leaves, order.standing.all())
 
   shape.arrangement_is_valid(order.tree.shape)
-  naming_keeps_met(order.by_leaf, order.standing.known.all, order.accepted.all, leaves)
+  naming_keeps_met(order.by_leaf, order.standing.all(), order.accepted.all, leaves)
 }
 
 // An order of the leaves below the count, with the set's ahead of the rest.

@@ -46,7 +46,7 @@ proof fn open_is_granted<Item: Key + Copy + Owned>(
 ) {
   require order.is_wish_of(wish, tree, spot)
 
-  spec (sets, all) = (order.standing.known.all, order.accepted.all)
+  spec (sets, all) = (order.standing.all(), order.accepted.all)
   claim order.could_grant(wish, ages) == is_open(tree, spot, sets, ages)
 
   prove every leaves: List<Id> {
@@ -99,7 +99,7 @@ proof fn left_out_is_given_up<Item: Key + Copy + Owned>(
   ages: [Size],
   given: [List<Item>],
 ) {
-  spec (sets, all) = (order.standing.known.all, order.accepted.all)
+  spec (sets, all) = (order.standing.all(), order.accepted.all)
   spec wish = Wish<Item>.together(items)
 
   require order.is_wish_of(wish, tree, none), is_picked(all, ages, given)
@@ -129,7 +129,7 @@ proof fn left_out_is_given_up<Item: Key + Copy + Owned>(
 
 // The wish could be granted with no demands, and can't be with all that stand.
 spec fn Order.is_refused(self, wish: Wish<Item>, tree: Shape, spot: Spot?) -> Bool {
-  sets = @standing.known.all
+  sets = @standing.all()
   sets.size <= 1 << 56
     and @is_wish_of(wish, tree, spot)
     and is_open(tree, spot, sets, [])
@@ -206,7 +206,7 @@ proof fn blamed_are_reason<Item: Key + Copy + Owned>(
   ages: [Size],
   reason: [List<Item>],
 ) {
-  spec (sets, all) = (order.standing.known.all, order.accepted.all)
+  spec (sets, all) = (order.standing.all(), order.accepted.all)
 
   require order.is_refused(wish, tree, spot),
     is_picked(all, ages, reason),

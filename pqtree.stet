@@ -11,10 +11,9 @@ part proofs/items, proofs/demands, proofs/wishes, proofs/additions
 import big { Nat }
 import random { Rng }
 import ./conflicts { Spot, is_filled, is_open, keeps, kept }
-import ./ids {
-  Id, adds_set, are_below, are_distinct_sets, are_rising, has_set, ids_below, inserted, other_sets,
-}
+import ./ids { Id, are_below, are_rising, ids_below }
 import ./layout
+import ./lists { adds_set, are_distinct_sets, has_set, inserted, other_sets }
 import ./refusal
 import ./shape { Shape, is_order_of, is_together, meets_all, stretch }
 import ./standing { Standing }

@@ -1,7 +1,7 @@
 // Rules about several calls, as functions that make them. This file is only here for its proofs,
 // and the package's users can't import it.
 
-import ./ids { others_are_unnamed }
+import ./lists { others_are_unnamed }
 import ./pqtree { Order }
 
 // If I withdraw what I'm told to give up, my demand is accepted, and none of those withdrawn could

@@ -5,7 +5,8 @@
 // order has to be able to be a constant. So there's one exception, which no other module sees: the
 // oldest few sets are each copy's own. A copy pays up to about 6 KB for those.
 
-import ./ids { Id, IdLists }
+import ./ids { Id }
+import ./lists { Lists }
 import ./shared_map { SharedMap }
 
 // README.md gives these as the limits of an order in a `const`.
@@ -17,7 +18,7 @@ pub type SetStore {
   pub readonly count: Size = 0,
   own: Own = Own {},
   shared: Shared = Shared {},
-  pub readonly sets: ProofOnly<IdLists> = proof_only(IdLists { all: [] }),
+  pub readonly sets: ProofOnly<Lists<Id>> = proof_only(Lists<Id> { all: [] }),
 }
   claim @own.ends.size <= @count and @count == @sets.all.size
   claim @own.leaves.size == start_of(@own.ends, @own.ends.size)
@@ -94,7 +95,7 @@ internal fn SetStore.push(edit self, set: Frozen<List<Id>>, hash: u64) {
   }
 
   @count += 1
-  @sets = proof_only(IdLists { all: @sets.all + [set.value] })
+  @sets = proof_only(Lists<Id> { all: @sets.all + [set.value] })
 }
 
 fn SetStore.shared_set(self, age: Size) -> read Frozen<List<Id>> {

@@ -13,6 +13,7 @@ import ./ids {
   Id, ids_below, index_in, listed, sorted_ids, total_in, total_is_kept, total_is_more,
   total_of_prefix, weight_in, with_weight,
 }
+import ./lists { Lists }
 
 // `leaves` has the leaves that are under a node. `index` is its place among its owner's parts.
 pub spec data Node {

@@ -3,7 +3,8 @@
 
 part proofs/standing
 
-import ./ids { Id, adds_set, are_distinct_sets, has_set, is_same_set, other_sets }
+import ./ids { Id }
+import ./lists { adds_set, are_distinct_sets, has_set, is_same_set, other_sets }
 import ./set_store { SetStore }
 
 // Each set has its leaves as they were first given, less repeats, and can be found by its hash.

@@ -4,7 +4,7 @@
 part of pqtree
 
 // Any number of lists of items, for proofs.
-pub spec data Lists<Item> { all: List<List<Item>> }
+pub type Lists<Item> = lists.Lists<Item>
 
 // What a demand or a move asks for, for proofs.
 pub spec type Wish<T: Exact> = together(List<T>) | at(T, Int)

@@ -183,7 +183,7 @@ proof fn count_is_known<Item: Key + Copy + Owned>(order: Order<Item>, count: Int
   require order.tree.shape.has_count(count)
   claim order.has_count(count)
 
-  prove every orders: shape.Orders {
+  prove every orders: Lists<Id> {
     if order.tree.shape.has_orders(orders.all) { order.has_count(orders.all.size) }
   } by {
     orders_are_named(order, orders.all)

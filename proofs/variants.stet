@@ -375,8 +375,6 @@ spec fn Shape.orders(self, groups: [Id]) -> [List<Id>] {
   @variants(groups).map(variant => @order_of(groups, variant))
 }
 
-pub spec data Orders { all: List<List<Id>> }
-
 // The list has each valid order once, and nothing else.
 pub spec fn Shape.has_orders(self, orders: [List<Id>]) -> Bool {
   orders.all_distinct(order => order)
@@ -388,14 +386,14 @@ pub spec fn Shape.has_orders(self, orders: [List<Id>]) -> Bool {
 
 pub spec fn Shape.has_count(self, count: Int) -> Bool {
   opaque
-  any orders: Orders { @has_orders(orders.all) and orders.all.size == count }
+  any orders: Lists<Id> { @has_orders(orders.all) and orders.all.size == count }
 }
 
 pub proof fn variants_count_orders(shape: Shape, groups: [Id]) {
   require shape.is_tree(), shape.lists_groups(groups)
   claim shape.has_count(shape.variant_count(groups))
 
-  (variants, orders) = (shape.variants(groups), Orders { all: shape.orders(groups) })
+  (variants, orders) = (shape.variants(groups), Lists<Id> { all: shape.orders(groups) })
   variants_are_distinct(shape, groups)
   prove every j in 0..variants.size {
     every i in 0..j { orders.all[i] != orders.all[j] }

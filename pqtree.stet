@@ -27,7 +27,8 @@ pub type Span = layout.Span
 
 // A set of different items, the demands that stand, and one arrangement that meets them all. An
 // item's leaf in the tree is its index in the list that the order was made from, followed by those
-// that were added. `accepted` has the standing demands as proofs see them, oldest first.
+// that were added. `standing` has the standing demands as sets of leaves. `accepted` has the same
+// ones as items, oldest first, for proofs. It keeps that name since callers' claims can use it.
 pub type Order<Item: Key + Copy + Owned> {
   by_leaf: List<Item>,
   leaves: Map<Item, Size>,
@@ -68,7 +69,7 @@ pub fn Order.new(items: [Item]) -> Order<Item> fails Refusal {
 
   var leaves = Map<Item, Size>()
   for leaf, item in items {
-    invariant every known, at in leaves { at < leaf and items[at] == known }
+    invariant every other, at in leaves { at < leaf and items[at] == other }
     invariant every at in 0..leaf { leaves.get(items[at]) == at }
 
     if leaves.has(item) { fail :repeated_item }
@@ -242,17 +243,6 @@ pub fn Order.count(self) -> Nat {
   count = @tree.order_count()
   proof count_is_known(self, count.value())
   count
-}
-
-// The count depends only on which items there are and which sets stand, and not on the
-// order that either came in.
-pub proof fn count_ignores_history<Item: Key + Copy + Owned>(a: Order<Item>, b: Order<Item>) {
-  require a.is_listed_by(b.arrangement())
-  require (every set in a.accepted.all { has_set(b.accepted.all, set) }),
-    every set in b.accepted.all { has_set(a.accepted.all, set) }
-  claim a.count().value() == b.count().value()
-
-  counts_agree(a, b, a.count().value(), b.count().value())
 }
 
 // Returns the first position that any valid order gives an item, or none if it isn't one of the

@@ -1,8 +1,19 @@
 // Rules about several calls, as functions that make them. This file is only here for its proofs,
 // and the package's users can't import it.
 
-import ./lists { others_are_unnamed }
+import ./lists { has_set, others_are_unnamed }
 import ./pqtree { Order }
+
+// The count depends only on which items there are and which sets stand, and not on the order that
+// either came in.
+pub proof fn count_ignores_history(a: Order<Int>, b: Order<Int>) {
+  require a.is_listed_by(b.arrangement())
+  require (every set in a.accepted.all { has_set(b.accepted.all, set) }),
+    every set in b.accepted.all { has_set(a.accepted.all, set) }
+  claim a.count().value() == b.count().value()
+
+  pqtree.count_ignores_history(a, b)
+}
 
 // If I withdraw what I'm told to give up, my demand is accepted, and none of those withdrawn could
 // then be accepted again.
@@ -29,7 +40,7 @@ pub fn giving_up_makes_room(take order: Order<Int>, items: [Int], nth: Int) -> B
 }
 
 // If I withdraw the demands that I'm told an addition would split, it's accepted.
-pub fn withdrawing_makes_room(take order: Order<Int>, item: Int, position: Int) -> Bool {
+pub fn withdrawing_allows_addition(take order: Order<Int>, item: Int, position: Int) -> Bool {
   claim result
 
   split = order.why_not_add_at(item, position) else return true
@@ -43,7 +54,7 @@ pub fn withdrawing_makes_room(take order: Order<Int>, item: Int, position: Int) 
 }
 
 // If any one of them still stands, it's refused, whatever else I've withdrawn.
-pub fn one_split_is_enough(
+pub fn one_split_refuses_addition(
   take order: Order<Int>,
   item: Int,
   position: Int,
@@ -53,8 +64,8 @@ pub fn one_split_is_enough(
 
   split = order.why_not_add_at(item, position) else return true
   order.withdraw(withdrawn) catch _ { return true }
-  standing = order.demands()
-  if not split.any(set => standing.has(set)) { return true }
+  demands = order.demands()
+  if not split.any(set => demands.has(set)) { return true }
   order.add_at(item, position) catch refusal { return refusal == :conflict }
   false
 }

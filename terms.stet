@@ -108,3 +108,14 @@ pub spec fn Order.can_join(self, age: Int, given: [List<Item>], wish: Wish<Item>
       and is_together(order, @accepted.all[age])
   }
 }
+
+// The rule of this name in proved.stet, as a lemma for any items. It's here since a caller's own
+// proofs can use it, and they can't import that file.
+pub proof fn count_ignores_history<Item: Key + Copy + Owned>(a: Order<Item>, b: Order<Item>) {
+  require a.is_listed_by(b.arrangement())
+  require (every set in a.accepted.all { has_set(b.accepted.all, set) }),
+    every set in b.accepted.all { has_set(a.accepted.all, set) }
+  claim a.count().value() == b.count().value()
+
+  counts_agree(a, b, a.count().value(), b.count().value())
+}

@@ -1,4 +1,7 @@
 // Turns what's proved about the tree's leaves into the same about the user's items.
+//
+// In all of pqtree's proofs, `demands` are the standing demands as lists of items, which an order
+// has as `accepted`, and `sets` are the same as lists of leaves, which it has as `standing`.
 
 part of pqtree
 
@@ -29,11 +32,11 @@ spec fn numbered<T: Exact>(by_leaf: [T], items: [T]) -> [Id] {
   items.map(item => Id(by_leaf.find_where(other => other == item) else 0))
 }
 
-spec fn is_tree_of<T: Exact>(tree: Shape, by_leaf: [T], accepted: [List<T>]) -> Bool {
+spec fn is_tree_of<T: Exact>(tree: Shape, by_leaf: [T], demands: [List<T>]) -> Bool {
   every order: List<Id> {
     tree.admits(order)
       == (is_order_of(order, tree.size)
-        and every set in accepted { is_together(named(by_leaf, order), set) })
+        and every set in demands { is_together(named(by_leaf, order), set) })
   }
 }
 
@@ -93,11 +96,11 @@ proof fn demand_is_accepted<T: Exact>(
   before: Shape,
   after: Shape,
   by_leaf: [T],
-  accepted: [List<T>],
-  standing: [List<T>],
+  demands: [List<T>],
+  more_demands: [List<T>],
   set: [Id],
 ) {
-  require is_tree_of(before, by_leaf, accepted),
+  require is_tree_of(before, by_leaf, demands),
     by_leaf.all_distinct(item => item),
     are_leaves(by_leaf, set)
   require before.size == by_leaf.size, after.size == before.size
@@ -105,17 +108,17 @@ proof fn demand_is_accepted<T: Exact>(
     after.admits(order) == (before.admits(order) and is_together(order, set))
   }
 
-  require adds_set(accepted, standing, named(by_leaf, set))
-  claim is_tree_of(after, by_leaf, standing)
+  require adds_set(demands, more_demands, named(by_leaf, set))
+  claim is_tree_of(after, by_leaf, more_demands)
 
   prove every order: List<Id> {
     if is_order_of(order, before.size) {
-      meets_all(named(by_leaf, order), standing)
-        == (meets_all(named(by_leaf, order), accepted) and is_together(order, set))
+      meets_all(named(by_leaf, order), more_demands)
+        == (meets_all(named(by_leaf, order), demands) and is_together(order, set))
     }
   } by {
     naming_keeps_together(by_leaf, order, set)
-    added_set_is_met(named(by_leaf, order), accepted, standing, named(by_leaf, set))
+    added_set_is_met(named(by_leaf, order), demands, more_demands, named(by_leaf, set))
   }
 }
 

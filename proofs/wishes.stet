@@ -46,15 +46,15 @@ proof fn open_is_granted<Item: Key + Copy + Owned>(
 ) {
   require order.is_wish_of(wish, tree, spot)
 
-  spec (sets, all) = (order.standing.all(), order.accepted.all)
+  spec (sets, demands) = (order.standing.all(), order.accepted.all)
   claim order.could_grant(wish, ages) == is_open(tree, spot, sets, ages)
 
   prove every leaves: List<Id> {
     if are_leaves(order.by_leaf, leaves) {
-      keeps(named(order.by_leaf, leaves), all, ages) == keeps(leaves, sets, ages)
+      keeps(named(order.by_leaf, leaves), demands, ages) == keeps(leaves, sets, ages)
     }
   } by {
-    naming_keeps_met(order.by_leaf, sets, all, leaves)
+    naming_keeps_met(order.by_leaf, sets, demands, leaves)
   }
 
   prove every leaves: List<Id> {
@@ -66,7 +66,7 @@ proof fn open_is_granted<Item: Key + Copy + Owned>(
   }
 
   prove every items: List<Item> {
-    if order.grants(items, wish) and keeps(items, all, ages) { is_open(tree, spot, sets, ages) }
+    if order.grants(items, wish) and keeps(items, demands, ages) { is_open(tree, spot, sets, ages) }
   } by {
     leaves = numbered(order.by_leaf, items)
     valid_is_admitted(order, leaves)
@@ -75,20 +75,21 @@ proof fn open_is_granted<Item: Key + Copy + Owned>(
 
 proof fn kept_are_others<T: Exact>(
   order: [T],
-  all: [List<T>],
+  demands: [List<T>],
   given: [List<T>],
   ages: [Size],
   count: Int,
 ) {
-  require are_distinct_sets(all),
-    is_picked(all, ages, given),
-    0 <= count <= all.size,
+  require are_distinct_sets(demands),
+    is_picked(demands, ages, given),
+    0 <= count <= demands.size,
     count <= 1 << 56
-  claim meets_all(order, other_sets(all[..count], given)) == keeps(order, all, kept(ages, count))
+  claim meets_all(order, other_sets(demands[..count], given))
+    == keeps(order, demands, kept(ages, count))
 
-  prove every age, demand in all { has_set(given, demand) == ages.has(age) }
+  prove every age, demand in demands { has_set(given, demand) == ages.has(age) }
   prove every age in 0..count {
-    other_sets(all[..count], given).has(all[age]) == not ages.has(age)
+    other_sets(demands[..count], given).has(demands[age]) == not ages.has(age)
   }
 }
 
@@ -99,30 +100,30 @@ proof fn left_out_is_given_up<Item: Key + Copy + Owned>(
   ages: [Size],
   given: [List<Item>],
 ) {
-  spec (sets, all) = (order.standing.all(), order.accepted.all)
+  spec (sets, demands) = (order.standing.all(), order.accepted.all)
   spec wish = Wish<Item>.together(items)
 
-  require order.is_wish_of(wish, tree, none), is_picked(all, ages, given)
-  require conflicts.are_left_out(tree, sets, ages, all.size),
-    is_open(tree, none, sets, kept(ages, all.size))
-  require every age, demand in all { given.has(demand) == ages.has(age) }
+  require order.is_wish_of(wish, tree, none), is_picked(demands, ages, given)
+  require conflicts.are_left_out(tree, sets, ages, demands.size),
+    is_open(tree, none, sets, kept(ages, demands.size))
+  require every age, demand in demands { given.has(demand) == ages.has(age) }
 
   claim order.is_given_up(given, wish)
   claim if given.size == 0 { order.could_keep(items) }
 
-  naming_keeps_distinct(order.by_leaf, sets, all)
-  open_is_granted(order, wish, tree, none, kept(ages, all.size))
+  naming_keeps_distinct(order.by_leaf, sets, demands)
+  open_is_granted(order, wish, tree, none, kept(ages, demands.size))
   prove every other: List<Item> {
-    meets_all(other, other_sets(all, given)) == keeps(other, all, kept(ages, all.size))
+    meets_all(other, other_sets(demands, given)) == keeps(other, demands, kept(ages, demands.size))
   } by {
-    kept_are_others(other, all, given, ages, all.size)
+    kept_are_others(other, demands, given, ages, demands.size)
   }
 
-  prove every age in 0..all.size { ages.has(age) == not order.can_join(age, given, wish) } by {
+  prove every age in 0..demands.size { ages.has(age) == not order.can_join(age, given, wish) } by {
     open_is_granted(order, wish, tree, none, kept(ages, age) + [age])
     prove every other: List<Item> {
-      (meets_all(other, other_sets(all[..age], given)) and is_together(other, all[age]))
-        == keeps(other, all, kept(ages, age) + [age])
+      (meets_all(other, other_sets(demands[..age], given)) and is_together(other, demands[age]))
+        == keeps(other, demands, kept(ages, age) + [age])
     }
   }
 }
@@ -137,9 +138,9 @@ spec fn Order.is_refused(self, wish: Wish<Item>, tree: Shape, spot: Spot?) -> Bo
 }
 
 proof fn all_are_kept<Item: Key + Copy + Owned>(order: Order<Item>) {
-  spec all = order.accepted.all
-  claim all.size <= 1 << 56 and every items: List<Item> {
-    keeps(items, all, ids_below(all.size)) == meets_all(items, all)
+  spec demands = order.accepted.all
+  claim demands.size <= 1 << 56 and every items: List<Item> {
+    keeps(items, demands, ids_below(demands.size)) == meets_all(items, demands)
   }
 }
 
@@ -182,20 +183,20 @@ proof fn move_is_refused<Item: Key + Copy + Owned>(
 
 proof fn rivals_are_met<T: Exact>(
   order: [T],
-  all: [List<T>],
+  demands: [List<T>],
   ages: [Size],
   reason: [List<T>],
   nth: Int,
 ) {
-  require all.size <= 1 << 56,
-    are_rising(ages, all.size),
-    is_picked(all, ages, reason),
+  require demands.size <= 1 << 56,
+    are_rising(ages, demands.size),
+    is_picked(demands, ages, reason),
     0 <= nth < ages.size
-  require keeps(order, all, conflicts.rivals(ids_below(all.size), ages, ages[nth]))
-  claim meets_all(order, reason.without(nth)) and meets_all(order, all[..ages[nth]])
+  require keeps(order, demands, conflicts.rivals(ids_below(demands.size), ages, ages[nth]))
+  claim meets_all(order, reason.without(nth)) and meets_all(order, demands[..ages[nth]])
 
-  rivals = conflicts.rivals(ids_below(all.size), ages, ages[nth])
-  prove every age in 0..ages[nth] { ids_below(all.size)[age] == age and rivals.has(age) }
+  rivals = conflicts.rivals(ids_below(demands.size), ages, ages[nth])
+  prove every age in 0..ages[nth] { ids_below(demands.size)[age] == age and rivals.has(age) }
 }
 
 proof fn blamed_are_reason<Item: Key + Copy + Owned>(
@@ -206,10 +207,10 @@ proof fn blamed_are_reason<Item: Key + Copy + Owned>(
   ages: [Size],
   reason: [List<Item>],
 ) {
-  spec (sets, all) = (order.standing.all(), order.accepted.all)
+  spec (sets, demands) = (order.standing.all(), order.accepted.all)
 
   require order.is_refused(wish, tree, spot),
-    is_picked(all, ages, reason),
+    is_picked(demands, ages, reason),
     order.has_in_order(reason)
   require conflicts.are_to_blame(tree, spot, sets, ids_below(sets.size), ages)
 
@@ -217,12 +218,14 @@ proof fn blamed_are_reason<Item: Key + Copy + Owned>(
 
   open_is_granted(order, wish, tree, spot, ages)
   prove every nth in 0..reason.size { order.needs(reason, nth, wish) } by {
-    rivals = conflicts.rivals(ids_below(all.size), ages, ages[nth])
+    rivals = conflicts.rivals(ids_below(demands.size), ages, ages[nth])
     open_is_granted(order, wish, tree, spot, rivals)
     prove every items: List<Item> {
-      if order.grants(items, wish) and keeps(items, all, rivals) { order.needs(reason, nth, wish) }
+      if order.grants(items, wish) and keeps(items, demands, rivals) {
+        order.needs(reason, nth, wish)
+      }
     } by {
-      rivals_are_met(items, all, ages, reason, nth)
+      rivals_are_met(items, demands, ages, reason, nth)
     }
   }
 }
@@ -260,8 +263,8 @@ internal proof fn given_up_stays_out<Item: Key + Copy + Owned>(
     0 <= nth < given.size
   claim not after.could_keep(given[nth])
 
-  (all, age) = (before.accepted.all, before.age_of(given[nth]))
-  prove 0 <= age < all.size
-    and all[age] == given[nth]
+  (demands, age) = (before.accepted.all, before.age_of(given[nth]))
+  prove 0 <= age < demands.size
+    and demands[age] == given[nth]
     and not before.can_join(age, given, :together(items))
 }

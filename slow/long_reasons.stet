@@ -2,35 +2,32 @@
 // would be refused. It takes several minutes, so run it by hand, after `stet build`.
 
 import pqtree { Order }
-
-fn span(start: Int, count: Int) -> List<Int> { List.filled_by(count, nth => start + nth) }
-
-fn timed<E>(what: Str, work: fn() -> Bool fails E) fails E {
-  start = Clock.monotonic()
-  if not work() { panic("wrong: {what}") }
-  Console.print("{(Clock.monotonic() - start).ms().with_commas().pad_start(7)} ms  {what}")
-}
+import /support/items { numbers, numbers_from }
+import /support/timing { no_limit, timed_check }
 
 // The items are in separate sets of these sizes, apart from one more that's added at `from`. No
 // choice of the sets fills just the positions ahead of `to`.
 fn refused_move(what: Str, sizes: [Int], from: Int, to: Int) {
   item = sizes.sum()
-  var order = Order.new(span(0, item)), start = 0
+  var order = Order.new(numbers(item)), start = 0
   for size in sizes {
-    order.keep_together(span(start, size))
+    order.keep_together(numbers_from(start, size))
     start += size
   }
 
   order.add_at(item, from)
   Console.print(what)
-  timed("positions", () => order.positions(item)?.any(position => position == to) == false)
-  timed("move_to on a copy", () => {
+  timed_check("positions", no_limit, () => {
+    order.positions(item)?.any(position => position == to) == false
+  })
+
+  timed_check("move_to on a copy", no_limit, () => {
     var preview = copy order
     preview.move_to(item, to) catch :conflict { return true }
     false
   })
 
-  timed("why_not_move_to", () => {
+  timed_check("why_not_move_to", no_limit, () => {
     reason = order.why_not_move_to(item, to) else return false
     Console.print("The reason has {reason.size.with_commas()} demands")
     not reason.is_empty()
@@ -38,10 +35,12 @@ fn refused_move(what: Str, sizes: [Int], from: Int, to: Int) {
 }
 
 fn refused_demand() {
-  var order = Order.new(span(0, 100_000))
-  for start in 0..20_000 { order.keep_together(span(start, 2)) }
+  var order = Order.new(numbers(100_000))
+  for start in 0..20_000 { order.keep_together(numbers_from(start, 2)) }
   Console.print("Closing a chain of 20,000 pairs")
-  timed("why_not_keep_together", () => order.why_not_keep_together([0, 20_000])?.size == 20_000)
+  timed_check("why_not_keep_together", no_limit, () => {
+    order.why_not_keep_together([0, 20_000])?.size == 20_000
+  })
 }
 
 fn main() {

@@ -3,79 +3,55 @@
 
 import pqtree { Order, Span }
 import random
-
-fn numbers(size: Int) -> List<Int> { List.filled_by(size, number => number) }
-
-fn shuffled(size: Int, seed: u64) -> List<Int> {
-  var items = numbers(size), rng = random.new(seed)
-  rng.shuffle(edit items)
-  items
-}
-
-fn check(is_right: Bool, what: Str) {
-  if not is_right { panic("wrong: {what}") }
-}
-
-fn timed<E>(what: Str, work: fn() fails E) fails E {
-  start = Clock.monotonic()
-  work()
-  Console.print("{(Clock.monotonic() - start).ms().with_commas().pad_start(7)} ms  {what}")
-}
+import /support/items { numbers, numbers_from, shuffled }
+import /support/timing { check, no_limit, number_argument, timed, timed_each }
 
 // Times many calls that should each be quick. They're allowed 0.5 ms apiece, which is far more than
 // they need, and far less than a pass over 100,000 items takes.
-fn timed_each<E>(what: Str, calls: Int, call: fn(Int) fails E) fails E {
-  deadline = Clock.monotonic() + 1s + 500us * calls
-  timed(what, () => {
-    for nth in 0..calls {
-      call(nth)
-      if Clock.monotonic() > deadline { panic("too slow: {what}") }
-    }
-  })
+fn timed_quick<E>(what: Str, calls: Int, call: fn(Int) fails E) fails E {
+  timed_each(what, 1s + 500us * calls, calls, call)
 }
 
 // Times a move that can't slide. It's allowed a few seconds among 100,000 items, which is far more
 // than it needs.
 fn timed_move(what: Str, edit order: Order<Int>, item: Int, position: Int) {
-  deadline = Clock.monotonic() + 30us * max(order.size(), 100_000)
-  timed(what, () => order.move_to(item, position))
-  if Clock.monotonic() > deadline { panic("too slow: {what}") }
+  timed(what, 30us * max(order.size(), 100_000), () => order.move_to(item, position))
   check(order.get(position) == item, "the item has moved")
 }
 
 // Neighbors are demanded in random order, until one long reversible group is left.
 fn chain(size: Int) {
-  var order = Order.new(shuffled(size, 1))
-  lefts = shuffled(size - 1, 2)
-  timed_each("demand each pair of neighbors", lefts.size, nth => {
+  var order = Order.new(shuffled(numbers(size), 1))
+  lefts = shuffled(numbers(size - 1), 2)
+  timed_quick("demand each pair of neighbors", lefts.size, nth => {
     order.keep_together([lefts[nth], lefts[nth] + 1])
   })
 
   check(order.count().to_u64() == 2, "a chain has two orders")
   if order.get(0) != 0 { order.reverse(Span { start: 0, end: size }) }
-  items = shuffled(size, 3)
-  timed_each("get and position_of each item", size, nth => {
+  items = shuffled(numbers(size), 3)
+  timed_quick("get and position_of each item", size, nth => {
     item = items[nth]
     check(order.get(item) == item and order.position_of(item) == item, "the chain is in order")
   })
 
-  timed_each("earliest and latest of each item", size, item => {
+  timed_quick("earliest and latest of each item", size, item => {
     check(order.earliest(item) == min(item, size - 1 - item), "the earliest place in a chain")
     check(order.latest(item) == max(item, size - 1 - item), "the latest place in a chain")
   })
 
-  timed_each("positions of each item", size / 2, item => {
+  timed_quick("positions of each item", size / 2, item => {
     ends: List<Int> = [item, size - 1 - item]
     for end in ends {
       check(order.positions(end) == ends, "the two places in a chain")
     }
   })
 
-  timed_each("refuse a demand for each item", size - 2, item => {
+  timed_quick("refuse a demand for each item", size - 2, item => {
     check(not order.can_keep_together([item, item + 2]), "a gap is refused")
   })
 
-  timed_each("refuse a move for each item", size / 2 - 1, item => {
+  timed_quick("refuse a move for each item", size / 2 - 1, item => {
     order.move_to(item, item + 1) catch :conflict { return }
     panic("wrong: an item in a chain has only two places")
   })
@@ -84,8 +60,8 @@ fn chain(size: Int) {
 // Every item is in a small group of one kind or the other, and those are in one long free group.
 fn small_groups(size: Int) {
   count = size / 3
-  var order = Order.new(shuffled(3 * count, 8)), rng = random.new(9)
-  timed_each("demand each small group", count, nth => {
+  var order = Order.new(shuffled(numbers(3 * count), 8)), rng = random.new(9)
+  timed_quick("demand each small group", count, nth => {
     (a, b, c) = (3 * nth, 3 * nth + 1, 3 * nth + 2)
     order.keep_together([a, b, c])
     if nth % 2 == 0 {
@@ -94,7 +70,7 @@ fn small_groups(size: Int) {
     }
   })
 
-  timed_each("reverse a group for each item", size, _ => {
+  timed_quick("reverse a group for each item", size, _ => {
     start = 3 * rng.below(count)
     order.reverse(Span { start, end: start + 3 })
     order.reverse(Span { start: 0, end: 3 * count })
@@ -102,7 +78,7 @@ fn small_groups(size: Int) {
 
   // An item goes to the leading side of its group, which then slides on. Asking again moves
   // nothing.
-  timed_each("slide each small group", count, nth => {
+  timed_quick("slide each small group", count, nth => {
     from = order.position_of(3 * nth) else panic("the item is in the order")
     start = 3 * rng.below(count)
     to = if start < from { start } else { start + 2 }
@@ -113,10 +89,10 @@ fn small_groups(size: Int) {
 
 // Each of the last demands unpacks a pair into the middle of one long reversible group.
 fn splices(size: Int) {
-  var order = Order.new(shuffled(size / 2 * 2, 4))
-  pairs = shuffled(size / 2 - 1, 5)
-  for pair in pairs { order.keep_together(numbers(4).map(nth => 2 * pair + nth)) }
-  timed_each("splice pairs into a long group", pairs.size, nth => {
+  var order = Order.new(shuffled(numbers(size / 2 * 2), 4))
+  pairs = shuffled(numbers(size / 2 - 1), 5)
+  for pair in pairs { order.keep_together(numbers_from(2 * pair, 4)) }
+  timed_quick("splice pairs into a long group", pairs.size, nth => {
     order.keep_together([2 * pairs[nth] + 1, 2 * pairs[nth] + 2])
   })
 
@@ -127,8 +103,8 @@ fn splices(size: Int) {
 fn nest(size: Int) {
   depth = 2 * size.isqrt()
   items = numbers(depth + 1)
-  var order = Order.new(shuffled(depth + 1, 6))
-  timed("demand {depth} nested sets", () => {
+  var order = Order.new(shuffled(numbers(depth + 1), 6))
+  timed("demand {depth} nested sets", no_limit, () => {
     for end in 1..=depth { order.keep_together(items[..end]) }
   })
 
@@ -142,12 +118,12 @@ fn nest(size: Int) {
 fn uneven_groups(size: Int) {
   var order = Order.new(numbers(size)), start = 1, width = 2
   while start + width <= size {
-    order.keep_together(List.filled_by(width, nth => start + nth))
+    order.keep_together(numbers_from(start, width))
     start += width
     width += 1
   }
 
-  timed("positions among uneven groups", () => {
+  timed("positions among uneven groups", no_limit, () => {
     check(order.positions(0)?.size == size, "the loose items fill every gap")
   })
 
@@ -160,7 +136,7 @@ fn pairs_and_fours(size: Int) {
   var start = Order.new(numbers(last + 1))
   for first in 1..last by 6 {
     start.keep_together([first, first + 1])
-    start.keep_together(List.filled_by(4, nth => first + 2 + nth))
+    start.keep_together(numbers_from(first + 2, 4))
   }
 
   var order = copy start
@@ -189,39 +165,35 @@ fn mirrored_groups(size: Int) {
   var order = Order.new(numbers(2 * half + 2)), near = 1
   for own in widths {
     order.keep_together(List.filled_by(own, nth => half - near - nth))
-    order.keep_together(List.filled_by(own, nth => half + near + nth))
+    order.keep_together(numbers_from(half + near, own))
     near += own
   }
 
   timed_move("move_to between mirrored groups", edit order, half, half + 1)
-  expected = numbers(half) + [2 * half + 1] + List.filled_by(half + 1, nth => half + nth)
+  expected = numbers(half) + [2 * half + 1] + numbers_from(half, half + 1)
   check(order.items() == expected, "only the loose item has come forward")
 }
 
 fn no_demands(size: Int) {
   var order = Order.new(numbers(size)), rng = random.new(7)
-  timed("count with no demands", () => {
+  timed("count with no demands", no_limit, () => {
     twos = size - u64(size).count_ones()
     check(order.count().trailing_zeros() == twos, "the power of two in a factorial")
   })
 
-  timed_each("move_part for each item", size, _ => {
+  timed_quick("move_part for each item", size, _ => {
     order.move_part(Span { start: 0, end: size }, rng.below(size), rng.below(size))
   })
 
-  timed_each("move_to for each item", size, item => order.move_to(item, rng.below(size)))
-  timed("shuffle", () => order.shuffle(edit rng))
-  timed("arrange", () => order.arrange(numbers(size)))
+  timed_quick("move_to for each item", size, item => order.move_to(item, rng.below(size)))
+  timed("shuffle", no_limit, () => order.shuffle(edit rng))
+  timed("arrange", no_limit, () => order.arrange(numbers(size)))
   check(order.items() == numbers(size), "the arrangement was adopted")
-  timed("outline", () => check(order.outline().starts_with("(0 1 2 "), "the outline"))
+  timed("outline", no_limit, () => check(order.outline().starts_with("(0 1 2 "), "the outline"))
 }
 
 fn main() {
-  size = match Env.args() {
-    [] => 100_000
-    [number, ..] => number.to_int() else panic("the argument should be a number of items")
-  }
-
+  size = number_argument() else 100_000
   chain(size)
   small_groups(size)
   splices(size)

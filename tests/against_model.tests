@@ -2,7 +2,8 @@
 
 import pqtree { Order }
 import random
-import ./model { Model, all_orders, is_together, numbers, subset }
+import /support/items { numbers }
+import ./model { Model, all_orders, is_together, subset }
 
 // Makes a demand of both, and expects the same answer.
 pub fn demand(edit order: Order<Int>, edit model: Model, set: [Int]) {

@@ -4,8 +4,9 @@
 import big { Nat }
 import pqtree { Order, Span }
 import random
+import /support/items { numbers }
 import ./against_model { rearrange }
-import ./model { Model, is_together, numbers, subset }
+import ./model { Model, is_together, subset }
 
 // Some items, as the stretches that they have to fall into. If `is_chained` is false, those can go
 // in any order.

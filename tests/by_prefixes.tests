@@ -4,8 +4,9 @@
 
 import pqtree { Order }
 import random
+import /support/items { numbers }
 import ./against_model { rearrange }
-import ./model { is_together, numbers, subset }
+import ./model { is_together, subset }
 
 const size = 14
 const everything = (1 << size) - 1

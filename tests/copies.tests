@@ -4,16 +4,14 @@ import cores
 import pqtree { Order }
 import random
 import sim
-import ./model { numbers }
-
-fn run(start: Int, count: Int) -> List<Int> { List.filled_by(count, offset => start + offset) }
+import /support/items { numbers, numbers_from }
 
 test "a history of 1,000 wide demands takes under 300 MB" {
   var order = Order.new(numbers(2000)), history = List<Order<Int>>(), bytes = 0
   for nth in 0..1000 {
     bytes += sim.bytes_allocated(() => history.push(copy order))
     expect bytes < 300_000_000
-    order.keep_together(run(nth, 500))
+    order.keep_together(numbers_from(nth, 500))
   }
 
   expect history[0].demands().is_empty() and history[999].demands().size == 999
@@ -26,7 +24,7 @@ fn some_order(seed: u64) -> Order<Int> {
   var order = Order.new(numbers(size))
   for _ in 0..rng.below(40_000 / max(widest, 8)) {
     width = rng.between(1, min(widest, size))
-    order.keep_together(run(rng.between(0, size - width), width))
+    order.keep_together(numbers_from(rng.between(0, size - width), width))
   }
 
   order
@@ -53,7 +51,7 @@ test "a copy costs about what it would with no demands" (seed: u64) {
 test "a demand costs about the same whether or not the order has a copy" (seed: u64) {
   var alone = some_order(seed), original = some_order(seed), rng = random.new(seed)
   for _ in 0..5 {
-    set = run(0, rng.below(alone.size()))
+    set = numbers_from(0, rng.below(alone.size()))
     before = copy original
     usual = sim.bytes_allocated(() => alone.keep_together(set))
     expect sim.bytes_allocated(() => original.keep_together(set)) <= usual + demands_allowance
@@ -102,25 +100,25 @@ test "changing an order never changes its copy, nor the other way around" (
 
 test "copies can be changed on several cores at once" {
   var start = Order.new(numbers(300))
-  for first in 0..200 { start.keep_together(run(first, 20)) }
+  for first in 0..200 { start.keep_together(numbers_from(first, 20)) }
   before = start.demands()
   listed = cores.map(numbers(8), nth => {
     var order = copy start
-    for first in 0..100 { order.keep_together(run(first, 2 + nth)) }
+    for first in 0..100 { order.keep_together(numbers_from(first, 2 + nth)) }
     order.withdraw([before[nth]])
     order.demands()
   })
 
   expect start.demands() == before
   for nth, demands in listed {
-    added = List.filled_by(100, first => run(first, 2 + nth))
+    added = List.filled_by(100, first => numbers_from(first, 2 + nth))
     expect demands == before[..nth] + before[nth + 1..] + added
   }
 }
 
 fn with_eights(count: Int) -> Order<Int> {
   var order = Order.new(numbers(100))
-  for first in 0..count { order.keep_together(run(first, 8)) }
+  for first in 0..count { order.keep_together(numbers_from(first, 8)) }
   order
 }
 
@@ -129,6 +127,6 @@ const built_in: Order<Int> = with_eights(64)
 
 test "an order with a few demands can be a constant" {
   var order = copy built_in
-  order.keep_together(run(64, 8))
+  order.keep_together(numbers_from(64, 8))
   expect order.demands() == with_eights(65).demands() and built_in.demands().size == 64
 }

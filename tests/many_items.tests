@@ -3,7 +3,7 @@
 import pqtree { Order }
 import random
 import sim
-import ./model { numbers }
+import /support/items { numbers, numbers_from }
 
 // Making the tree is most of the work, and allocates as it goes, so bytes stand in for time.
 test "adding many items costs about as much as adding one more after them" (seed: u64) {
@@ -14,7 +14,7 @@ test "adding many items costs about as much as adding one more after them" (seed
     if rng.chance(0.5) { order.keep_together([first, first + 1]) }
   }
 
-  items = List.filled_by(rng.below(300), nth => size + nth)
+  items = numbers_from(size, rng.below(300))
   position = 2 * rng.between(0, size / 2)
   for_many = sim.bytes_allocated(() => order.add_all_at(items, position))
   for_one = sim.bytes_allocated(() => order.add_at(-1, position))

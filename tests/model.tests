@@ -1,9 +1,9 @@
 // The spec's words, with no tree: a list of every order that meets the demands. The items are the
 // numbers 0..size.
 
-pub data Model { orders: List<List<Int>> }
+import /support/items { numbers }
 
-pub fn numbers(size: Int) -> List<Int> { List.filled_by(size, number => number) }
+pub data Model { orders: List<List<Int>> }
 
 pub fn all_orders(size: Int) -> List<List<Int>> {
   if size == 0 { return [[]] }

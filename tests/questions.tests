@@ -1,10 +1,11 @@
-// Compares the answers to why a change would be refused with the ticket's words, on the list of all
-// orders.
+// Compares the answers to why a change would be refused with what README.md says they are, worked
+// out on the list of all orders.
 
 import pqtree { Order, Span }
 import random
+import /support/items { numbers }
 import ./against_model { rearrange }
-import ./model { all_orders, is_together, numbers, subset }
+import ./model { all_orders, is_together, subset }
 import ./standing_model { meeting, some_items }
 
 // Makes an order of up to six items, with a history of demands, withdrawals and rearrangements.

@@ -2,7 +2,7 @@
 
 import pqtree { Order }
 import random
-import ./model { numbers }
+import /support/items { numbers }
 
 // Slides an item a part at a time, to the far end of each group around it in turn.
 fn expect_slides(start: Order<Int>, item: Int, direction: Int) {

@@ -2,8 +2,9 @@
 // its items are in rising order, and it's then made by demands for stretches of that order.
 
 import pqtree { Order }
+import /support/items { numbers }
 import ./against_model { demand, expect_agreement }
-import ./model { Model, is_together, numbers, subset }
+import ./model { Model, is_together, subset }
 import ./stretches { expect_shortest_moves }
 
 // Returns how many trees there were.

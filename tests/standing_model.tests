@@ -3,8 +3,9 @@
 
 import pqtree { Order }
 import random
+import /support/items { numbers }
 import ./against_model { demand, expect_agreement, rearrange }
-import ./model { Model, numbers }
+import ./model { Model }
 
 // Returns none if no order meets all the sets.
 pub fn meeting(size: Int, sets: [List<Int>]) -> Model? {

@@ -3,7 +3,8 @@
 
 import pqtree { Order, Span }
 import random
-import ./model { Model, numbers }
+import /support/items { numbers }
+import ./model { Model }
 
 // Counts the positions from the first whose item changes to the last.
 fn stretch(before: [Int], after: [Int]) -> Int {

@@ -3,45 +3,8 @@
 import pqtree { Order }
 import random
 import /support/items { numbers }
+import ./helpers { demand, expect_agreement, rearrange }
 import ./model { Model, all_orders, is_together, subset }
-
-// Makes a demand of both, and expects the same answer.
-pub fn demand(edit order: Order<Int>, edit model: Model, set: [Int]) {
-  before = order.items()
-  is_possible = model.keep_together(set)
-  expect order.can_keep_together(set) == is_possible
-  if is_possible {
-    order.keep_together(set)
-  } else {
-    expect order.keep_together(set) fails :conflict
-  }
-
-  if not is_possible or is_together(before, set) { expect order.items() == before }
-}
-
-pub fn expect_agreement(order: Order<Int>, model: Model) {
-  items = order.items()
-  expect model.orders.has(items)
-  expect order.count().to_u64() == u64(model.orders.size)
-  for position, item in items {
-    expect order.get(position) == item and order.position_of(item) == position
-    positions = model.positions(item)
-    expect order.earliest(item) == positions.first() and order.latest(item) == positions.last()
-    expect order.positions(item) == positions
-  }
-}
-
-// Takes one step that's picked at random from those that should be allowed.
-pub fn rearrange(edit order: Order<Int>, edit rng: random.Rng) {
-  group = rng.choice(order.groups()) else return
-  if rng.chance(0.2) {
-    order.shuffle(edit rng)
-  } else if group.kind == :free and rng.chance(0.5) {
-    order.move_part(group.span, rng.below(group.parts.size), rng.below(group.parts.size))
-  } else {
-    order.reverse(group.span)
-  }
-}
 
 // Two masks are combined so that most sets are small enough to be accepted.
 test "generated demands agree with the model" (masks: List<(u8, u8)>, seed: u64) {

@@ -5,7 +5,7 @@ import big { Nat }
 import pqtree { Order, Span }
 import random
 import /support/items { numbers }
-import ./against_model { rearrange }
+import ./helpers { rearrange }
 import ./model { Model, is_together, subset }
 
 // Some items, as the stretches that they have to fall into. If `is_chained` is false, those can go

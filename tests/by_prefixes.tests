@@ -5,7 +5,7 @@
 import pqtree { Order }
 import random
 import /support/items { numbers }
-import ./against_model { rearrange }
+import ./helpers { rearrange }
 import ./model { is_together, subset }
 
 const size = 14

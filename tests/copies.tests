@@ -18,7 +18,7 @@ test "a history of 1,000 wide demands takes under 300 MB" {
 }
 
 // Makes an order with anything from no demands to thousands, which may be narrow or wide.
-fn some_order(seed: u64) -> Order<Int> {
+fn crowded_order(seed: u64) -> Order<Int> {
   var rng = random.new(seed)
   (size, widest) = (rng.between(2, 300), 2 << rng.below(8))
   var order = Order.new(numbers(size))
@@ -41,7 +41,7 @@ fn bytes_to_copy(order: Order<Int>) -> Int {
 }
 
 test "a copy costs about what it would with no demands" (seed: u64) {
-  order = some_order(seed)
+  order = crowded_order(seed)
 
   // The demands can make a group for each item.
   expect bytes_to_copy(order) <= 2 * bytes_to_copy(Order.new(order.items())) + demands_allowance
@@ -49,7 +49,7 @@ test "a copy costs about what it would with no demands" (seed: u64) {
 
 // Putting the cost off until one of them changes would be no better.
 test "a demand costs about the same whether or not the order has a copy" (seed: u64) {
-  var alone = some_order(seed), original = some_order(seed), rng = random.new(seed)
+  var alone = crowded_order(seed), original = crowded_order(seed), rng = random.new(seed)
   for _ in 0..5 {
     set = numbers_from(0, rng.below(alone.size()))
     before = copy original
@@ -84,7 +84,7 @@ test "changing an order never changes its copy, nor the other way around" (
   changes: List<(u8, Change)>,
   seed: u64,
 ) {
-  var orders: List<Order<Int>> = [some_order(seed)]
+  var orders: List<Order<Int>> = [crowded_order(seed)]
   var seen = orders.map(order => (order.outline(), order.demands()))
   for (pick, change) in changes.first_items(8) {
     // Either the copy or its original is changed.

@@ -16,6 +16,12 @@ pub fn all_orders(size: Int) -> List<List<Int>> {
 
 pub fn Model.new(size: Int) -> Model { Model { orders: all_orders(size) } }
 
+// Returns none if no order meets all the sets.
+pub fn Model.meeting(size: Int, sets: [List<Int>]) -> Model? {
+  var model = Model.new(size)
+  if sets.all(set => model.keep_together(set)) { model } else { none }
+}
+
 // Says whether the set's items make at most one run in the order.
 pub fn is_together(order: [Int], set: [Int]) -> Bool {
   var runs = 0, was_in = false

@@ -4,12 +4,11 @@
 import pqtree { Order, Span }
 import random
 import /support/items { numbers }
-import ./against_model { rearrange }
-import ./model { all_orders, is_together, subset }
-import ./standing_model { meeting, some_items }
+import ./helpers { rearrange, some_items, with_only }
+import ./model { Model, all_orders, is_together, subset }
 
 // Makes an order of up to six items, with a history of demands, withdrawals and rearrangements.
-fn some_order(edit rng: random.Rng) -> Order<Int> {
+fn small_order(edit rng: random.Rng) -> Order<Int> {
   var items = numbers(if rng.chance(0.8) { 6 } else { rng.below(6) })
   rng.shuffle(edit items)
   var order = Order.new(items)
@@ -25,7 +24,7 @@ fn some_order(edit rng: random.Rng) -> Order<Int> {
 
 test "an arrangement is refused for just the demands that it splits" (seed: u64) {
   var rng = random.new(seed)
-  order = some_order(edit rng)
+  order = small_order(edit rng)
   demands = order.demands()
   for items in all_orders(order.size()) {
     split = demands.filter(set => not is_together(items, set))
@@ -35,7 +34,7 @@ test "an arrangement is refused for just the demands that it splits" (seed: u64)
 
 test "an addition is refused until every demand that it would split is withdrawn" (seed: u64) {
   var rng = random.new(seed)
-  start = some_order(edit rng)
+  start = small_order(edit rng)
   item = start.size()
   for position in 0..=start.size() {
     var wanted = start.items()
@@ -58,10 +57,10 @@ test "an addition is refused until every demand that it would split is withdrawn
 
 test "what to give up is each demand that can't join the new one and those kept" (seed: u64) {
   var rng = random.new(seed)
-  start = some_order(edit rng)
+  start = small_order(edit rng)
   for _ in 0..5 {
     items = some_items(start.size(), edit rng)
-    var model = meeting(start.size(), [items]) else panic("one demand can always be met")
+    var model = Model.meeting(start.size(), [items]) else panic("one demand can always be met")
     var expected = List<List<Int>>()
     for set in start.demands() {
       if not model.keep_together(set) { expected.push(set) }
@@ -97,7 +96,7 @@ fn first_reason(demands: [List<Int>], granting: [List<Int>]) -> List<List<Int>> 
 
 test "the reason against a demand is the oldest of all its reasons" (seed: u64) {
   var rng = random.new(seed)
-  order = some_order(edit rng)
+  order = small_order(edit rng)
   orders = all_orders(order.size())
   for _ in 0..5 {
     set = some_items(order.size(), edit rng)
@@ -109,7 +108,7 @@ test "the reason against a demand is the oldest of all its reasons" (seed: u64) 
 
 test "the reason against a move is the oldest of all its reasons" (seed: u64) {
   var rng = random.new(seed)
-  order = some_order(edit rng)
+  order = small_order(edit rng)
   orders = all_orders(order.size())
   for item in 0..order.size() {
     places = order.positions(item) else panic("the item is in the order")
@@ -122,7 +121,7 @@ test "the reason against a move is the oldest of all its reasons" (seed: u64) {
 }
 
 // Every call that can be refused as a conflict.
-type Change =
+type Request =
   | keep_together(List<Int>)
   | move_to(Int, Int)
   | move_part(Span, List<Span>, Int, Int)
@@ -130,30 +129,30 @@ type Change =
   | add_at(Int, Int)
   | add_all_at(List<Int>, Int)
 
-// Makes a change of each kind, with good arguments.
-fn some_changes(order: Order<Int>, edit rng: random.Rng) -> List<Change> {
+// Makes a request of each kind, with good arguments.
+fn some_requests(order: Order<Int>, edit rng: random.Rng) -> List<Request> {
   var shuffled = order.items()
   rng.shuffle(edit shuffled)
   size = order.size()
-  var changes: List<Change> = [
+  var requests: List<Request> = [
     :keep_together(some_items(size, edit rng)),
     :arrange(shuffled),
     :add_at(size, rng.between(0, size)),
     :add_all_at([size, size + 1], rng.between(0, size)),
   ]
 
-  if size > 0 { changes.push(:move_to(rng.below(size), rng.below(size))) }
+  if size > 0 { requests.push(:move_to(rng.below(size), rng.below(size))) }
   if rng.choice(order.groups()) is some(group) {
     count = group.parts.size
-    changes.push(:move_part(group.span, group.parts, rng.below(count), rng.below(count)))
+    requests.push(:move_part(group.span, group.parts, rng.below(count), rng.below(count)))
   }
 
-  changes
+  requests
 }
 
-fn is_accepted(take order: Order<Int>, change: Change) -> Bool {
+fn is_accepted(take order: Order<Int>, request: Request) -> Bool {
   {
-    match change {
+    match request {
       :keep_together(items) => order.keep_together(items)
       :move_to(item, position) => order.move_to(item, position)
       :move_part(group, _, from, to) => order.move_part(group, from, to)
@@ -168,9 +167,9 @@ fn is_accepted(take order: Order<Int>, change: Change) -> Bool {
   true
 }
 
-fn in_the_way(order: Order<Int>, change: Change) -> List<List<Int>>? {
+fn in_the_way(order: Order<Int>, request: Request) -> List<List<Int>>? {
   items = order.items()
-  match change {
+  match request {
     :keep_together(set) => order.why_not_keep_together(set)
     :move_to(item, position) => order.why_not_move_to(item, position)
     :move_part(group, parts, from, to) => {
@@ -187,19 +186,12 @@ fn in_the_way(order: Order<Int>, change: Change) -> List<List<Int>>? {
 
 test "whatever is refused as a conflict, I can ask which demands are in the way" (seed: u64) {
   var rng = random.new(seed)
-  order = some_order(edit rng)
-  for change in some_changes(order, edit rng) {
-    answer = in_the_way(order, change)
+  order = small_order(edit rng)
+  for request in some_requests(order, edit rng) {
+    answer = in_the_way(order, request)
     expect answer is not none
-    expect answer?.is_empty() == is_accepted(order, change)
+    expect answer?.is_empty() == is_accepted(order, request)
   }
-}
-
-// Makes an order of the same items with just these demands.
-fn with_only(order: Order<Int>, demands: [List<Int>]) -> Order<Int> {
-  var fresh = Order.new(order.items())
-  for set in demands { fresh.keep_together(set) }
-  fresh
 }
 
 // The reason rules the wish out. Without any one of its demands the rest don't, even with the help

@@ -3,7 +3,7 @@
 
 import pqtree { Order }
 import /support/items { numbers }
-import ./against_model { demand, expect_agreement }
+import ./helpers { demand, expect_agreement }
 import ./model { Model, is_together, subset }
 import ./stretches { expect_shortest_moves }
 

@@ -3,22 +3,9 @@
 
 import pqtree { Order }
 import random
-import /support/items { numbers }
-import ./against_model { demand, expect_agreement, rearrange }
+import /support/items { numbers, numbers_from }
+import ./helpers { demand, expect_agreement, rearrange, some_items, with_only }
 import ./model { Model }
-
-// Returns none if no order meets all the sets.
-pub fn meeting(size: Int, sets: [List<Int>]) -> Model? {
-  var model = Model.new(size)
-  if sets.all(set => model.keep_together(set)) { model } else { none }
-}
-
-// Most sets are small. Their items come in any order, and may repeat.
-pub fn some_items(size: Int, edit rng: random.Rng) -> List<Int> {
-  if size == 0 { return [] }
-  length = if rng.chance(0.8) { rng.between(2, 3) } else { rng.below(2 * size) }
-  List.filled_by(length, _ => rng.below(size))
-}
 
 fn is_same_set(a: [Int], b: [Int]) -> Bool {
   a.all(item => b.has(item)) and b.all(item => a.has(item))
@@ -45,13 +32,15 @@ test "demands, withdrawals, additions and rearrangements agree with the model" (
       if named.all(items => standing.any(set => is_same_set(set, items))) {
         order.withdraw(named)
         standing.retain(set => not named.any(items => is_same_set(set, items)))
-        model = meeting(size, standing) else panic("fewer demands can be met too")
+        model = Model.meeting(size, standing) else panic("fewer demands can be met too")
       } else {
         expect order.withdraw(named) fails :not_standing
       }
 
       expect order.items() == before
-      expect_as_if_new(order, standing)
+
+      // The groups are those of an order that never had the other demands.
+      expect order == with_only(order, standing)
     }
 
     expect order.demands() == standing
@@ -59,11 +48,10 @@ test "demands, withdrawals, additions and rearrangements agree with the model" (
     rearrange(edit order, edit rng)
     if size < 6 and rng.chance(0.2) {
       is_list = rng.chance(0.5)
-      var added =
-        List.filled_by(if is_list { rng.between(0, 6 - size) } else { 1 }, nth => size + nth)
+      var added = numbers_from(size, if is_list { rng.between(0, 6 - size) } else { 1 })
       rng.shuffle(edit added)
       size += added.size
-      model = meeting(size, standing) else panic("the new items can go at an end")
+      model = Model.meeting(size, standing) else panic("the new items can go at an end")
       accepted = additions(order, model, added, is_list)
       order = rng.choice(accepted) else panic("an end is never refused")
     }
@@ -86,7 +74,7 @@ fn additions(start: Order<Int>, model: Model, items: [Int], is_list: Bool) -> Li
       add(edit order, items, position, is_list)
       expect order.items() == wanted and order.demands() == start.demands()
       expect_agreement(order, model)
-      expect_as_if_new(order, start.demands())
+      expect order == with_only(order, start.demands())
       accepted.push(order)
     } else {
       expect add(edit order, items, position, is_list) fails :conflict
@@ -96,11 +84,4 @@ fn additions(start: Order<Int>, model: Model, items: [Int], is_list: Bool) -> Li
   }
 
   accepted
-}
-
-// The groups are those of an order that never had the other demands.
-fn expect_as_if_new(order: Order<Int>, standing: [List<Int>]) {
-  var fresh = Order.new(order.items())
-  for set in standing { fresh.keep_together(set) }
-  expect order == fresh
 }

@@ -1,5 +1,5 @@
 // Checks which valid order `move_to` picks: one with the shortest stretch, that disturbs no more
-// inside that stretch than NOTES.md allows.
+// inside that stretch than README.md allows.
 
 import pqtree { Order, Span }
 import random

@@ -55,7 +55,7 @@ internal fn SetStore.new() -> SetStore {
 }
 
 internal fn SetStore.get(self, age: Size) -> [Id] {
-  require age < @count
+  proved require age < @count
   claim age < @sets.all.size and result == @sets.all[age]
 
   if age >= @own.ends.size { return @shared_set(age).value }

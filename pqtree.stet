@@ -458,10 +458,13 @@ fn Order.leaves_after_adding(self, items: [Item], position: Int) -> List<Id> {
   leaves = before[..position] + new + before[position..]
   proof {
     arrangement_meets_sets(self)
+
+    // Each leaf is there once, and the sets could still be met, with the new leaves at an end.
     new_leaves_make_order(before, added, position)
     new_leaves_can_be_met(before, added, sets)
+
+    // The old leaves keep their items, so the sets are split just if the demands are.
     new_leaves_are_named(@by_leaf, items, sets, @accepted.all, before, added, position)
-    prove leaves == inserted(before, position, added)
     naming_keeps_met(by_leaf, sets, @accepted.all, leaves)
   }
 
@@ -488,7 +491,6 @@ fn number<Item: Key + Copy + Owned>(
   for nth, item in items {
     // The map has just the old items and the new ones so far, each with its leaf.
     invariant every other, leaf in leaves { leaf < by_leaf.size + nth and all[leaf] == other }
-    invariant every leaf in 0..by_leaf.size + nth { leaves.get(all[leaf]) == leaf }
 
     leaves[item] = by_leaf.size + nth
   }

@@ -154,7 +154,7 @@ If it can, the item *slides*: through its own group, then with that group throug
 Stet's constants can't hold shared values. So an order in a `const` can have up to 64 standing demands, with 512 items in all, counting an item once for each demand that has it. Make one that has more when the program runs.
 
 ## Costs
-Here n is the number of items, and m is the number of standing demands. Unless they say otherwise, the times are for the slowest shapes that were tried, among 100,000 items with up to 20,000 demands of up to 30 items.
+Here n is the number of items, and m is the number of standing demands. Unless they say otherwise, the times are for the slowest shapes that were tried, among 100,000 items with up to 20,000 demands of up to 30 items. Another machine took up to about three times as long.
 
 | Call | Cost | Measured |
 |-|-|-|
